@@ -1,0 +1,50 @@
+// Times of day, runs of dates and weeks. All are local to the center, and have no time zone.
+import time { Date }
+
+// Minutes since midnight.
+pub type Minute = Int where 0 <= it <= 24 * 60
+
+// A part of one day, written as "08:00-13:00". It includes its start and not its end.
+pub data Span { start: Minute, end: Minute } where start < end
+
+pub const all_day = Span { start: 0, end: 24 * 60 }
+
+pub fn Span.minutes(self) -> Int { @end - @start }
+
+pub fn Span.has(self, minute: Int) -> Bool { @start <= minute < @end }
+
+pub Span is Shown, FromText {
+  misfit = "must be a start and a later end, such as 08:00-13:00"
+
+  fn text(self) -> Text { "{clock_text(@start)}-{clock_text(@end)}" }
+
+  fn read(text: Str) -> Span? {
+    (before, after) = text.cut('-')
+    start = try read_clock(before)
+    end = try read_clock(try after)
+    if start < end { Span { start, end } } else { none }
+  }
+}
+
+fn clock_text(minute: Minute) -> Text { "{(minute / 60).zero_pad(2)}:{(minute % 60).zero_pad(2)}" }
+
+fn read_clock(text: Str) -> Minute? {
+  (hour_digits, some(minute_digits)) = text.cut(':') else return none
+  if hour_digits.size > 2 or minute_digits.size != 2 { return none }
+  hours = try hour_digits.parse_digits(10)
+  minutes = try minute_digits.parse_digits(10)
+  if hours > 24 or minutes > 59 { return none }
+  Minute.of(hours * 60 + minutes)
+}
+
+// A run of dates, which includes both ends.
+pub data Period { first: Date, last: Date } where first <= last, "ends before it starts"
+
+pub fn Period.has(self, date: Date) -> Bool { @first <= date <= @last }
+
+// Numbers the weeks, which run from Monday to Sunday. Day 0, January 1, 1970, was a Thursday.
+pub fn week_of(date: Date) -> Int {
+  claim 7 * result == date.day_number() - date.weekday() + 4
+
+  (date.day_number() + 3).floor_div(7)
+}
