@@ -48,3 +48,8 @@ pub fn week_of(date: Date) -> Int {
 
   (date.day_number() + 3).floor_div(7)
 }
+
+// Says whether something that ends at one time is over by another.
+pub fn ends_by(date: Date, end: Int, other_date: Date, other_minute: Int) -> Bool {
+  date < other_date or (date == other_date and end <= other_minute)
+}

@@ -1,0 +1,21 @@
+// Why a bill can't be made. Each of these would otherwise give a wrong bill.
+import ./family { Booking }
+
+pub type Refusal = | bad_booking(child: Text, booking: Booking, fault: BookingFault)
+
+pub table BookingFault | message: Str {
+  outside_period       | "it's outside the bill's period"
+  before_birth         | "it's before the child was born"
+  unknown_session      | "the center has no such session"
+  too_young            | "the session has no price for a child so young"
+  overlap              | "it overlaps another booking"
+}
+
+pub Refusal is Shown {
+  fn text(self) -> Text {
+    match self {
+      :bad_booking(child, booking, fault) =>
+        "can't bill {child} for \"{booking.session}\" on {booking.date}: {fault.message}"
+    }
+  }
+}
