@@ -1,7 +1,10 @@
 // Why a bill can't be made. Each of these would otherwise give a wrong bill.
 import ./family { Booking }
 
-pub type Refusal = | bad_booking(child: Text, booking: Booking, fault: BookingFault)
+pub type Refusal =
+  | bad_booking(child: Text, booking: Booking, fault: BookingFault)
+  | repeated_child(Text)
+  | too_large
 
 pub table BookingFault | message: Str {
   outside_period       | "it's outside the bill's period"
@@ -16,6 +19,8 @@ pub Refusal is Shown {
     match self {
       :bad_booking(child, booking, fault) =>
         "can't bill {child} for \"{booking.session}\" on {booking.date}: {fault.message}"
+      :repeated_child(child) => "two children are named {child}"
+      :too_large => "the bill is too large to add up"
     }
   }
 }

@@ -2,7 +2,7 @@
 import time { Date }
 import ./calendar { Period, Span }
 import ./center { AgePrice, Center, Session }
-import ./family { Booking, Child }
+import ./family { Booking, Child, Family }
 import ./money { Amount }
 
 // A day of January 2027, whose Mondays are the 4th, 11th, 18th and 25th.
@@ -45,4 +45,13 @@ pub fn booked(session: Str, days: [Int]) -> List<Booking> {
 // Ada is three.
 pub fn ada(take bookings: List<Booking>) -> Child {
   Child { name: "Ada", born: date("2023-06-15"), bookings }
+}
+
+// Ben is one.
+pub fn ben(take bookings: List<Booking>) -> Child {
+  Child { name: "Ben", born: date("2025-09-02"), bookings }
+}
+
+pub fn family_of(take children: List<Child>) -> Family {
+  Family { name: "Okafor", period: all_january(), children }
 }

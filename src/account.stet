@@ -1,0 +1,26 @@
+// One child's part of a bill. Only this module can change one, so it always balances.
+import ./money { Amount }
+import ./visits { Visit }
+
+pub data Costs { care: Amount, meals: Amount }
+
+pub fn Costs.total(self) -> Amount { @care + @meals }
+
+pub type Account {
+  pub readonly child: Text,
+  pub readonly visits: List<Visit>,
+  pub readonly due: Costs,  // what's left for the parents
+}
+  claim @visits.sum(visit => visit.care) == @due.care
+  claim @visits.sum(visit => visit.meals) == @due.meals
+
+// Opens an account on which the parents owe everything.
+pub fn Account.new(child: Str, take visits: List<Visit>) -> Account {
+  due = Costs { care: visits.sum(visit => visit.care), meals: visits.sum(visit => visit.meals) }
+  Account { child, visits, due }
+}
+
+// The price of the child's sessions, before any help.
+pub fn Account.charged(self) -> Costs {
+  Costs { care: @visits.sum(visit => visit.care), meals: @visits.sum(visit => visit.meals) }
+}

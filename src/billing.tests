@@ -1,0 +1,34 @@
+import ./center { AgePrice, Session }
+import ./samples { ada, ben, booked, family_of, oak_street, span }
+
+test "with no help, the parents owe the full price" {
+  statement =
+    bill(oak_street(), family_of([ada(booked("day", [4, 5])), ben(booked("morning", [4]))]))
+  expect statement.accounts.map(account => "{account.due.care} {account.due.meals}")
+    == ["120.00 16.00", "45.00 5.00"]
+  expect statement.total == 186 and statement.parents_owe == 186
+}
+
+test "a family with no bookings owes nothing" {
+  expect bill(oak_street(), family_of([])).total == 0
+  expect bill(oak_street(), family_of([ada([])])).total == 0
+}
+
+test "a child who's listed twice is refused" {
+  expect bill(oak_street(), family_of([ada([]), ada([])])) fails :repeated_child("Ada")
+}
+
+fn center_charging(price: Amount) -> Center {
+  day = Session { time: span("08:00-18:00"), prices: [AgePrice { from_months: 0, price }] }
+  Center { name: "Gold Street", sessions: Map.of_pairs([("day", day)]) }
+}
+
+test "a bill that's too large to add up is refused" {
+  largest = Money.units(Int.max_value())
+  center = center_charging(largest)
+  expect bill(center, family_of([ada(booked("day", [4]))])).total == largest
+  expect bill(center, family_of([
+    ada(booked("day", [4])),
+    ben(booked("day", [4])),
+  ])) fails :too_large
+}
