@@ -1,4 +1,5 @@
 // One child's part of a bill. Only this module can change one, so it always balances.
+import json { Json }
 import ./money { Amount }
 import ./visits { Visit }
 
@@ -13,6 +14,8 @@ pub type Account {
 }
   claim @visits.sum(visit => visit.care) == @due.care
   claim @visits.sum(visit => visit.meals) == @due.meals
+
+pub Account is Json
 
 // Opens an account on which the parents owe everything.
 pub fn Account.new(child: Str, take visits: List<Visit>) -> Account {

@@ -1,4 +1,5 @@
 // The library's entry point: builds a family's statement.
+import json { Json }
 import ./account { Account }
 import ./calendar { Period }
 import ./center { Center }
@@ -7,7 +8,7 @@ import ./money { Amount, Money }
 import ./refusal { Refusal }
 import ./visits { Visit, price_bookings }
 
-pub data Statement {
+pub data Statement is Json {
   center: Text,
   family: Text,
   period: Period,

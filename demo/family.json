@@ -1,0 +1,23 @@
+{
+  "name": "the Okafor family",
+  "period": { "first": "2027-01-04", "last": "2027-01-10" },
+  "children": [
+    {
+      "name": "Ada",
+      "born": "2023-06-15",
+      "bookings": [
+        { "date": "2027-01-04", "session": "full day" },
+        { "date": "2027-01-05", "session": "full day" },
+        { "date": "2027-01-07", "session": "full day" }
+      ]
+    },
+    {
+      "name": "Ben",
+      "born": "2025-09-02",
+      "bookings": [
+        { "date": "2027-01-04", "session": "full day" },
+        { "date": "2027-01-05", "session": "morning" }
+      ]
+    }
+  ]
+}

@@ -1,0 +1,67 @@
+// These tests run the real main on a simulated machine.
+import json
+import server/scenarios { CommandResult, run_command, write_file }
+
+const demo_center: [u8] = embed "../demo/center.json"
+const demo_family: [u8] = embed "../demo/family.json"
+const demo_statement: [u8] = embed "../demo/statement.txt"
+
+fn text_of(bytes: [u8]) -> Text { bytes.utf8() else panic("the demo is UTF-8") }
+
+fn with_demo(scene: fn()) {
+  scenarios.run(
+    main,
+    autostart: false,
+    files: [("center", demo_center), ("family", demo_family)],
+    scene,
+  )
+}
+
+// Runs the demo with one piece of its text replaced.
+fn run_edited(from: Str, to: Str) -> CommandResult {
+  write_file("center", text_of(demo_center).replace(from, to))
+  write_file("family", text_of(demo_family).replace(from, to))
+  run_command("center family")
+}
+
+fn refused(message: Str) -> CommandResult {
+  CommandResult { exit_code: 1, stderr: "daycare-fees: {message}\n" }
+}
+
+test "the demo prints its statement" with scenarios {
+  with_demo(() => {
+    expect run_command("center family") == CommandResult { stdout: text_of(demo_statement) }
+  })
+}
+
+test "--json prints the same statement" with scenarios {
+  with_demo(() => {
+    printed = json.decode<billing.Statement>(run_command("center family --json").stdout)
+    expect printing.statement_text(printed) == text_of(demo_statement)
+  })
+}
+
+test "a mistake in the input is named, and nothing is billed" with scenarios {
+  with_demo(() => {
+    expect run_edited(`"Ben"`, `"Ada"`) == refused("two children are named Ada")
+    expect run_edited("2027-01-07", "2027-01-05")
+      == refused(`can't bill Ada for "full day" on 2027-01-05: it overlaps another booking`)
+    expect run_edited("2027-01-10", "2027-01-01")
+      == refused(`family: "period": ends before it starts`)
+    expect run_edited("8.50", "-8.50")
+      == refused(`center: "sessions.*.meals, line 8": must be at least 0`)
+    expect run_edited("8.50", "8.505")
+      == refused(`center: "sessions.*.meals, line 7": must have at most 2 digits after the point`)
+    expect run_edited(`"meals": 5`, `"meal": 5`)
+      == refused(`center: "sessions.*": line 12: meal isn't allowed here. Did you mean meals?`)
+    expect run_edited(`"from_months": 24`, `"from_months": 3`)
+      == refused(`center: "sessions.*.prices, line 6": has two prices for one age`)
+  })
+}
+
+test "a file that can't be read exits with 2" with scenarios {
+  with_demo(() => {
+    expect run_command("center x")
+      == CommandResult { exit_code: 2, stderr: "daycare-fees: \"x\": no such file or folder\n" }
+  })
+}
