@@ -42,6 +42,10 @@ pub data Period { first: Date, last: Date } where first <= last, "ends before it
 
 pub fn Period.has(self, date: Date) -> Bool { @first <= date <= @last }
 
+pub type Weekday = monday | tuesday | wednesday | thursday | friday | saturday | sunday
+
+pub fn weekday_of(date: Date) -> Weekday { Weekday.all[date.weekday() - 1] }
+
 // Numbers the weeks, which run from Monday to Sunday. Day 0, January 1, 1970, was a Thursday.
 pub fn week_of(date: Date) -> Int {
   claim 7 * result == date.day_number() - date.weekday() + 4

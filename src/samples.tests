@@ -3,6 +3,7 @@ import time { Date }
 import ./calendar { Period, Span }
 import ./center { AgePrice, Center, Session }
 import ./family { Booking, Child, Family }
+import ./grants { Grant }
 import ./money { Amount }
 
 // A day of January 2027, whose Mondays are the 4th, 11th, 18th and 25th.
@@ -54,4 +55,14 @@ pub fn ben(take bookings: List<Booking>) -> Child {
 
 pub fn family_of(take children: List<Child>) -> Family {
   Family { name: "Okafor", period: all_january(), children }
+}
+
+// Covers any time, and is paid for by the council.
+pub fn grant(scheme: Str, daily_hours: u8, weekly_hours: u8) -> Grant {
+  Grant {
+    scheme,
+    funder: "Council",
+    daily_minutes: 60 * Int(daily_hours),
+    weekly_minutes: 60 * Int(weekly_hours),
+  }
 }

@@ -1,0 +1,67 @@
+import ./calendar { Period }
+import ./family { Booking }
+import ./samples { ada, all_january, booked, grant, january, oak_street, span }
+import ./visits { price_bookings }
+
+// Lists Ada's funded time, each by its scheme, day of January, time and amount.
+fn placed(grants: [Grant], bookings: List<Booking>) -> List<Text> {
+  place(grants, price_bookings(oak_street(), ada(bookings), all_january()))
+    .map(funded => "{funded.scheme} {funded.date.day} {funded.time} {funded.amount}")
+}
+
+test "hours stop at the daily and weekly limits, and start again on Monday" {
+  expect placed([grant("A", 6, 15)], booked("day", [5, 6, 7, 10, 11])) == [
+    "A 5 08:00-14:00 36.00",
+    "A 6 08:00-14:00 36.00",
+    "A 7 08:00-11:00 18.00",
+    "A 11 08:00-14:00 36.00",
+  ]
+}
+
+test "two sessions on one day share the daily limit" {
+  expect placed([grant("A", 6, 15)], booked("afternoon", [4]) + booked("morning", [4]))
+    == ["A 4 08:00-13:00 35.00", "A 4 13:00-14:00 7.00"]
+}
+
+test "a second scheme takes the time that the first leaves" {
+  school = Grant { ..grant("A", 6, 15), time: span("09:00-12:00") }
+  expect placed([school, grant("B", 4, 15)], booked("day", [4]))
+    == ["B 4 08:00-09:00 6.00", "A 4 09:00-12:00 18.00", "B 4 12:00-15:00 18.00"]
+}
+
+test "only the scheme's weekdays, terms and ages are funded" {
+  base = grant("A", 1, 15)
+  limited = each(
+    Grant { ..base, weekdays: [:friday] },
+    Grant { ..base, terms: [Period { first: january(15), last: january(15) }] },
+    Grant { ..base, from_months: 43 },  // Ada is 43 months old from the 15th.
+  )
+  expect placed([limited], booked("day", [14, 15])) == ["A 15 08:00-09:00 6.00"]
+  expect placed([Grant { ..base, under_months: 43 }], booked("day", [14, 15]))
+    == ["A 14 08:00-09:00 6.00"]
+}
+
+test "a scheme with no time to give funds nothing" {
+  base = grant("A", 6, 15)
+  idle = each(
+    Grant { ..base, daily_minutes: 0 },
+    Grant { ..base, weekly_minutes: 0 },
+    Grant { ..base, time: span("18:00-20:00") },
+    Grant { ..base, terms: [] },
+  )
+  expect placed([idle], booked("day", [4])).is_empty()
+}
+
+test "the parts of a fully funded visit add up to its price" {
+  visit = Visit {
+    date: january(4),
+    session: "day",
+    time: span("09:00-12:00"),
+    age_months: 40,
+    care: 10,
+    meals: 0,
+  }
+
+  funded = place([grant("A", 1, 1), grant("B", 1, 1), grant("C", 1, 1)], [visit])
+  expect funded.map(part => "{part.amount}") == ["3.33", "3.34", "3.33"]
+}
