@@ -1,10 +1,10 @@
 // Places funded hours on a child's visits. Each booked minute, earliest first, goes to the first
 // grant in the list that covers it and has time left for that day and that week.
 import time { Date }
-import ./calendar { Minute, Span, week_of }
+import ./calendar { Minute, Span, ends_by, week_of }
 import ./grants { Grant }
 import ./money { Amount, share }
-import ./visits { Visit }
+import ./visits { Visit, in_order }
 
 pub data FundedTime {
   grant: Size,  // its position among the child's grants
@@ -15,26 +15,119 @@ pub data FundedTime {
   amount: Amount,
 }
 
+pub spec fn nothing_funded_twice(funded: [FundedTime]) -> Bool {
+  every j, b in funded {
+    every i in 0..j {
+      funded[i].date != b.date
+        or funded[i].time.end <= b.time.start
+        or b.time.end <= funded[i].time.start
+    }
+  }
+}
+
+pub spec fn within_limits(funded: [FundedTime], grants: [Grant]) -> Bool {
+  every index, grant in grants {
+    (every date: Date { minutes_on(funded, index, date) <= grant.daily_minutes })
+      and (every week: Int { minutes_in_week(funded, index, week) <= grant.weekly_minutes })
+  }
+}
+
+pub spec fn minutes_on(funded: [FundedTime], grant: Int, date: Date) -> Int {
+  funded.sum(part => if part.grant == grant and part.date == date {
+    part.time.end - part.time.start
+  } else {
+    0
+  })
+}
+
+pub spec fn minutes_in_week(funded: [FundedTime], grant: Int, week: Int) -> Int {
+  funded.sum(part => if part.grant == grant and week_of(part.date) == week {
+    part.time.end - part.time.start
+  } else {
+    0
+  })
+}
+
+// The time is part of this visit, and the grant that it names covers it.
+pub spec fn is_eligible(part: FundedTime, grants: [Grant], visit: Visit) -> Bool {
+  grant = grants.get(part.grant) else return false
+  part.funder == grant.funder
+    and part.date == visit.date
+    and visit.time.start <= part.time.start
+    and part.time.end <= visit.time.end
+    and grant.time.start <= part.time.start
+    and part.time.end <= grant.time.end
+    and grant.covers_day(visit.date, visit.age_months)
+}
+
+pub spec fn all_eligible(funded: [FundedTime], grants: [Grant], visits: [Visit]) -> Bool {
+  every part in funded {
+    any visit in visits { is_eligible(part, grants, visit) }
+  }
+}
+
+spec fn all_end_by(funded: [FundedTime], date: Date, minute: Minute) -> Bool {
+  every part in funded { ends_by(part.date, part.time.end, date, minute) }
+}
+
 // The time that's funded so far, with each grant's running totals.
 type Placement {
   funded: List<FundedTime> = [],
   minutes_by_day: Map<(Int, Date), Int> = Map(),
   minutes_by_week: Map<(Int, Int), Int> = Map(),
 }
+  claim every grant: Int, date: Date {
+    (@minutes_by_day.get((grant, date)) else 0) == minutes_on(@funded, grant, date)
+  }
+  claim every grant: Int, week: Int {
+    (@minutes_by_week.get((grant, week)) else 0) == minutes_in_week(@funded, grant, week)
+  }
+  claim nothing_funded_twice(@funded)
 
 // Who pays for the time from some minute until `end`. With no grant, it's left unfunded.
 data Stretch { grant: Size?, end: Minute }
 
-// The visits have to be in time order. So is the result.
+// Returns the funded time, earliest first.
 pub fn place(grants: [Grant], visits: [Visit]) -> List<FundedTime> {
+  proved require in_order(visits)
+  claim nothing_funded_twice(result)
+  claim within_limits(result, grants)
+  claim all_eligible(result, grants, visits)
+  claim result.sum(part => part.amount) <= visits.sum(visit => visit.care)
+
   var placement = Placement {}
-  for visit in visits { placement.fund_visit(grants, visit) }
+  for at, visit in visits {
+    invariant within_limits(placement.funded, grants)
+    invariant all_eligible(placement.funded, grants, visits)
+    invariant every i in at..visits.size {
+      all_end_by(placement.funded, visits[i].date, visits[i].time.start)
+    }
+
+    invariant placement.funded.sum(part => part.amount) <= visits[..at].sum(done => done.care)
+
+    placement.fund_visit(grants, visit)
+  }
+
   placement.funded
 }
 
 fn Placement.fund_visit(edit self, grants: [Grant], visit: Visit) {
+  proved require within_limits(@funded, grants)
+  proved require all_end_by(@funded, visit.date, visit.time.start)
+  spec before = old @funded
+  claim within_limits(@funded, grants)
+  claim every part in @funded { before.has(part) or is_eligible(part, grants, visit) }
+  claim @funded.sum(part => part.amount) <= before.sum(part => part.amount) + visit.care
+
   var start = visit.time.start
   while start < visit.time.end {
+    invariant visit.time.start <= start <= visit.time.end
+    invariant within_limits(@funded, grants)
+    invariant all_end_by(@funded, visit.date, start)
+    invariant every part in @funded { before.has(part) or is_eligible(part, grants, visit) }
+    invariant @funded.sum(part => part.amount)
+      <= before.sum(part => part.amount) + price_until(visit, start)
+
     stretch = @next_stretch(grants, visit, start)
     if stretch.grant is some(index) {
       @add(funded_time(index, grants[index], visit, Span { start, end: stretch.end }))
@@ -45,6 +138,16 @@ fn Placement.fund_visit(edit self, grants: [Grant], visit: Visit) {
 }
 
 fn Placement.next_stretch(self, grants: [Grant], visit: Visit, start: Minute) -> Stretch {
+  require visit.time.has(start)
+  claim start < result.end <= visit.time.end
+  claim if result.grant is some(index) {
+    index < grants.size
+      and grants[index].covers_day(visit.date, visit.age_months)
+      and grants[index].time.start <= start
+      and result.end <= grants[index].time.end
+      and result.end - start <= @minutes_left(index, grants[index], visit.date)
+  }
+
   var end = visit.time.end
   for index, grant in grants {
     left = @minutes_left(index, grant, visit.date)
@@ -67,6 +170,9 @@ fn Placement.minutes_left(self, index: Int, grant: Grant, date: Date) -> Int {
 }
 
 fn Placement.add(edit self, take funded: FundedTime) {
+  proved require all_end_by(@funded, funded.date, funded.time.start)
+  claim @funded == old @funded + [old funded]
+
   @minutes_by_day.get_or_insert((funded.grant, funded.date), 0) += funded.time.minutes()
   @minutes_by_week.get_or_insert((funded.grant, week_of(funded.date)), 0) += funded.time.minutes()
   @funded.push(funded)
