@@ -9,6 +9,16 @@
         { "date": "2027-01-04", "session": "full day" },
         { "date": "2027-01-05", "session": "full day" },
         { "date": "2027-01-07", "session": "full day" }
+      ],
+      "funded_hours": [
+        {
+          "scheme": "Preschool",
+          "funder": "City Council",
+          "daily_minutes": 360,
+          "weekly_minutes": 900,
+          "time": "09:00-16:00",
+          "from_months": 36
+        }
       ]
     },
     {

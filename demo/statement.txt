@@ -1,18 +1,22 @@
 Oak Street Daycare: statement for the Okafor family
 2027-01-04 to 2027-01-10
 
-Ada                                  Care  Meals   Total
-  2027-01-04 08:00-18:00 full day   65.00   8.50   73.50
-  2027-01-05 08:00-18:00 full day   65.00   8.50   73.50
-  2027-01-07 08:00-18:00 full day   65.00   8.50   73.50
-  Full price                       195.00  25.50  220.50
-  Left for you                     195.00  25.50  220.50
+Ada                                                    Care  Meals   Total
+  2027-01-04 08:00-18:00 full day                     65.00   8.50   73.50
+  2027-01-05 08:00-18:00 full day                     65.00   8.50   73.50
+  2027-01-07 08:00-18:00 full day                     65.00   8.50   73.50
+  Full price                                         195.00  25.50  220.50
+  Funded hours: 15 h
+    2027-01-04 09:00-15:00 Preschool (City Council)  -39.00         -39.00
+    2027-01-05 09:00-15:00 Preschool (City Council)  -39.00         -39.00
+    2027-01-07 09:00-12:00 Preschool (City Council)  -19.50         -19.50
+  Left for you                                        97.50  25.50  123.00
 
-Ben                                  Care  Meals   Total
-  2027-01-04 08:00-18:00 full day   80.00   8.50   88.50
-  2027-01-05 08:00-13:00 morning    46.00   5.00   51.00
-  Full price                       126.00  13.50  139.50
-  Left for you                     126.00  13.50  139.50
+Ben                                                    Care  Meals   Total
+  2027-01-04 08:00-18:00 full day                     80.00   8.50   88.50
+  2027-01-05 08:00-13:00 morning                      46.00   5.00   51.00
+  Full price                                         126.00  13.50  139.50
+  Left for you                                       126.00  13.50  139.50
 
-Total bill                                        360.00
-You owe                                           360.00
+Total bill                                                          360.00
+You owe                                                             262.50

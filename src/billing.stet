@@ -4,6 +4,7 @@ import ./account { Account }
 import ./calendar { Period }
 import ./center { Center }
 import ./family { Family }
+import ./funded_hours
 import ./money { Amount, Money }
 import ./refusal { Refusal }
 import ./visits { Visit, price_bookings }
@@ -23,7 +24,10 @@ pub fn bill(center: Center, family: Family) -> Statement fails Refusal {
   check_size(visits)
 
   var accounts = List<Account>()
-  for i, child in family.children { accounts.push(Account.new(child.name, visits[i])) }
+  for i, child in family.children {
+    funded = funded_hours.place(child.funded_hours, visits[i])
+    accounts.push(Account.new(child.name, visits[i], funded))
+  }
 
   Statement {
     center: center.name,

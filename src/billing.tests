@@ -1,5 +1,6 @@
 import ./center { AgePrice, Session }
-import ./samples { ada, ben, booked, family_of, oak_street, span }
+import ./family { Child }
+import ./samples { ada, ben, booked, family_of, grant, oak_street, span }
 
 test "with no help, the parents owe the full price" {
   statement =
@@ -16,6 +17,17 @@ test "a family with no bookings owes nothing" {
 
 test "a child who's listed twice is refused" {
   expect bill(oak_street(), family_of([ada([]), ada([])])) fails :repeated_child("Ada")
+}
+
+test "funded hours pay for care, and never for meals" {
+  child = Child { ..ada(booked("day", [4, 5])), funded_hours: [grant("A", 10, 30)] }
+  statement = bill(oak_street(), family_of([child]))
+  expect statement.total == 136 and statement.parents_owe == 16
+}
+
+test "a scheme that's listed twice for one child is refused" {
+  child = Child { ..ada([]), funded_hours: [grant("A", 6, 15), grant("A", 6, 15)] }
+  expect bill(oak_street(), family_of([child])) fails :repeated_scheme("Ada", "A")
 }
 
 fn center_charging(price: Amount) -> Center {

@@ -2,21 +2,42 @@
 import json { Json }
 import time { Date }
 import ./calendar { Period }
+import ./grants { Grant }
 import ./refusal { Refusal }
 
 pub type Name = Text where not it.is_blank(), "can't be blank"
 
 pub data Family is Json { name: Name, period: Period, children: List<Child> }
 
-pub data Child { name: Name, born: Date, bookings: List<Booking> = [] }
+pub data Child {
+  name: Name,
+  born: Date,
+  bookings: List<Booking> = [],
+  funded_hours: List<Grant> = [],  // in the order that they're used
+}
 
 pub data Booking { date: Date, session: Text }
 
 // Refuses a family whose parts don't fit together.
 pub fn Family.check(self) {
-  var names = Set<Text>()
-  for child in @children {
-    if names.has(child.name) { fail Refusal.repeated_child(child.name) }
-    names.add(child.name)
+  if first_repeat(@children.map(child => child.name)) is some(name) {
+    fail Refusal.repeated_child(name)
   }
+
+  for child in @children {
+    // A scheme that's listed twice would get twice its limits.
+    if first_repeat(child.funded_hours.map(grant => grant.scheme)) is some(scheme) {
+      fail Refusal.repeated_scheme(child.name, scheme)
+    }
+  }
+}
+
+fn first_repeat(names: [Name]) -> Text? {
+  var seen = Set<Text>()
+  for name in names {
+    if seen.has(name) { return name }
+    seen.add(name)
+  }
+
+  none
 }

@@ -3,6 +3,7 @@ import printf
 import unicode
 import ./account { Account, Costs }
 import ./billing { Statement }
+import ./funded_hours { FundedTime }
 import ./money { Money }
 
 type Row = List<Text>
@@ -30,8 +31,31 @@ fn account_rows(account: Account) -> List<Row> {
   }
 
   rows.push(costs_row("  Full price", account.charged()))
+  if not account.funded.is_empty() { rows.append(funded_rows(account.funded)) }
   rows.push(costs_row("  Left for you", account.due))
   rows
+}
+
+fn funded_rows(funded: [FundedTime]) -> List<Row> {
+  var rows: List<Row> = [["  Funded hours: {duration(funded.sum(part => part.time.minutes()))}"]]
+  for part in funded {
+    label = "    {part.date} {part.time} {part.scheme} ({part.funder})"
+    rows.push(deduction_row(label, Costs { care: part.amount, meals: 0 }))
+  }
+
+  rows
+}
+
+fn duration(minutes: Int) -> Text {
+  if minutes % 60 == 0 { "{minutes / 60} h" } else { "{minutes / 60} h {minutes % 60} min" }
+}
+
+fn deduction_row(label: Str, costs: Costs) -> Row {
+  [label, deduction(costs.care), deduction(costs.meals), figure(-costs.total())]
+}
+
+fn deduction(amount: Money) -> Text {
+  if amount == 0 { "" } else { figure(-amount) }
 }
 
 fn costs_row(label: Str, costs: Costs) -> Row {

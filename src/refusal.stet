@@ -4,6 +4,7 @@ import ./family { Booking }
 pub type Refusal =
   | bad_booking(child: Text, booking: Booking, fault: BookingFault)
   | repeated_child(Text)
+  | repeated_scheme(child: Text, scheme: Text)
   | too_large
 
 pub table BookingFault | message: Str {
@@ -20,6 +21,7 @@ pub Refusal is Shown {
       :bad_booking(child, booking, fault) =>
         "can't bill {child} for \"{booking.session}\" on {booking.date}: {fault.message}"
       :repeated_child(child) => "two children are named {child}"
+      :repeated_scheme(child, scheme) => "{child} has the scheme \"{scheme}\" twice"
       :too_large => "the bill is too large to add up"
     }
   }
