@@ -19,4 +19,5 @@ Ben                                                    Care  Meals   Total
   Left for you                                       126.00  13.50  139.50
 
 Total bill                                                          360.00
+  Claimed from City Council                                         -97.50
 You owe                                                             262.50

@@ -1,7 +1,7 @@
 // One child's part of a bill. Only this module can change one, so it always balances.
 import json { Json }
 import ./funded_hours { FundedTime }
-import ./money { Amount }
+import ./money { Amount, Money }
 import ./visits { Visit }
 
 pub data Costs { care: Amount, meals: Amount }
@@ -34,4 +34,12 @@ pub fn Account.new(child: Str, take visits: List<Visit>, take funded: List<Funde
 // The price of the child's sessions, before any help.
 pub fn Account.charged(self) -> Costs {
   Costs { care: @visits.sum(visit => visit.care), meals: @visits.sum(visit => visit.meals) }
+}
+
+pub spec fn Account.paid_by_funders(self) -> Money { @funded.sum(part => part.amount) }
+
+pub spec fn Account.paid_by(self, funder: Text) -> Money { hours_paid_by(@funded, funder) }
+
+pub spec fn hours_paid_by(funded: [FundedTime], funder: Text) -> Money {
+  funded.sum(part => if part.funder == funder { part.amount } else { 0 })
 }

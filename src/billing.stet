@@ -3,6 +3,7 @@ import json { Json }
 import ./account { Account }
 import ./calendar { Period }
 import ./center { Center }
+import ./claims { Claims, claimed_from, total_claimed }
 import ./family { Family }
 import ./funded_hours
 import ./money { Amount, Money }
@@ -16,9 +17,20 @@ pub data Statement is Json {
   accounts: List<Account>,  // one for each child, in the family's order
   total: Amount,
   parents_owe: Amount,
+  claims: Claims,
 }
 
 pub fn bill(center: Center, family: Family) -> Statement fails Refusal {
+  claim if succeeds {
+    result.parents_owe + total_claimed(result.claims) == result.total
+  }
+
+  claim if succeeds {
+    every funder: Text {
+      claimed_from(result.claims, funder) == result.accounts.sum(account => account.paid_by(funder))
+    }
+  }
+
   family.check()
   visits = family.children.map(child => price_bookings(center, child, family.period))
   check_size(visits)
@@ -35,6 +47,7 @@ pub fn bill(center: Center, family: Family) -> Statement fails Refusal {
     period: family.period,
     total: accounts.sum(account => account.charged().total()),
     parents_owe: accounts.sum(account => account.due.total()),
+    claims: claims.gather(accounts),
     accounts,
   }
 }

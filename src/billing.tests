@@ -1,6 +1,11 @@
 import ./center { AgePrice, Session }
 import ./family { Child }
+import ./grants { Grant }
 import ./samples { ada, ben, booked, family_of, grant, oak_street, span }
+
+fn claimed(statement: Statement) -> List<Text> {
+  statement.claims.map((funder, owed) => "{funder} {owed.amount}")
+}
 
 test "with no help, the parents owe the full price" {
   statement =
@@ -23,6 +28,23 @@ test "funded hours pay for care, and never for meals" {
   child = Child { ..ada(booked("day", [4, 5])), funded_hours: [grant("A", 10, 30)] }
   statement = bill(oak_street(), family_of([child]))
   expect statement.total == 136 and statement.parents_owe == 16
+}
+
+test "a funder gets one claim, for all of its schemes and children" {
+  state = Grant { ..grant("C", 1, 15), funder: "State" }
+  statement = bill(
+    oak_street(),
+    family_of([
+      Child {
+        ..ada(booked("day", [4])),
+        funded_hours: [grant("A", 3, 15), grant("B", 2, 15), state],
+      },
+      Child { ..ben(booked("day", [4])), funded_hours: [grant("A", 3, 15)] },
+    ]),
+  )
+  expect claimed(statement) == ["Council 54.00", "State 6.00"]
+  expect statement.claims["Council"].lines.map(line => "{line.child} {line.paid.care}")
+    == ["Ada 18.00", "Ada 12.00", "Ben 24.00"]
 }
 
 test "a scheme that's listed twice for one child is refused" {

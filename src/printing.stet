@@ -16,6 +16,10 @@ pub fn statement_text(statement: Statement) -> Text {
   }
 
   rows.push(total_row("Total bill", statement.total))
+  for funder, owed in statement.claims {
+    rows.push(total_row("  Claimed from {funder}", -owed.amount))
+  }
+
   rows.push(total_row("You owe", statement.parents_owe))
 
   title = "{statement.center}: statement for {statement.family}"

@@ -1,0 +1,68 @@
+// What to claim from each funder. A claim only has that funder's own lines, so it can be sent
+// without showing the rest of the family's bill.
+import json { Json }
+import time { Date }
+import ./account { Account, Costs, hours_paid_by }
+import ./calendar { Span }
+import ./money { Amount, Money }
+
+pub type Claim { pub readonly amount: Amount = 0, pub readonly lines: List<Line> = [] }
+  claim @amount == @lines.sum(line => line.paid.care + line.paid.meals)
+
+pub Claim is Json
+
+pub data Line { child: Text, basis: Basis, paid: Costs }
+
+pub type Basis = funded_hours(Hours)
+
+pub Basis is Json { tag = :member("kind") }
+
+pub data Hours { scheme: Text, date: Date, time: Span }
+
+// The key is the funder's name.
+pub type Claims = Map<Text, Claim>
+
+pub spec fn claimed_from(claims: Claims, funder: Text) -> Money {
+  if claims.get(funder) is some(found) { found.amount } else { 0 }
+}
+
+pub spec fn total_claimed(claims: Claims) -> Money { claims.values().sum(each => each.amount) }
+
+pub fn gather(accounts: [Account]) -> Claims {
+  claim total_claimed(result) == accounts.sum(account => account.paid_by_funders())
+  claim every funder: Text {
+    claimed_from(result, funder) == accounts.sum(account => account.paid_by(funder))
+  }
+
+  var claims = Claims()
+  for account in accounts { add_account(edit claims, account) }
+  claims
+}
+
+fn add_account(edit claims: Claims, account: Account) {
+  claim total_claimed(claims) == total_claimed(old claims) + account.paid_by_funders()
+  claim every funder: Text {
+    claimed_from(claims, funder) == claimed_from(old claims, funder) + account.paid_by(funder)
+  }
+
+  for at, part in account.funded {
+    invariant every funder: Text {
+      claimed_from(claims, funder)
+        == claimed_from(old claims, funder) + hours_paid_by(account.funded[..at], funder)
+    }
+
+    basis = Basis.funded_hours(Hours { scheme: part.scheme, date: part.date, time: part.time })
+    paid = Costs { care: part.amount, meals: 0 }
+    add_line(edit claims, part.funder, Line { child: account.child, basis, paid })
+  }
+}
+
+fn add_line(edit claims: Claims, funder: Text, take line: Line) {
+  edit found = claims.get_or_insert(funder, Claim {})
+  found.add(line)
+}
+
+fn Claim.add(edit self, take line: Line) {
+  @amount += line.paid.total()
+  @lines.push(line)
+}
