@@ -11,5 +11,6 @@
       "prices": [{ "from_months": 3, "price": 46 }, { "from_months": 24, "price": 38 }],
       "meals": 5
     }
-  }
+  },
+  "sibling_discounts": [10, 15]
 }

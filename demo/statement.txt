@@ -10,7 +10,8 @@ Ada                                                    Care  Meals   Total
     2027-01-04 09:00-15:00 Preschool (City Council)  -39.00         -39.00
     2027-01-05 09:00-15:00 Preschool (City Council)  -39.00         -39.00
     2027-01-07 09:00-12:00 Preschool (City Council)  -19.50         -19.50
-  Left for you                                        97.50  25.50  123.00
+  Sibling discount: 10% of 97.50                      -9.75          -9.75
+  Left for you                                        87.75  25.50  113.25
 
 Ben                                                    Care  Meals   Total
   2027-01-04 08:00-18:00 full day                     80.00   8.50   88.50
@@ -18,6 +19,8 @@ Ben                                                    Care  Meals   Total
   Full price                                         126.00  13.50  139.50
   Left for you                                       126.00  13.50  139.50
 
-Total bill                                                          360.00
+Full price                                                          360.00
+  Sibling discounts                                                  -9.75
+Total bill                                                          350.25
   Claimed from City Council                                         -97.50
-You owe                                                             262.50
+You owe                                                             252.75

@@ -1,34 +1,48 @@
 // One child's part of a bill. Only this module can change one, so it always balances.
 import json { Json }
 import ./funded_hours { FundedTime }
-import ./money { Amount, Money }
+import ./money { Amount, Money, Percent, percent_of }
 import ./visits { Visit }
 
 pub data Costs { care: Amount, meals: Amount }
 
 pub fn Costs.total(self) -> Amount { @care + @meals }
 
+// `fee` is what the child's care costs after funded hours, and `amount` is `percent` of that.
+pub data Discount { fee: Amount, percent: Percent, amount: Amount }
+
 pub type Account {
   pub readonly child: Text,
   pub readonly visits: List<Visit>,
   pub readonly funded: List<FundedTime>,
+  pub readonly discount: Discount,
   pub readonly due: Costs,  // what's left for the parents
 }
-  claim @visits.sum(visit => visit.care) == @funded.sum(part => part.amount) + @due.care
+  claim @visits.sum(visit => visit.care) == @funded.sum(part => part.amount) + @discount.fee
+  claim @discount.amount == percent_of(@discount.fee, @discount.percent)
+  claim @discount.fee == @discount.amount + @due.care
   claim @visits.sum(visit => visit.meals) == @due.meals
 
 pub Account is Json
 
-// Opens an account on which the parents owe all that the funded hours leave.
-pub fn Account.new(child: Str, take visits: List<Visit>, take funded: List<FundedTime>) -> Account {
+// What a child's care costs after funded hours. Sibling discounts go by this.
+pub fn fee_for(visits: [Visit], funded: [FundedTime]) -> Amount {
+  visits.sum(visit => visit.care) - funded.sum(part => part.amount)
+}
+
+// Opens an account on which the parents owe all that the funded hours and the discount leave.
+pub fn Account.new(
+  child: Str,
+  take visits: List<Visit>,
+  take funded: List<FundedTime>,
+  percent: Percent,
+) -> Account {
   proved require funded.sum(part => part.amount) <= visits.sum(visit => visit.care)
 
-  due = Costs {
-    care: visits.sum(visit => visit.care) - funded.sum(part => part.amount),
-    meals: visits.sum(visit => visit.meals),
-  }
-
-  Account { child, visits, funded, due }
+  fee = fee_for(visits, funded)
+  discount = Discount { fee, percent, amount: percent_of(fee, percent) }
+  due = Costs { care: fee - discount.amount, meals: visits.sum(visit => visit.meals) }
+  Account { child, visits, funded, discount, due }
 }
 
 // The price of the child's sessions, before any help.

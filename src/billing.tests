@@ -47,6 +47,20 @@ test "a funder gets one claim, for all of its schemes and children" {
     == ["Ada 18.00", "Ada 12.00", "Ben 24.00"]
 }
 
+test "the discount goes by the fees after funded hours, and leaves meals alone" {
+  center = Center { ..oak_street(), sibling_discounts: [10] }
+  children = [ada(booked("day", [4, 5, 6])), ben(booked("day", [4, 5]))]
+  unfunded = bill(center, family_of(children))
+  expect unfunded.accounts.map(account => "{account.discount.amount}") == ["0.00", "16.00"]
+
+  funded = bill(center, family_of([
+    Child { ..children[0], funded_hours: [grant("A", 6, 15)] },
+    children[1],
+  ]))
+  expect funded.accounts.map(account => "{account.discount.amount}") == ["9.00", "0.00"]
+  expect funded.total == 371 and claimed(funded) == ["Council 90.00"] and funded.parents_owe == 281
+}
+
 test "a scheme that's listed twice for one child is refused" {
   child = Child { ..ada([]), funded_hours: [grant("A", 6, 15), grant("A", 6, 15)] }
   expect bill(oak_street(), family_of([child])) fails :repeated_scheme("Ada", "A")

@@ -1,11 +1,12 @@
 // What a center sells, and its prices.
 import json { Json }
 import ./calendar { Span }
-import ./money { Amount }
+import ./money { Amount, Percent }
 
 pub data Center is Json {
   name: Text,
-  sessions: Map<Text, Session>,  // by the name that bookings use
+  sessions: Map<Text, Session>,           // by the name that bookings use
+  sibling_discounts: List<Percent> = [],  // for the second child, the third, and so on
 }
 
 pub data Session { time: Span, prices: Prices, meals: Amount = 0 }

@@ -1,10 +1,10 @@
 // Lays a statement out for a parent to read, so that each figure follows from the lines above it.
 import printf
 import unicode
-import ./account { Account, Costs }
+import ./account { Account, Costs, Discount }
 import ./billing { Statement }
 import ./funded_hours { FundedTime }
-import ./money { Money }
+import ./money { Money, Percent }
 
 type Row = List<Text>
 
@@ -15,6 +15,9 @@ pub fn statement_text(statement: Statement) -> Text {
     rows.push([])
   }
 
+  rows.push(total_row("Full price", statement.accounts.sum(account => account.charged().total())))
+  discounts = statement.accounts.sum(account => account.discount.amount)
+  if discounts > 0 { rows.push(total_row("  Sibling discounts", -discounts)) }
   rows.push(total_row("Total bill", statement.total))
   for funder, owed in statement.claims {
     rows.push(total_row("  Claimed from {funder}", -owed.amount))
@@ -36,6 +39,7 @@ fn account_rows(account: Account) -> List<Row> {
 
   rows.push(costs_row("  Full price", account.charged()))
   if not account.funded.is_empty() { rows.append(funded_rows(account.funded)) }
+  if account.discount.amount > 0 { rows.push(discount_row(account.discount)) }
   rows.push(costs_row("  Left for you", account.due))
   rows
 }
@@ -49,6 +53,13 @@ fn funded_rows(funded: [FundedTime]) -> List<Row> {
 
   rows
 }
+
+fn discount_row(discount: Discount) -> Row {
+  label = "  Sibling discount: {percentage(discount.percent)} of {figure(discount.fee)}"
+  deduction_row(label, Costs { care: discount.amount, meals: 0 })
+}
+
+fn percentage(percent: Percent) -> Text { "{percent.text().without_trailing_zeros()}%" }
 
 fn duration(minutes: Int) -> Text {
   if minutes % 60 == 0 { "{minutes / 60} h" } else { "{minutes / 60} h {minutes % 60} min" }
