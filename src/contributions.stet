@@ -1,0 +1,58 @@
+// The terms of a subsidy or an employer's contribution, and what they come to.
+import ./account { Costs }
+import ./family { Name }
+import ./money { Amount, Money, Percent, percent_of, share }
+
+pub type Source = subsidy | employer
+
+pub type Coverage = care | meals | care_and_meals
+
+// Pays `percent` of what's still owed, but no more than `up_to`. A fixed amount is `up_to` alone.
+pub data Contribution {
+  funder: Name,
+  percent: Percent? = none,
+  up_to: Amount? = none,  // for this bill, and all of the children together
+  covers: Coverage = :care,
+  child: Name? = none,  // none means every child
+} where percent is not none or up_to is not none, "needs a percent or an up_to"
+
+// Returns the part of what's owed for a child that the contribution may go toward.
+pub fn Contribution.eligible(self, child: Str, due: Costs) -> Costs {
+  if @child is some(named) and named != child { return Costs { care: 0, meals: 0 } }
+  match @covers {
+    :care => Costs { care: due.care, meals: 0 }
+    :meals => Costs { care: 0, meals: due.meals }
+    :care_and_meals => due
+  }
+}
+
+pub fn Contribution.amount(self, eligible: Amount) -> Amount {
+  claim result <= eligible
+  claim if @up_to is some(limit) { result <= limit }
+
+  uncapped = percent_of(eligible, @percent else 100)
+  if @up_to is some(limit) { min(uncapped, limit) } else { uncapped }
+}
+
+// Spreads an amount over the children in proportion to their costs, and then each child's part over
+// care and meals in the same way.
+pub fn spread(amount: Amount, costs: [Costs]) -> List<Costs> {
+  require 0 < amount <= costs.sum(each => each.care + each.meals)
+  claim result.size == costs.size
+  claim result.sum(part => part.care + part.meals) == amount
+  claim every i, part in result { part.care <= costs[i].care and part.meals <= costs[i].meals }
+
+  parts = amount.split_by_weights(costs.map(each => each.total().units))
+    else panic("the costs are at least the amount")
+  List.filled_by(costs.size, i => split(parts[i], costs[i]))
+}
+
+fn split(amount: Amount, costs: Costs) -> Costs {
+  require amount <= costs.total()
+  claim result.care + result.meals == amount
+  claim result.care <= costs.care and result.meals <= costs.meals
+
+  if amount == 0 { return Costs { care: 0, meals: 0 } }
+  meals = share(amount, costs.meals.units, costs.total().units)
+  Costs { care: amount - meals, meals }
+}
