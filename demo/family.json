@@ -29,5 +29,9 @@
         { "date": "2027-01-05", "session": "morning" }
       ]
     }
+  ],
+  "subsidies": [{ "funder": "State Childcare Fund", "percent": 40, "up_to": 100 }],
+  "employer_contributions": [
+    { "funder": "Acme", "up_to": 50, "covers": "care_and_meals", "child": "Ben" }
   ]
 }

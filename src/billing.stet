@@ -1,9 +1,10 @@
 // The library's entry point: builds a family's statement.
 import json { Json }
-import ./account { Account, fee_for }
+import ./account { Account, Payment, fee_for }
 import ./calendar { Period }
 import ./center { Center }
 import ./claims { Claims, claimed_from, total_claimed }
+import ./contributions { Contribution, Source }
 import ./family { Child, Family }
 import ./funded_hours
 import ./money { Amount, Money }
@@ -19,6 +20,16 @@ pub data Statement is Json {
   total: Amount,            // the full price, less sibling discounts
   parents_owe: Amount,
   claims: Claims,
+}
+
+// The payers' parts make up the bill, and each claim is what the accounts say that its funder pays.
+spec fn is_balanced(statement: Statement) -> Bool {
+  accounts = statement.accounts
+  statement.total == accounts.sum(account => account.billed())
+    and statement.parents_owe + total_claimed(statement.claims) == statement.total
+    and every funder: Text {
+      claimed_from(statement.claims, funder) == accounts.sum(account => account.paid_by(funder))
+    }
 }
 
 // Each child has an account, whose funded hours keep the rules of that child's own grants.
@@ -37,22 +48,35 @@ spec fn highest_fee_is_undiscounted(accounts: [Account]) -> Bool {
   }
 }
 
-pub fn bill(center: Center, family: Family) -> Statement fails Refusal {
-  claim if succeeds {
-    result.parents_owe + total_claimed(result.claims) == result.total
-  }
-
-  claim if succeeds {
-    every funder: Text {
-      claimed_from(result.claims, funder) == result.accounts.sum(account => account.paid_by(funder))
+spec fn meals_are_only_paid_where_allowed(accounts: [Account], family: Family) -> Bool {
+  every account in accounts {
+    every payment in account.payments {
+      (family.subsidies.has(payment.terms) or family.employer_contributions.has(payment.terms))
+        and (payment.paid.meals == 0 or payment.terms.covers != :care)
     }
   }
+}
 
-  claim if succeeds { highest_fee_is_undiscounted(result.accounts) }
+pub fn bill(center: Center, family: Family) -> Statement fails Refusal {
+  claim if succeeds { is_balanced(result) }
   claim if succeeds { hours_keep_the_rules(result.accounts, family.children) }
+  claim if succeeds { highest_fee_is_undiscounted(result.accounts) }
+  claim if succeeds { meals_are_only_paid_where_allowed(result.accounts, family) }
 
   family.check()
-  accounts = open_accounts(center, family)
+  var accounts = open_accounts(center, family)
+  contribute_all(edit accounts, :subsidy, family.subsidies)
+  contribute_all(edit accounts, :employer, family.employer_contributions)
+  add_up(center, family, accounts)
+}
+
+fn add_up(center: Center, family: Family, take accounts: List<Account>) -> Statement {
+  claim result.accounts == old accounts
+  claim is_balanced(result)
+
+  prove every account in accounts {
+    account.due.care + account.due.meals + account.paid_by_funders() == account.billed()
+  }
 
   Statement {
     center: center.name,
@@ -69,6 +93,9 @@ pub fn bill(center: Center, family: Family) -> Statement fails Refusal {
 fn open_accounts(center: Center, family: Family) -> List<Account> {
   claim if succeeds { highest_fee_is_undiscounted(result) }
   claim if succeeds { hours_keep_the_rules(result, family.children) }
+  claim if succeeds {
+    every account in result { account.payments.is_empty() }
+  }
 
   children = family.children
   visits = children.map(child => price_bookings(center, child, family.period))
@@ -86,6 +113,46 @@ fn open_accounts(center: Center, family: Family) -> List<Account> {
     children.size,
     i => Account.new(children[i].name, visits[i], funded[i], percents[i]),
   )
+}
+
+// The accounts are as they were, apart from new payments on these terms.
+spec fn only_paid_into(accounts: [Account], before: [Account], terms: [Contribution]) -> Bool {
+  accounts.size == before.size and every i, account in accounts {
+    account.child == before[i].child
+      and account.visits == before[i].visits
+      and account.funded == before[i].funded
+      and account.discount == before[i].discount
+      and every payment in account.payments {
+        before[i].payments.has(payment) or terms.has(payment.terms)
+      }
+  }
+}
+
+fn contribute_all(edit accounts: List<Account>, source: Source, all_terms: [Contribution]) {
+  claim only_paid_into(accounts, old accounts, all_terms)
+
+  for terms in all_terms {
+    invariant only_paid_into(accounts, old accounts, all_terms)
+
+    contribute(edit accounts, source, terms)
+  }
+}
+
+fn contribute(edit accounts: List<Account>, source: Source, terms: Contribution) {
+  claim only_paid_into(accounts, old accounts, [terms])
+
+  costs = accounts.map(account => terms.eligible(account.child, account.due))
+  eligible = costs.sum(each => each.care + each.meals)
+  amount = terms.amount(eligible)
+  if amount == 0 { return }
+
+  parts = contributions.spread(amount, costs)
+  for i, paid in parts {
+    invariant only_paid_into(accounts, old accounts, [terms])
+    invariant every later in i..accounts.size { accounts[later].due == (old accounts)[later].due }
+
+    if paid.total() > 0 { accounts[i].pay(Payment { source, terms, eligible, paid }) }
+  }
 }
 
 // Every amount on a statement is a part of the full price, so if that fits in a Money, they all do.

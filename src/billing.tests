@@ -61,6 +61,45 @@ test "the discount goes by the fees after funded hours, and leaves meals alone" 
   expect funded.total == 371 and claimed(funded) == ["Council 90.00"] and funded.parents_owe == 281
 }
 
+test "discounts come before subsidies, and subsidies before employers" {
+  center = Center { ..oak_street(), sibling_discounts: [10] }
+  statement = bill(center, Family {
+    ..family_of([ada(booked("day", [4])), ben(booked("day", [4]))]),
+    employer_contributions: [Contribution { funder: "Acme", up_to: 20 }],
+    subsidies: [Contribution { funder: "State", percent: 50 }],
+  })
+
+  expect claimed(statement) == ["State 67.00", "Acme 20.00"]
+  expect statement.total == 150 and statement.parents_owe == 63
+}
+
+test "more help than the bill leaves only the meals that nobody covers" {
+  generous = Contribution { funder: "State", up_to: 1000 }
+  statement = bill(oak_street(), Family {
+    ..family_of([ada(booked("day", [4])), ben(booked("day", [4]))]),
+    subsidies: [generous, Contribution { ..generous, funder: "Charity" }],
+    employer_contributions: [
+      Contribution { ..generous, funder: "Acme", covers: :care_and_meals, child: "Ben" },
+    ],
+  })
+
+  expect claimed(statement) == ["State 140.00", "Acme 8.00"]
+  expect statement.parents_owe == 8
+}
+
+test "a contribution for a child who isn't in the family is refused" {
+  stray = Contribution { funder: "Acme", up_to: 20, child: "Ben" }
+  expect bill(oak_street(), Family {
+    ..family_of([ada([])]),
+    subsidies: [stray],
+  }) fails :unknown_child("Acme", "Ben")
+
+  expect bill(oak_street(), Family {
+    ..family_of([ada([])]),
+    employer_contributions: [stray],
+  }) fails :unknown_child("Acme", "Ben")
+}
+
 test "a scheme that's listed twice for one child is refused" {
   child = Child { ..ada([]), funded_hours: [grant("A", 6, 15), grant("A", 6, 15)] }
   expect bill(oak_street(), family_of([child])) fails :repeated_scheme("Ada", "A")

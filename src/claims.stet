@@ -2,7 +2,7 @@
 // without showing the rest of the family's bill.
 import json { Json }
 import time { Date }
-import ./account { Account, Costs, hours_paid_by }
+import ./account { Account, Costs, contributed_by, hours_paid_by }
 import ./calendar { Span }
 import ./money { Amount, Money }
 
@@ -13,7 +13,7 @@ pub Claim is Json
 
 pub data Line { child: Text, basis: Basis, paid: Costs }
 
-pub type Basis = funded_hours(Hours)
+pub type Basis = funded_hours(Hours) | subsidy | employer
 
 pub Basis is Json { tag = :member("kind") }
 
@@ -54,6 +54,25 @@ fn add_account(edit claims: Claims, account: Account) {
     basis = Basis.funded_hours(Hours { scheme: part.scheme, date: part.date, time: part.time })
     paid = Costs { care: part.amount, meals: 0 }
     add_line(edit claims, part.funder, Line { child: account.child, basis, paid })
+  }
+
+  spec with_hours = claims
+  for at, payment in account.payments {
+    invariant every funder: Text {
+      claimed_from(claims, funder)
+        == claimed_from(with_hours, funder) + contributed_by(account.payments[..at], funder)
+    }
+
+    basis: Basis = match payment.source {
+      :subsidy => :subsidy
+      :employer => :employer
+    }
+
+    add_line(edit claims, payment.terms.funder, Line {
+      child: account.child,
+      basis,
+      paid: payment.paid,
+    })
   }
 }
 

@@ -2,12 +2,19 @@
 import json { Json }
 import time { Date }
 import ./calendar { Period }
+import ./contributions { Contribution }
 import ./grants { Grant }
 import ./refusal { Refusal }
 
 pub type Name = Text where not it.is_blank(), "can't be blank"
 
-pub data Family is Json { name: Name, period: Period, children: List<Child> }
+pub data Family is Json {
+  name: Name,
+  period: Period,
+  children: List<Child>,
+  subsidies: List<Contribution> = [],               // in the order that they pay
+  employer_contributions: List<Contribution> = [],  // these pay after the subsidies
+}
 
 pub data Child {
   name: Name,
@@ -28,6 +35,12 @@ pub fn Family.check(self) {
     // A scheme that's listed twice would get twice its limits.
     if first_repeat(child.funded_hours.map(grant => grant.scheme)) is some(scheme) {
       fail Refusal.repeated_scheme(child.name, scheme)
+    }
+  }
+
+  for contribution in @subsidies + @employer_contributions {
+    if contribution.child is some(name) and not @children.any(child => child.name == name) {
+      fail Refusal.unknown_child(contribution.funder, name)
     }
   }
 }

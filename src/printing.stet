@@ -1,7 +1,7 @@
 // Lays a statement out for a parent to read, so that each figure follows from the lines above it.
 import printf
 import unicode
-import ./account { Account, Costs, Discount }
+import ./account { Account, Costs, Discount, Payment }
 import ./billing { Statement }
 import ./funded_hours { FundedTime }
 import ./money { Money, Percent }
@@ -40,6 +40,7 @@ fn account_rows(account: Account) -> List<Row> {
   rows.push(costs_row("  Full price", account.charged()))
   if not account.funded.is_empty() { rows.append(funded_rows(account.funded)) }
   if account.discount.amount > 0 { rows.push(discount_row(account.discount)) }
+  for payment in account.payments { rows.append(payment_rows(payment)) }
   rows.push(costs_row("  Left for you", account.due))
   rows
 }
@@ -57,6 +58,26 @@ fn funded_rows(funded: [FundedTime]) -> List<Row> {
 fn discount_row(discount: Discount) -> Row {
   label = "  Sibling discount: {percentage(discount.percent)} of {figure(discount.fee)}"
   deduction_row(label, Costs { care: discount.amount, meals: 0 })
+}
+
+fn payment_rows(payment: Payment) -> List<Row> {
+  terms = payment.terms
+  source = match payment.source {
+    :subsidy => "Subsidy"
+    :employer => "Employer"
+  }
+
+  [deduction_row("  {source}: {terms.funder}", payment.paid), ["    {payment_rule(payment)}"]]
+}
+
+// As in "share of 80.00: 40% of 250.00, up to 80.00".
+fn payment_rule(payment: Payment) -> Text {
+  terms = payment.terms
+  amount = terms.amount(payment.eligible)
+  var rule = if payment.paid.total() < amount { "share of {figure(amount)}: " } else { "" }
+  rule.add("{percentage(terms.percent else 100)} of {figure(payment.eligible)}")
+  if terms.up_to is some(limit) { rule.add(", up to {figure(limit)}") }
+  rule
 }
 
 fn percentage(percent: Percent) -> Text { "{percent.text().without_trailing_zeros()}%" }

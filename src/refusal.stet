@@ -5,6 +5,7 @@ pub type Refusal =
   | bad_booking(child: Text, booking: Booking, fault: BookingFault)
   | repeated_child(Text)
   | repeated_scheme(child: Text, scheme: Text)
+  | unknown_child(funder: Text, child: Text)
   | too_large
 
 pub table BookingFault | message: Str {
@@ -22,6 +23,7 @@ pub Refusal is Shown {
         "can't bill {child} for \"{booking.session}\" on {booking.date}: {fault.message}"
       :repeated_child(child) => "two children are named {child}"
       :repeated_scheme(child, scheme) => "{child} has the scheme \"{scheme}\" twice"
+      :unknown_child(funder, child) => "{funder} pays for {child}, who isn't in the family"
       :too_large => "the bill is too large to add up"
     }
   }
