@@ -1,11 +1,12 @@
 // The library's entry point: builds a family's statement.
 import json { Json }
 import ./account { Account, Payment, fee_for }
-import ./calendar { Period }
+import ./calendar { Period, week_of }
+import ./carryover { Carryover }
 import ./center { Center }
 import ./claims { Claims, claimed_from, total_claimed }
 import ./contributions { Contribution, Source }
-import ./family { Child, Family }
+import ./family { Family }
 import ./funded_hours
 import ./money { Amount, Money }
 import ./refusal { Refusal }
@@ -20,6 +21,7 @@ pub data Statement is Json {
   total: Amount,            // the full price, less sibling discounts
   parents_owe: Amount,
   claims: Claims,
+  carryover: List<Carryover>,
 }
 
 // The payers' parts make up the bill, and each claim is what the accounts say that its funder pays.
@@ -33,11 +35,16 @@ spec fn is_balanced(statement: Statement) -> Bool {
 }
 
 // Each child has an account, whose funded hours keep the rules of that child's own grants.
-spec fn hours_keep_the_rules(accounts: [Account], children: [Child]) -> Bool {
+spec fn hours_keep_the_rules(accounts: [Account], family: Family) -> Bool {
+  children = family.children
   accounts.size == children.size and every i, account in accounts {
     account.child == children[i].name
       and funded_hours.nothing_funded_twice(account.funded)
-      and funded_hours.within_limits(account.funded, children[i].funded_hours)
+      and funded_hours.within_limits(
+        account.funded,
+        children[i].funded_hours,
+        week_of(family.period.first),
+      )
       and funded_hours.all_eligible(account.funded, children[i].funded_hours, account.visits)
   }
 }
@@ -59,7 +66,7 @@ spec fn meals_are_only_paid_where_allowed(accounts: [Account], family: Family) -
 
 pub fn bill(center: Center, family: Family) -> Statement fails Refusal {
   claim if succeeds { is_balanced(result) }
-  claim if succeeds { hours_keep_the_rules(result.accounts, family.children) }
+  claim if succeeds { hours_keep_the_rules(result.accounts, family) }
   claim if succeeds { highest_fee_is_undiscounted(result.accounts) }
   claim if succeeds { meals_are_only_paid_where_allowed(result.accounts, family) }
 
@@ -85,6 +92,7 @@ fn add_up(center: Center, family: Family, take accounts: List<Account>) -> State
     total: accounts.sum(account => account.charged().total() - account.discount.amount),
     parents_owe: accounts.sum(account => account.due.total()),
     claims: claims.gather(accounts),
+    carryover: carryover.for_next_bill(family, accounts),
     accounts,
   }
 }
@@ -92,7 +100,7 @@ fn add_up(center: Center, family: Family, take accounts: List<Account>) -> State
 // Prices the sessions, places the funded hours and applies the sibling discounts.
 fn open_accounts(center: Center, family: Family) -> List<Account> {
   claim if succeeds { highest_fee_is_undiscounted(result) }
-  claim if succeeds { hours_keep_the_rules(result, family.children) }
+  claim if succeeds { hours_keep_the_rules(result, family) }
   claim if succeeds {
     every account in result { account.payments.is_empty() }
   }
@@ -101,8 +109,10 @@ fn open_accounts(center: Center, family: Family) -> List<Account> {
   visits = children.map(child => price_bookings(center, child, family.period))
   check_size(visits)
 
-  funded =
-    List.filled_by(children.size, i => funded_hours.place(children[i].funded_hours, visits[i]))
+  funded = List.filled_by(
+    children.size,
+    i => funded_hours.place(children[i].funded_hours, visits[i], family.period.first_week()),
+  )
   fees = List.filled_by(children.size, i => Sibling {
     fee: fee_for(visits[i], funded[i]),
     born: children[i].born,

@@ -1,7 +1,7 @@
 import ./center { AgePrice, Session }
 import ./family { Child }
 import ./grants { Grant }
-import ./samples { ada, ben, booked, family_of, grant, oak_street, span }
+import ./samples { ada, ben, booked, family_of, grant, january, oak_street, span }
 
 fn claimed(statement: Statement) -> List<Text> {
   statement.claims.map((funder, owed) => "{funder} {owed.amount}")
@@ -98,6 +98,35 @@ test "a contribution for a child who isn't in the family is refused" {
     ..family_of([ada([])]),
     employer_contributions: [stray],
   }) fails :unknown_child("Acme", "Ben")
+}
+
+// Bills Ada for every day from `first` to `last` of January, with 6 hours a day and 15 a week.
+fn bill_days(first: Int, last: Int, minutes_used: Size?) -> Statement {
+  child = Child {
+    ..ada(booked("day", List.filled_by(last - first + 1, i => first + i))),
+    funded_hours: [Grant { ..grant("A", 6, 15), minutes_used }],
+  }
+
+  bill(oak_street(), Family {
+    ..family_of([child]),
+    period: Period { first: january(first), last: january(last) },
+  })
+}
+
+test "a week that's split between three bills is funded as it would be on one" {
+  first_end = each(4..9)
+  second_end = each(first_end + 1..10)
+  first = bill_days(4, first_end, none)
+  second = bill_days(first_end + 1, second_end, first.carryover[0].minutes_used)
+  third = bill_days(second_end + 1, 17, second.carryover[0].minutes_used)
+  expect [first, second, third].flat_map(part => part.accounts[0].funded)
+    == bill_days(4, 17, none).accounts[0].funded
+  expect third.carryover.is_empty()
+}
+
+test "minutes_used has to fit the day that the bill starts on" {
+  expect bill_days(5, 10, none) fails :needs_minutes_used("Ada", "A")
+  expect bill_days(4, 10, 60) fails :stale_minutes_used("Ada", "A")
 }
 
 test "a scheme that's listed twice for one child is refused" {

@@ -42,6 +42,8 @@ pub data Period { first: Date, last: Date } where first <= last, "ends before it
 
 pub fn Period.has(self, date: Date) -> Bool { @first <= date <= @last }
 
+pub fn Period.first_week(self) -> Int { week_of(@first) }
+
 pub type Weekday = monday | tuesday | wednesday | thursday | friday | saturday | sunday
 
 pub fn weekday_of(date: Date) -> Weekday { Weekday.all[date.weekday() - 1] }

@@ -1,7 +1,7 @@
 // What a family has booked for the period of one bill.
 import json { Json }
 import time { Date }
-import ./calendar { Period }
+import ./calendar { Period, weekday_of }
 import ./contributions { Contribution }
 import ./grants { Grant }
 import ./refusal { Refusal }
@@ -35,6 +35,16 @@ pub fn Family.check(self) {
     // A scheme that's listed twice would get twice its limits.
     if first_repeat(child.funded_hours.map(grant => grant.scheme)) is some(scheme) {
       fail Refusal.repeated_scheme(child.name, scheme)
+    }
+
+    for grant in child.funded_hours {
+      if weekday_of(@period.first) == :monday {
+        if (grant.minutes_used else 0) > 0 {
+          fail Refusal.stale_minutes_used(child.name, grant.scheme)
+        }
+      } else if grant.minutes_used is none {
+        fail Refusal.needs_minutes_used(child.name, grant.scheme)
+      }
     }
   }
 

@@ -25,10 +25,13 @@ pub spec fn nothing_funded_twice(funded: [FundedTime]) -> Bool {
   }
 }
 
-pub spec fn within_limits(funded: [FundedTime], grants: [Grant]) -> Bool {
+pub spec fn within_limits(funded: [FundedTime], grants: [Grant], first_week: Int) -> Bool {
   every index, grant in grants {
     (every date: Date { minutes_on(funded, index, date) <= grant.daily_minutes })
-      and (every week: Int { minutes_in_week(funded, index, week) <= grant.weekly_minutes })
+      and (every week: Int {
+        minutes_in_week(funded, index, week)
+          <= max(0, grant.weekly_minutes - grant.used_before(first_week, week))
+      })
   }
 }
 
@@ -72,6 +75,7 @@ spec fn all_end_by(funded: [FundedTime], date: Date, minute: Minute) -> Bool {
 
 // The time that's funded so far, with each grant's running totals.
 type Placement {
+  first_week: Int,
   funded: List<FundedTime> = [],
   minutes_by_day: Map<(Int, Date), Int> = Map(),
   minutes_by_week: Map<(Int, Int), Int> = Map(),
@@ -87,17 +91,18 @@ type Placement {
 // Who pays for the time from some minute until `end`. With no grant, it's left unfunded.
 data Stretch { grant: Size?, end: Minute }
 
-// Returns the funded time, earliest first.
-pub fn place(grants: [Grant], visits: [Visit]) -> List<FundedTime> {
+// Returns the funded time, earliest first, for a bill that starts in `first_week`.
+pub fn place(grants: [Grant], visits: [Visit], first_week: Int) -> List<FundedTime> {
   proved require in_order(visits)
   claim nothing_funded_twice(result)
-  claim within_limits(result, grants)
+  claim within_limits(result, grants, first_week)
   claim all_eligible(result, grants, visits)
   claim result.sum(part => part.amount) <= visits.sum(visit => visit.care)
 
-  var placement = Placement {}
+  var placement = Placement { first_week }
   for at, visit in visits {
-    invariant within_limits(placement.funded, grants)
+    invariant placement.first_week == first_week
+    invariant within_limits(placement.funded, grants, first_week)
     invariant all_eligible(placement.funded, grants, visits)
     invariant every i in at..visits.size {
       all_end_by(placement.funded, visits[i].date, visits[i].time.start)
@@ -112,17 +117,17 @@ pub fn place(grants: [Grant], visits: [Visit]) -> List<FundedTime> {
 }
 
 fn Placement.fund_visit(edit self, grants: [Grant], visit: Visit) {
-  proved require within_limits(@funded, grants)
+  proved require within_limits(@funded, grants, @first_week)
   proved require all_end_by(@funded, visit.date, visit.time.start)
   spec before = old @funded
-  claim within_limits(@funded, grants)
+  claim within_limits(@funded, grants, @first_week)
   claim every part in @funded { before.has(part) or is_eligible(part, grants, visit) }
   claim @funded.sum(part => part.amount) <= before.sum(part => part.amount) + visit.care
 
   var start = visit.time.start
   while start < visit.time.end {
     invariant visit.time.start <= start <= visit.time.end
-    invariant within_limits(@funded, grants)
+    invariant within_limits(@funded, grants, @first_week)
     invariant all_end_by(@funded, visit.date, start)
     invariant every part in @funded { before.has(part) or is_eligible(part, grants, visit) }
     invariant @funded.sum(part => part.amount)
@@ -165,7 +170,8 @@ fn Placement.next_stretch(self, grants: [Grant], visit: Visit, start: Minute) ->
 
 fn Placement.minutes_left(self, index: Int, grant: Grant, date: Date) -> Int {
   today = @minutes_by_day.get((index, date)) else 0
-  this_week = @minutes_by_week.get((index, week_of(date))) else 0
+  week = week_of(date)
+  this_week = grant.used_before(@first_week, week) + (@minutes_by_week.get((index, week)) else 0)
   min(grant.daily_minutes - today, grant.weekly_minutes - this_week)
 }
 

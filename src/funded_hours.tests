@@ -5,8 +5,11 @@ import ./visits { price_bookings }
 
 // Lists Ada's funded time, each by its scheme, day of January, time and amount.
 fn placed(grants: [Grant], bookings: List<Booking>) -> List<Text> {
-  place(grants, price_bookings(oak_street(), ada(bookings), all_january()))
-    .map(funded => "{funded.scheme} {funded.date.day} {funded.time} {funded.amount}")
+  place(
+    grants,
+    price_bookings(oak_street(), ada(bookings), all_january()),
+    all_january().first_week(),
+  ).map(funded => "{funded.scheme} {funded.date.day} {funded.time} {funded.amount}")
 }
 
 test "hours stop at the daily and weekly limits, and start again on Monday" {
@@ -16,6 +19,13 @@ test "hours stop at the daily and weekly limits, and start again on Monday" {
     "A 7 08:00-11:00 18.00",
     "A 11 08:00-14:00 36.00",
   ]
+}
+
+test "what an earlier bill used only counts in the first week" {
+  expect placed([Grant { ..grant("A", 6, 15), minutes_used: 14 * 60 }], booked("day", [1, 2, 4]))
+    == ["A 1 08:00-09:00 6.00", "A 4 08:00-14:00 36.00"]
+  expect placed([Grant { ..grant("A", 6, 15), minutes_used: 16 * 60 }], booked("day", [1]))
+    .is_empty()
 }
 
 test "two sessions on one day share the daily limit" {
@@ -62,6 +72,7 @@ test "the parts of a fully funded visit add up to its price" {
     meals: 0,
   }
 
-  funded = place([grant("A", 1, 1), grant("B", 1, 1), grant("C", 1, 1)], [visit])
+  funded =
+    place([grant("A", 1, 1), grant("B", 1, 1), grant("C", 1, 1)], [visit], week_of(visit.date))
   expect funded.map(part => "{part.amount}") == ["3.33", "3.34", "3.33"]
 }

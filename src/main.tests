@@ -41,6 +41,14 @@ test "--json prints the same statement" with scenarios {
   })
 }
 
+test "a bill that ends midweek says what to carry over" with scenarios {
+  with_demo(() => {
+    expect run_edited("2027-01-10", "2027-01-07").stdout
+      == text_of(demo_statement).replace("2027-01-10", "2027-01-07")
+        + "\nFunded hours used so far in this bill's last week\n  Ada, Preschool: 15 h\n"
+  })
+}
+
 test "a mistake in the input is named, and nothing is billed" with scenarios {
   with_demo(() => {
     expect run_edited(`"Ben"`, `"Ada"`) == refused("two children are named Ada")

@@ -3,6 +3,7 @@ import printf
 import unicode
 import ./account { Account, Costs, Discount, Payment }
 import ./billing { Statement }
+import ./carryover { Carryover }
 import ./funded_hours { FundedTime }
 import ./money { Money, Percent }
 
@@ -24,6 +25,7 @@ pub fn statement_text(statement: Statement) -> Text {
   }
 
   rows.push(total_row("You owe", statement.parents_owe))
+  if not statement.carryover.is_empty() { rows.append(carryover_rows(statement.carryover)) }
 
   title = "{statement.center}: statement for {statement.family}"
   dates = "{statement.period.first} to {statement.period.last}"
@@ -81,6 +83,15 @@ fn payment_rule(payment: Payment) -> Text {
 }
 
 fn percentage(percent: Percent) -> Text { "{percent.text().without_trailing_zeros()}%" }
+
+fn carryover_rows(carryover: [Carryover]) -> List<Row> {
+  var rows: List<Row> = [[], ["Funded hours used so far in this bill's last week"]]
+  for each in carryover {
+    rows.push(["  {each.child}, {each.scheme}: {duration(each.minutes_used)}"])
+  }
+
+  rows
+}
 
 fn duration(minutes: Int) -> Text {
   if minutes % 60 == 0 { "{minutes / 60} h" } else { "{minutes / 60} h {minutes % 60} min" }

@@ -5,6 +5,8 @@ pub type Refusal =
   | bad_booking(child: Text, booking: Booking, fault: BookingFault)
   | repeated_child(Text)
   | repeated_scheme(child: Text, scheme: Text)
+  | needs_minutes_used(child: Text, scheme: Text)
+  | stale_minutes_used(child: Text, scheme: Text)
   | unknown_child(funder: Text, child: Text)
   | too_large
 
@@ -23,6 +25,10 @@ pub Refusal is Shown {
         "can't bill {child} for \"{booking.session}\" on {booking.date}: {fault.message}"
       :repeated_child(child) => "two children are named {child}"
       :repeated_scheme(child, scheme) => "{child} has the scheme \"{scheme}\" twice"
+      :needs_minutes_used(child, scheme) =>
+        "the bill starts after a Monday, so {child}'s \"{scheme}\" needs minutes_used"
+      :stale_minutes_used(child, scheme) =>
+        "the bill starts on a Monday, so {child}'s \"{scheme}\" can't have minutes_used"
       :unknown_child(funder, child) => "{funder} pays for {child}, who isn't in the family"
       :too_large => "the bill is too large to add up"
     }

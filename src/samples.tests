@@ -64,5 +64,6 @@ pub fn grant(scheme: Str, daily_hours: u8, weekly_hours: u8) -> Grant {
     funder: "Council",
     daily_minutes: 60 * Int(daily_hours),
     weekly_minutes: 60 * Int(weekly_hours),
+    minutes_used: 0,
   }
 }
