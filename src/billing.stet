@@ -11,7 +11,7 @@ import ./funded_hours
 import ./money { Amount, Money }
 import ./refusal { Refusal }
 import ./siblings { Sibling }
-import ./visits { Visit, price_bookings }
+import ./visits { Visit, match_bookings, price_bookings }
 
 pub data Statement is Json {
   center: Text,
@@ -34,12 +34,18 @@ spec fn is_balanced(statement: Statement) -> Bool {
     }
 }
 
-// Each child has an account, whose funded hours keep the rules of that child's own grants.
+// Each child has an account, which charges for what they booked.
+spec fn charges_match_bookings(accounts: [Account], center: Center, family: Family) -> Bool {
+  accounts.size == family.children.size and every i, child in family.children {
+    accounts[i].child == child.name and match_bookings(accounts[i].visits, center, child)
+  }
+}
+
+// Each child's funded hours keep the rules of that child's own grants.
 spec fn hours_keep_the_rules(accounts: [Account], family: Family) -> Bool {
   children = family.children
   accounts.size == children.size and every i, account in accounts {
-    account.child == children[i].name
-      and funded_hours.nothing_funded_twice(account.funded)
+    funded_hours.nothing_funded_twice(account.funded)
       and funded_hours.within_limits(
         account.funded,
         children[i].funded_hours,
@@ -66,6 +72,7 @@ spec fn meals_are_only_paid_where_allowed(accounts: [Account], family: Family) -
 
 pub fn bill(center: Center, family: Family) -> Statement fails Refusal {
   claim if succeeds { is_balanced(result) }
+  claim if succeeds { charges_match_bookings(result.accounts, center, family) }
   claim if succeeds { hours_keep_the_rules(result.accounts, family) }
   claim if succeeds { highest_fee_is_undiscounted(result.accounts) }
   claim if succeeds { meals_are_only_paid_where_allowed(result.accounts, family) }
@@ -100,6 +107,7 @@ fn add_up(center: Center, family: Family, take accounts: List<Account>) -> State
 // Prices the sessions, places the funded hours and applies the sibling discounts.
 fn open_accounts(center: Center, family: Family) -> List<Account> {
   claim if succeeds { highest_fee_is_undiscounted(result) }
+  claim if succeeds { charges_match_bookings(result, center, family) }
   claim if succeeds { hours_keep_the_rules(result, family) }
   claim if succeeds {
     every account in result { account.payments.is_empty() }

@@ -25,9 +25,26 @@ pub spec fn in_order(visits: [Visit]) -> Bool {
   }
 }
 
+// The child booked the visit, and it has the center's time and prices for their age on that day.
+pub spec fn is_as_booked(visit: Visit, center: Center, child: Child) -> Bool {
+  session = center.sessions.get(visit.session) else return false
+  child.bookings.any(booking => booking.date == visit.date and booking.session == visit.session)
+    and visit.age_months == child.born.months_until(visit.date)
+    and visit.time == session.time
+    and session.price_at(visit.age_months) == visit.care
+    and visit.meals == session.meals
+}
+
+// Each booking has one visit, and no two visits overlap.
+pub spec fn match_bookings(visits: [Visit], center: Center, child: Child) -> Bool {
+  visits.size == child.bookings.size
+    and in_order(visits)
+    and every visit in visits { is_as_booked(visit, center, child) }
+}
+
 // Returns a visit for each booking, earliest first.
 pub fn price_bookings(center: Center, child: Child, period: Period) -> List<Visit> {
-  claim if succeeds { result.size == child.bookings.size and in_order(result) }
+  claim if succeeds { match_bookings(result, center, child) }
 
   var visits = child.bookings.map(booking => {
     price_booking(center, child.born, period, booking) catch fault {
