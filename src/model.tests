@@ -1,0 +1,167 @@
+// Compares `bill` with a slow, plain model, which goes a minute and a cent at a time and calls none
+// of the library's functions.
+import random
+import time { Date }
+import ./billing { Statement, bill }
+import ./center { Center }
+import ./contributions { Contribution }
+import ./family { Child, Family }
+import ./grants { Grant }
+import ./random_families { any_center, any_family }
+
+data FundedMinute { scheme: Text, date: Date, minute: Int }
+
+// All amounts are in cents.
+data Tab { minutes: List<FundedMinute> = [], care: Int = 0, meals: Int = 0 }
+
+data Outcome {
+  tabs: List<Tab> = [],
+  total: Int = 0,
+  claims: Map<(Text, Text, Text), Int> = Map(),  // by funder, child, and what was paid for
+}
+
+fn Outcome.note(edit self, funder: Text, child: Text, item: Text, cents: Int) {
+  if cents > 0 { @claims.get_or_insert((funder, child, item), 0) += cents }
+}
+
+fn rounded(cents: Int, part: Int, whole: Int) -> Int { (2 * cents * part + whole) / (2 * whole) }
+
+fn age_on(born: Date, date: Date) -> Int {
+  12 * (date.year - born.year) + date.month - born.month - (if date.day < born.day { 1 } else { 0 })
+}
+
+fn covers(grant: Grant, age: Int, date: Date, minute: Int) -> Bool {
+  grant.time.start <= minute < grant.time.end
+    and grant.from_months <= age < (grant.under_months else 9999)
+    and (grant.weekdays?.any(day => Int(day) + 1 == date.weekday()) else true)
+    and (grant.terms?.any(term => term.first <= date <= term.last) else true)
+}
+
+fn attend(edit outcome: Outcome, center: Center, family: Family, child: Child) -> Tab {
+  var tab = Tab {}
+  var used_this_week = child.funded_hours.map(grant => Int(grant.minutes_used else 0))
+  for date in family.period.first.through(family.period.last) {
+    if date.weekday() == 1 { used_this_week = child.funded_hours.map(_ => 0) }
+    var used_today = child.funded_hours.map(_ => 0)
+    age = age_on(child.born, date)
+    sessions = child.bookings
+      .filter(booking => booking.date == date)
+      .map(booking => center.sessions[booking.session])
+    for session in sessions.sorted_by(each => each.time.start) {
+      var price = 0
+      for band in session.prices.sorted_by(each => each.from_months) {
+        if band.from_months <= age { price = band.price.units }
+      }
+
+      tab.care += price
+      tab.meals += session.meals.units
+      outcome.total += price + session.meals.units
+      length = session.time.end - session.time.start
+      for passed in 0..length {
+        minute = session.time.start + passed
+        for i, grant in child.funded_hours {
+          has_time =
+            used_today[i] < grant.daily_minutes and used_this_week[i] < grant.weekly_minutes
+          if not (has_time and covers(grant, age, date, minute)) { continue }
+          used_today[i] += 1
+          used_this_week[i] += 1
+          cents = rounded(price, passed + 1, length) - rounded(price, passed, length)
+          tab.care -= cents
+          tab.minutes.push(FundedMinute { scheme: grant.scheme, date, minute })
+          outcome.note(grant.funder, child.name, "funded_hours care", cents)
+          break
+        }
+      }
+    }
+  }
+
+  tab
+}
+
+fn discount(edit outcome: Outcome, center: Center, children: [Child]) {
+  keys = List.filled_by(children.size, i => (-outcome.tabs[i].care, children[i].born, i))
+  for i, key in keys {
+    ahead = keys.count(other => other < key)
+    percent = center.sibling_discounts.first_items(ahead).last() else continue
+    cents = rounded(outcome.tabs[i].care, percent.units, 10_000)
+    outcome.tabs[i].care -= cents
+    outcome.total -= cents
+  }
+}
+
+fn contribute(edit outcome: Outcome, children: [Child], source: Str, terms: Contribution) {
+  eligible = List.filled_by(children.size, i => {
+    applies = terms.child is none or terms.child == children[i].name
+    care = if applies and terms.covers != :meals { outcome.tabs[i].care } else { 0 }
+    meals = if applies and terms.covers != :care { outcome.tabs[i].meals } else { 0 }
+    Tab { care, meals }
+  })
+
+  weights = eligible.map(tab => tab.care + tab.meals)
+  whole = weights.sum()
+  amount =
+    min(rounded(whole, terms.percent?.units else 10_000, 10_000), terms.up_to?.units else whole)
+  if amount == 0 { return }
+
+  // Each spare cent goes to the child who is furthest below their exact share.
+  var parts = weights.map(weight => amount * weight / whole)
+  while parts.sum() < amount {
+    excess = List.filled_by(parts.size, i => parts[i] * whole - amount * weights[i])
+    parts[excess.find_min_by(each => each) else panic("there's a child")] += 1
+  }
+
+  for i, part in parts {
+    if part == 0 { continue }
+    meals = rounded(part, eligible[i].meals, weights[i])
+    outcome.tabs[i].meals -= meals
+    outcome.tabs[i].care -= part - meals
+    outcome.note(terms.funder, children[i].name, "{source} meals", meals)
+    outcome.note(terms.funder, children[i].name, "{source} care", part - meals)
+  }
+}
+
+fn model(center: Center, family: Family) -> Outcome {
+  var outcome = Outcome {}
+  for child in family.children {
+    tab = attend(edit outcome, center, family, child)
+    outcome.tabs.push(tab)
+  }
+
+  discount(edit outcome, center, family.children)
+  for terms in family.subsidies { contribute(edit outcome, family.children, "subsidy", terms) }
+  for terms in family.employer_contributions {
+    contribute(edit outcome, family.children, "employer", terms)
+  }
+
+  outcome
+}
+
+fn outcome_of(statement: Statement) -> Outcome {
+  var outcome = Outcome { total: statement.total.units }
+  for account in statement.accounts {
+    var tab = Tab { care: account.due.care.units, meals: account.due.meals.units }
+    for part in account.funded {
+      for minute in part.time.start..part.time.end {
+        tab.minutes.push(FundedMinute { scheme: part.scheme, date: part.date, minute })
+      }
+    }
+
+    outcome.tabs.push(tab)
+  }
+
+  for funder, owed in statement.claims {
+    for line in owed.lines {
+      outcome.note(funder, line.child, "{line.basis.name} care", line.paid.care.units)
+      outcome.note(funder, line.child, "{line.basis.name} meals", line.paid.meals.units)
+    }
+  }
+
+  outcome
+}
+
+test "a statement agrees with the model" (seed: u64) {
+  var rng = random.new(seed)
+  center = any_center(edit rng)
+  family = any_family(edit rng)
+  expect outcome_of(bill(center, family)) == model(center, family)
+}
