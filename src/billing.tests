@@ -1,7 +1,7 @@
 import ./center { AgePrice, Session }
-import ./family { Child }
+import ./family { Booking, Child }
 import ./grants { Grant }
-import ./samples { ada, ben, booked, family_of, grant, january, oak_street, span }
+import ./samples { ada, ben, booked, date, family_of, grant, january, oak_street, span }
 
 fn claimed(statement: Statement) -> List<Text> {
   statement.claims.map((funder, owed) => "{funder} {owed.amount}")
@@ -147,4 +147,37 @@ test "a bill that's too large to add up is refused" {
     ada(booked("day", [4])),
     ben(booked("day", [4])),
   ])) fails :too_large
+}
+
+test "the largest bill can be shared out without overflow" {
+  center = Center {
+    ..center_charging(Money.units(Int.max_value() / 2)),
+    sibling_discounts: [99.99],
+  }
+
+  statement = bill(center, Family {
+    ..family_of([
+      Child { ..ada(booked("day", [4])), funded_hours: [grant("A", 1, 1)] },
+      ben(booked("day", [4])),
+    ]),
+    subsidies: [Contribution { funder: "State", percent: 99.99, covers: :care_and_meals }],
+    employer_contributions: [Contribution { funder: "Acme", up_to: Money.units(Int.max_value()) }],
+  })
+
+  expect statement.parents_owe == 0
+  expect statement.claims.values().sum(owed => owed.amount) == statement.total
+}
+
+test "the first and last dates can be billed" {
+  day = date(each("0000-01-01", "9999-12-31"))
+  child = Child {
+    name: "Ada",
+    born: day,
+    bookings: [Booking { date: day, session: "day" }],
+    funded_hours: [grant("A", 6, 15)],
+  }
+
+  family = Family { ..family_of([child]), period: Period { first: day, last: day } }
+  statement = bill(center_charging(100), family)
+  expect statement.parents_owe == 40 and statement.carryover[0].minutes_used == 360
 }

@@ -67,6 +67,13 @@ test "a mistake in the input is named, and nothing is billed" with scenarios {
   })
 }
 
+test "a name can't send control characters to the terminal" with scenarios {
+  with_demo(() => {
+    printed = run_edited(each("Okafor", "Ada", "Acme", "Preschool", "morning"), `x\u001by`)
+    expect printed.exit_code == 0 and not printed.stdout.bytes.has(27)
+  })
+}
+
 test "a file that can't be read exits with 2" with scenarios {
   with_demo(() => {
     expect run_command("center x")

@@ -1,0 +1,55 @@
+#!/usr/bin/env python3
+# Bills four children for every day of fifty years through the built program, and checks the JSON
+# against figures that are worked out by hand.
+import datetime
+import json
+import os
+import subprocess
+from decimal import Decimal
+
+WEEKS = 2600
+first = datetime.date(2027, 1, 4)  # a Monday
+days = [str(first + datetime.timedelta(n)) for n in range(7 * WEEKS)]
+
+center = {
+    "name": "Oak Street",
+    "sessions": {
+        "day": {"time": "08:00-18:00", "prices": [{"from_months": 0, "price": 60}], "meals": 5}
+    },
+    "sibling_discounts": [10],
+}
+grant = {"scheme": "Preschool", "funder": "Council", "daily_minutes": 360, "weekly_minutes": 900}
+family = {
+    "name": "Okafor",
+    "period": {"first": days[0], "last": days[-1]},
+    "children": [
+        {
+            "name": name,
+            "born": "2026-01-01",
+            "bookings": [{"date": day, "session": "day"} for day in reversed(days)],
+            "funded_hours": [grant],
+        }
+        for name in ["Ada", "Ben", "Cy", "Di"]
+    ],
+    "subsidies": [{"funder": "State", "percent": 50}],
+    "employer_contributions": [{"funder": "Acme", "percent": 100, "covers": "meals"}],
+}
+for name, value in [("center.json", center), ("family.json", family)]:
+    with open(name, "w") as file:
+        json.dump(value, file)
+
+
+def run(*options):
+    command = [os.environ["PROGRAM"], "center.json", "family.json", *options]
+    return subprocess.run(command, check=True, capture_output=True, text=True, timeout=60).stdout
+
+
+# Each week, a child's care costs 420, of which 90 is funded, and their meals cost 35. Three of the
+# children get 33 off, which leaves 4 * 330 - 99 = 1221 for the state and the parents to share.
+half = Decimal("610.50") * WEEKS
+statement = json.loads(run("--json"), parse_float=Decimal)
+claims = {funder: claim["amount"] for funder, claim in statement["claims"].items()}
+assert claims == {"Council": 360 * WEEKS, "State": half, "Acme": 140 * WEEKS}, claims
+assert statement["parents_owe"] == half
+assert statement["total"] == (4 * 455 - 99) * WEEKS
+assert run().splitlines()[-1].split() == ["You", "owe", f"{half:,}"]
