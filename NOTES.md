@@ -10,6 +10,9 @@
    search for the placement that would save the parents most, so list the narrowest scheme first.
 4. **Are the daily and weekly limits per scheme, or per child?** We give each of a child's schemes
    limits of its own.
+5. **Should a family-wide contribution be steered to leave room for later ones?** We spread it in
+   proportion, so a later one for a single child, or for care alone, may find less left to pay. To
+   avoid that, list the narrowest first. Employers always come after subsidies.
 
 ## Rules that always hold
 1. What we and our funders pay adds up to the bill, to the cent, and nobody's part is negative.
@@ -19,3 +22,26 @@
 5. Our child with the highest fee pays the undiscounted rate.
 6. Nobody pays for meals unless their funding allows it.
 7. Each funder is asked for exactly what our statement says that it pays.
+
+## Other rules
+- A week runs from Monday to Sunday. Unused hours don't pass to the next week.
+- Age is in whole months on the day of the session, so a price or a scheme changes on the birthday.
+  If a month has no such day, it changes on the 1st of the next.
+- Times are by the center's wall clock, and a session can't run past midnight.
+- A session's meals are always charged with it. Funded hours and discounts never apply to them.
+- Funded time is worth its share of the session's price, so a fully funded session's care is free.
+- Fees are compared over the whole bill. Of two equal fees, the older child's ranks higher, and of
+  twins, the one who's listed first.
+- The last sibling discount in the list also goes to any further children.
+- The center bears the sibling discounts, so they lower the bill and aren't claimed from anyone.
+- Amounts round to the nearest cent, and half a cent rounds up. A discount is rounded once for each
+  child, and a contribution once for the family.
+- A contribution is spread over the children, and over care and meals, in proportion to what's owed.
+  A spare cent goes to the child who lost most by rounding, or to the first of those who tie.
+- Help that exceeds what's owed is never paid out or carried forward.
+- A funder has one claim, however many ways it pays. Names have to match exactly.
+- No bill is made if a booking is outside the period, before the child's birth, for an unknown
+  session, for an age with no price, or overlaps another of that child's.
+- Nor is one made if two children or two of a child's schemes share a name, a contribution names an
+  unknown child, a bill that starts on a Monday has `minutes_used` above 0, or the JSON has an unknown
+  field.
