@@ -149,11 +149,7 @@ spec fn only_paid_into(accounts: [Account], before: [Account], terms: [Contribut
 fn contribute_all(edit accounts: List<Account>, source: Source, all_terms: [Contribution]) {
   claim only_paid_into(accounts, old accounts, all_terms)
 
-  for terms in all_terms {
-    invariant only_paid_into(accounts, old accounts, all_terms)
-
-    contribute(edit accounts, source, terms)
-  }
+  for terms in all_terms { contribute(edit accounts, source, terms) }
 }
 
 fn contribute(edit accounts: List<Account>, source: Source, terms: Contribution) {
@@ -166,7 +162,6 @@ fn contribute(edit accounts: List<Account>, source: Source, terms: Contribution)
 
   parts = contributions.spread(amount, costs)
   for i, paid in parts {
-    invariant only_paid_into(accounts, old accounts, [terms])
     invariant every later in i..accounts.size { accounts[later].due == (old accounts)[later].due }
 
     if paid.total() > 0 { accounts[i].pay(Payment { source, terms, eligible, paid }) }

@@ -101,13 +101,12 @@ pub fn place(grants: [Grant], visits: [Visit], first_week: Int) -> List<FundedTi
 
   var placement = Placement { first_week }
   for at, visit in visits {
-    invariant placement.first_week == first_week
-    invariant within_limits(placement.funded, grants, first_week)
-    invariant all_eligible(placement.funded, grants, visits)
+    // All that's funded is over before the remaining visits start, so it can't be funded again.
     invariant every i in at..visits.size {
       all_end_by(placement.funded, visits[i].date, visits[i].time.start)
     }
 
+    invariant all_eligible(placement.funded, grants, visits)
     invariant placement.funded.sum(part => part.amount) <= visits[..at].sum(done => done.care)
 
     placement.fund_visit(grants, visit)

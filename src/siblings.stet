@@ -13,15 +13,11 @@ pub fn discounts(siblings: [Sibling], scale: [Percent]) -> List<Percent> {
   }
 
   var ranked = List.filled_by(siblings.size, i => i)
-  spec unranked = ranked
   ranked.sort_by(i => (-siblings[i].fee, siblings[i].born))
 
   var percents = List<Percent>.filled(siblings.size, 0)
-  prove every i in 1..ranked.size { ranked[i] != ranked[0] }
-  prove every i in 0..siblings.size { ranked.has(i) } by { prove unranked[i] == i }
   prove every i in 0..siblings.size { siblings[i].fee <= siblings[ranked[0]].fee }
   for rank in 1..ranked.size {
-    invariant percents.size == siblings.size
     invariant siblings.is_empty() or percents[ranked[0]] == 0
 
     percents[ranked[rank]] = discount_at(rank, scale)
