@@ -57,5 +57,7 @@ pub fn week_of(date: Date) -> Int {
 
 // Says whether something that ends at one time is over by another.
 pub fn ends_by(date: Date, end: Int, other_date: Date, other_minute: Int) -> Bool {
+  claim result == ((date.day_number(), end) <= (other_date.day_number(), other_minute))
+
   date < other_date or (date == other_date and end <= other_minute)
 }

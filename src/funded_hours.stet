@@ -2,7 +2,7 @@
 // grant in the list that covers it and has time left for that day and that week.
 import time { Date }
 import ./calendar { Minute, Span, ends_by, week_of }
-import ./grants { Grant }
+import ./grants { Grant, is_day_covered, used_earlier }
 import ./money { Amount, share }
 import ./visits { Visit, in_order }
 
@@ -30,7 +30,7 @@ pub spec fn within_limits(funded: [FundedTime], grants: [Grant], first_week: Int
     (every date: Date { minutes_on(funded, index, date) <= grant.daily_minutes })
       and (every week: Int {
         minutes_in_week(funded, index, week)
-          <= max(0, grant.weekly_minutes - grant.used_before(first_week, week))
+          <= max(0, grant.weekly_minutes - used_earlier(grant, first_week, week))
       })
   }
 }
@@ -54,13 +54,14 @@ pub spec fn minutes_in_week(funded: [FundedTime], grant: Int, week: Int) -> Int 
 // The time is part of this visit, and the grant that it names covers it.
 pub spec fn is_eligible(part: FundedTime, grants: [Grant], visit: Visit) -> Bool {
   grant = grants.get(part.grant) else return false
-  part.funder == grant.funder
+  part.scheme == grant.scheme
+    and part.funder == grant.funder
     and part.date == visit.date
     and visit.time.start <= part.time.start
     and part.time.end <= visit.time.end
     and grant.time.start <= part.time.start
     and part.time.end <= grant.time.end
-    and grant.covers_day(visit.date, visit.age_months)
+    and is_day_covered(grant, visit.date, visit.age_months)
 }
 
 pub spec fn all_eligible(funded: [FundedTime], grants: [Grant], visits: [Visit]) -> Bool {
@@ -146,7 +147,7 @@ fn Placement.next_stretch(self, grants: [Grant], visit: Visit, start: Minute) ->
   claim start < result.end <= visit.time.end
   claim if result.grant is some(index) {
     index < grants.size
-      and grants[index].covers_day(visit.date, visit.age_months)
+      and is_day_covered(grants[index], visit.date, visit.age_months)
       and grants[index].time.start <= start
       and result.end <= grants[index].time.end
       and result.end - start <= @minutes_left(index, grants[index], visit.date)
