@@ -41,7 +41,8 @@ spec fn charges_match_bookings(accounts: [Account], center: Center, family: Fami
   }
 }
 
-// Each child's funded hours keep the rules of that child's own grants.
+// Each child's funded hours keep the rules of that child's own grants, and cost their share of the
+// sessions' prices.
 spec fn hours_keep_the_rules(accounts: [Account], family: Family) -> Bool {
   children = family.children
   accounts.size == children.size and every i, account in accounts {
@@ -52,6 +53,7 @@ spec fn hours_keep_the_rules(accounts: [Account], family: Family) -> Bool {
         week_of(family.period.first),
       )
       and funded_hours.all_eligible(account.funded, children[i].funded_hours, account.visits)
+      and funded_hours.all_cost_their_share(account.funded, account.visits)
   }
 }
 

@@ -3,7 +3,7 @@
 import time { Date }
 import ./calendar { Minute, Span, ends_by, week_of }
 import ./grants { Grant, is_day_covered, used_earlier }
-import ./money { Amount, share }
+import ./money { Amount, nearest, share }
 import ./visits { Visit, in_order }
 
 pub data FundedTime {
@@ -70,6 +70,35 @@ pub spec fn all_eligible(funded: [FundedTime], grants: [Grant], visits: [Visit])
   }
 }
 
+// The time is part of this visit, and costs its share of the visit's care, with both ends rounded.
+pub spec fn costs_its_share(part: FundedTime, visit: Visit) -> Bool {
+  length = visit.time.end - visit.time.start
+  part.date == visit.date
+    and visit.time.start <= part.time.start
+    and part.time.end <= visit.time.end
+    and part.amount.units
+      == nearest(visit.care.units * (part.time.end - visit.time.start), length)
+        - nearest(visit.care.units * (part.time.start - visit.time.start), length)
+}
+
+pub spec fn all_cost_their_share(funded: [FundedTime], visits: [Visit]) -> Bool {
+  every part in funded {
+    any visit in visits { costs_its_share(part, visit) }
+  }
+}
+
+// Rounding never moves the price of funded time by a whole cent, and a whole visit costs its price.
+pub proof fn funder_pays_within_a_cent(part: FundedTime, visit: Visit) {
+  require costs_its_share(part, visit)
+
+  spec length = visit.time.end - visit.time.start
+  spec minutes = part.time.end - part.time.start
+  claim (part.amount.units - 1) * length
+    < visit.care.units * minutes
+    < (part.amount.units + 1) * length
+  claim if part.time == visit.time { part.amount == visit.care }
+}
+
 spec fn all_end_by(funded: [FundedTime], date: Date, minute: Minute) -> Bool {
   every part in funded { ends_by(part.date, part.time.end, date, minute) }
 }
@@ -98,6 +127,7 @@ pub fn place(grants: [Grant], visits: [Visit], first_week: Int) -> List<FundedTi
   claim nothing_funded_twice(result)
   claim within_limits(result, grants, first_week)
   claim all_eligible(result, grants, visits)
+  claim all_cost_their_share(result, visits)
   claim result.sum(part => part.amount) <= visits.sum(visit => visit.care)
 
   var placement = Placement { first_week }
@@ -108,6 +138,7 @@ pub fn place(grants: [Grant], visits: [Visit], first_week: Int) -> List<FundedTi
     }
 
     invariant all_eligible(placement.funded, grants, visits)
+    invariant all_cost_their_share(placement.funded, visits)
     invariant placement.funded.sum(part => part.amount) <= visits[..at].sum(done => done.care)
 
     placement.fund_visit(grants, visit)
@@ -122,6 +153,7 @@ fn Placement.fund_visit(edit self, grants: [Grant], visit: Visit) {
   spec before = old @funded
   claim within_limits(@funded, grants, @first_week)
   claim every part in @funded { before.has(part) or is_eligible(part, grants, visit) }
+  claim every part in @funded { before.has(part) or costs_its_share(part, visit) }
   claim @funded.sum(part => part.amount) <= before.sum(part => part.amount) + visit.care
 
   var start = visit.time.start
@@ -130,6 +162,7 @@ fn Placement.fund_visit(edit self, grants: [Grant], visit: Visit) {
     invariant within_limits(@funded, grants, @first_week)
     invariant all_end_by(@funded, visit.date, start)
     invariant every part in @funded { before.has(part) or is_eligible(part, grants, visit) }
+    invariant every part in @funded { before.has(part) or costs_its_share(part, visit) }
     invariant @funded.sum(part => part.amount)
       <= before.sum(part => part.amount) + price_until(visit, start)
 

@@ -6,6 +6,13 @@ pub type Amount = Money where it >= 0
 pub type Percentage = Decimal(2)
 pub type Percent = Percentage where 0 <= it <= 100
 
+// The whole number that's nearest to a fraction. A half rounds up.
+pub spec fn nearest(numerator: Int, denominator: Int) -> Int {
+  require denominator > 0
+
+  (2 * numerator + denominator) / (2 * denominator)
+}
+
 // Returns `part / whole` of an amount, to the nearest cent. Half a cent rounds up.
 pub fn share(amount: Amount, part: Int, whole: Int) -> Amount {
   require 0 <= part <= whole and whole > 0
