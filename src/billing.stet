@@ -4,7 +4,7 @@ import ./account { Account, Payment, fee_for }
 import ./calendar { Period, week_of }
 import ./carryover { Carryover }
 import ./center { Center }
-import ./claims { Claims, claimed_from, total_claimed }
+import ./claims { Claims, claimed_from, lines_match_accounts, total_claimed }
 import ./contributions { Contribution, Source }
 import ./family { Family }
 import ./funded_hours
@@ -24,10 +24,11 @@ pub data Statement is Json {
   carryover: List<Carryover>,
 }
 
-// The payers' parts make up the bill, and each claim is what the accounts say that its funder pays.
+// The payers' parts make up the bill, and each is what the accounts say that its payer owes.
 spec fn is_balanced(statement: Statement) -> Bool {
   accounts = statement.accounts
   statement.total == accounts.sum(account => account.billed())
+    and statement.parents_owe == accounts.sum(account => account.due.care + account.due.meals)
     and statement.parents_owe + total_claimed(statement.claims) == statement.total
     and every funder: Text {
       claimed_from(statement.claims, funder) == accounts.sum(account => account.paid_by(funder))
@@ -74,6 +75,7 @@ spec fn meals_are_only_paid_where_allowed(accounts: [Account], family: Family) -
 
 pub fn bill(center: Center, family: Family) -> Statement fails Refusal {
   claim if succeeds { is_balanced(result) }
+  claim if succeeds { lines_match_accounts(result.claims, result.accounts) }
   claim if succeeds { charges_match_bookings(result.accounts, center, family) }
   claim if succeeds { hours_keep_the_rules(result.accounts, family) }
   claim if succeeds { highest_fee_is_undiscounted(result.accounts) }
@@ -89,6 +91,7 @@ pub fn bill(center: Center, family: Family) -> Statement fails Refusal {
 fn add_up(center: Center, family: Family, take accounts: List<Account>) -> Statement {
   claim result.accounts == old accounts
   claim is_balanced(result)
+  claim lines_match_accounts(result.claims, result.accounts)
 
   prove every account in accounts {
     account.due.care + account.due.meals + account.paid_by_funders() == account.billed()
