@@ -38,7 +38,8 @@ spec fn is_balanced(statement: Statement) -> Bool {
 // Each child has an account, which charges for what they booked.
 spec fn charges_match_bookings(accounts: [Account], center: Center, family: Family) -> Bool {
   accounts.size == family.children.size and every i, child in family.children {
-    accounts[i].child == child.name and match_bookings(accounts[i].visits, center, child)
+    accounts[i].child == child.name
+      and match_bookings(accounts[i].visits, center, child, family.period)
   }
 }
 
@@ -74,6 +75,7 @@ spec fn meals_are_only_paid_where_allowed(accounts: [Account], family: Family) -
 }
 
 pub fn bill(center: Center, family: Family) -> Statement fails Refusal {
+  claim if succeeds { family.is_consistent() and result.period == family.period }
   claim if succeeds { is_balanced(result) }
   claim if succeeds { lines_match_accounts(result.claims, result.accounts) }
   claim if succeeds { charges_match_bookings(result.accounts, center, family) }
@@ -89,7 +91,7 @@ pub fn bill(center: Center, family: Family) -> Statement fails Refusal {
 }
 
 fn add_up(center: Center, family: Family, take accounts: List<Account>) -> Statement {
-  claim result.accounts == old accounts
+  claim result.accounts == old accounts and result.period == family.period
   claim is_balanced(result)
   claim lines_match_accounts(result.claims, result.accounts)
 

@@ -25,8 +25,36 @@ pub data Child {
 
 pub data Booking { date: Date, session: Text }
 
+// Each name picks out one child or one of a child's schemes, and `minutes_used` suits the day that
+// the bill starts on.
+pub spec fn Family.is_consistent(self) -> Bool {
+  all_differ(@children.map(child => child.name))
+    and (every child in @children { has_consistent_grants(child, @period.first) })
+    and every terms in @subsidies + @employer_contributions {
+      terms.child is none or any child in @children { terms.child == child.name }
+    }
+}
+
+spec fn has_consistent_grants(child: Child, first_day: Date) -> Bool {
+  all_differ(child.funded_hours.map(grant => grant.scheme)) and every grant in child.funded_hours {
+    if first_day.weekday() == 1 {
+      grant.minutes_used is none | some(0)
+    } else {
+      grant.minutes_used is not none
+    }
+  }
+}
+
+spec fn all_differ(names: [Name]) -> Bool {
+  every j, name in names {
+    every i in 0..j { names[i] != name }
+  }
+}
+
 // Refuses a family whose parts don't fit together.
 pub fn Family.check(self) {
+  claim succeeds == @is_consistent()
+
   if first_repeat(@children.map(child => child.name)) is some(name) {
     fail Refusal.repeated_child(name)
   }
@@ -56,8 +84,13 @@ pub fn Family.check(self) {
 }
 
 fn first_repeat(names: [Name]) -> Text? {
+  claim (result is none) == all_differ(names)
+
   var seen = Set<Text>()
-  for name in names {
+  for at, name in names {
+    invariant every other: Text { seen.has(other) == names[..at].any(each => each == other) }
+    invariant all_differ(names[..at])
+
     if seen.has(name) { return name }
     seen.add(name)
   }

@@ -35,16 +35,16 @@ pub spec fn is_as_booked(visit: Visit, center: Center, child: Child) -> Bool {
     and visit.meals == session.meals
 }
 
-// Each booking has one visit, and no two visits overlap.
-pub spec fn match_bookings(visits: [Visit], center: Center, child: Child) -> Bool {
-  visits.size == child.bookings.size
-    and in_order(visits)
-    and every visit in visits { is_as_booked(visit, center, child) }
+// Each booking has one visit, inside the period, and no two visits overlap.
+pub spec fn match_bookings(visits: [Visit], center: Center, child: Child, period: Period) -> Bool {
+  visits.size == child.bookings.size and in_order(visits) and every visit in visits {
+    is_as_booked(visit, center, child) and period.first <= visit.date <= period.last
+  }
 }
 
 // Returns a visit for each booking, earliest first.
 pub fn price_bookings(center: Center, child: Child, period: Period) -> List<Visit> {
-  claim if succeeds { match_bookings(result, center, child) }
+  claim if succeeds { match_bookings(result, center, child, period) }
 
   var visits = child.bookings.map(booking => {
     price_booking(center, child.born, period, booking) catch fault {
