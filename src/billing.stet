@@ -2,7 +2,7 @@
 import json { Json }
 import ./account { Account, Payment, fee_for }
 import ./calendar { Period, week_of }
-import ./carryover { Carryover }
+import ./carryover { Carryover, carries_last_week }
 import ./center { Center }
 import ./claims { Claims, claimed_from, lines_match_accounts, total_claimed }
 import ./contributions { Contribution, Source }
@@ -80,6 +80,7 @@ pub fn bill(center: Center, family: Family) -> Statement fails Refusal {
   claim if succeeds { lines_match_accounts(result.claims, result.accounts) }
   claim if succeeds { charges_match_bookings(result.accounts, center, family) }
   claim if succeeds { hours_keep_the_rules(result.accounts, family) }
+  claim if succeeds { carries_last_week(result.carryover, family, result.accounts) }
   claim if succeeds { highest_fee_is_undiscounted(result.accounts) }
   claim if succeeds { meals_are_only_paid_where_allowed(result.accounts, family) }
 
@@ -94,6 +95,7 @@ fn add_up(center: Center, family: Family, take accounts: List<Account>) -> State
   claim result.accounts == old accounts and result.period == family.period
   claim is_balanced(result)
   claim lines_match_accounts(result.claims, result.accounts)
+  claim carries_last_week(result.carryover, family, result.accounts)
 
   prove every account in accounts {
     account.due.care + account.due.meals + account.paid_by_funders() == account.billed()
