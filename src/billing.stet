@@ -36,7 +36,7 @@ spec fn is_balanced(statement: Statement) -> Bool {
 }
 
 // Each child has an account, which charges for what they booked.
-spec fn charges_match_bookings(accounts: [Account], center: Center, family: Family) -> Bool {
+pub spec fn charges_match_bookings(accounts: [Account], center: Center, family: Family) -> Bool {
   accounts.size == family.children.size and every i, child in family.children {
     accounts[i].child == child.name
       and match_bookings(accounts[i].visits, center, child, family.period)
@@ -45,7 +45,7 @@ spec fn charges_match_bookings(accounts: [Account], center: Center, family: Fami
 
 // Each child's funded hours keep the rules of that child's own grants, and cost their share of the
 // sessions' prices.
-spec fn hours_keep_the_rules(accounts: [Account], family: Family) -> Bool {
+pub spec fn hours_keep_the_rules(accounts: [Account], family: Family) -> Bool {
   children = family.children
   accounts.size == children.size and every i, account in accounts {
     funded_hours.nothing_funded_twice(account.funded)

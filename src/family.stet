@@ -51,6 +51,20 @@ spec fn all_differ(names: [Name]) -> Bool {
   }
 }
 
+// No other child has the name of child `i`, and no other grant of theirs has the scheme at `index`.
+pub proof fn names_pick_out(family: Family, i: Int, index: Int) {
+  require family.is_consistent()
+  require 0 <= i < family.children.size, 0 <= index < family.children[i].funded_hours.size
+
+  spec children = family.children
+  spec grants = children[i].funded_hours
+  claim every j, child in children { (child.name == children[i].name) == (j == i) }
+  claim every j, grant in grants { (grant.scheme == grants[index].scheme) == (j == index) }
+
+  prove every j, child in children { children.map(each => each.name)[j] == child.name }
+  prove every j, grant in grants { grants.map(each => each.scheme)[j] == grant.scheme }
+}
+
 // Refuses a family whose parts don't fit together.
 pub fn Family.check(self) {
   claim succeeds == @is_consistent()
