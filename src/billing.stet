@@ -9,6 +9,9 @@ import ./contributions { Contribution, Source }
 import ./family { Family }
 import ./funded_hours
 import ./money { Amount, Money }
+import ./payment_rules {
+  cents_paid, gains_one_at_most, is_one_turn, paid_in_turn, same_charges, still_owed,
+}
 import ./refusal { Refusal }
 import ./siblings { Sibling }
 import ./visits { Visit, match_bookings, price_bookings }
@@ -83,6 +86,9 @@ pub fn bill(center: Center, family: Family) -> Statement fails Refusal {
   claim if succeeds { carries_last_week(result.carryover, family, result.accounts) }
   claim if succeeds { highest_fee_is_undiscounted(result.accounts) }
   claim if succeeds { meals_are_only_paid_where_allowed(result.accounts, family) }
+  claim if succeeds {
+    payment_rules.subsidies_then_employers_paid(result.accounts, family)
+  }
 
   family.check()
   var accounts = open_accounts(center, family)
@@ -145,33 +151,42 @@ fn open_accounts(center: Center, family: Family) -> List<Account> {
 // The accounts are as they were, apart from new payments on these terms.
 spec fn only_paid_into(accounts: [Account], before: [Account], terms: [Contribution]) -> Bool {
   accounts.size == before.size and every i, account in accounts {
-    account.child == before[i].child
-      and account.visits == before[i].visits
-      and account.funded == before[i].funded
-      and account.discount == before[i].discount
-      and every payment in account.payments {
-        before[i].payments.has(payment) or terms.has(payment.terms)
-      }
+    same_charges(before[i], account) and every payment in account.payments {
+      before[i].payments.has(payment) or terms.has(payment.terms)
+    }
   }
 }
 
 fn contribute_all(edit accounts: List<Account>, source: Source, all_terms: [Contribution]) {
   claim only_paid_into(accounts, old accounts, all_terms)
+  claim paid_in_turn(old accounts, accounts, source, all_terms)
 
-  for terms in all_terms { contribute(edit accounts, source, terms) }
+  for at, terms in all_terms {
+    invariant paid_in_turn(old accounts, accounts, source, all_terms[..at])
+
+    contribute(edit accounts, source, terms)
+  }
 }
 
 fn contribute(edit accounts: List<Account>, source: Source, terms: Contribution) {
   claim only_paid_into(accounts, old accounts, [terms])
+  claim is_one_turn(old accounts, accounts, source, terms)
 
   costs = accounts.map(account => terms.eligible(account.child, account.due))
   eligible = costs.sum(each => each.care + each.meals)
+  prove eligible == still_owed(accounts, terms)
   amount = terms.amount(eligible)
   if amount == 0 { return }
 
   parts = contributions.spread(amount, costs)
   for i, paid in parts {
-    invariant every later in i..accounts.size { accounts[later].due == (old accounts)[later].due }
+    invariant every later in i..accounts.size { accounts[later] == (old accounts)[later] }
+    invariant every j, account in accounts {
+      gains_one_at_most((old accounts)[j], account, source, terms, eligible)
+    }
+
+    invariant cents_paid(accounts)
+      == cents_paid(old accounts) + parts[..i].sum(part => part.care + part.meals).units
 
     if paid.total() > 0 { accounts[i].pay(Payment { source, terms, eligible, paid }) }
   }

@@ -2,6 +2,7 @@
 import ./account { Costs }
 import ./family { Name }
 import ./money { Amount, Money, Percent, percent_of, share }
+import ./payment_rules { entitlement }
 
 pub type Source = subsidy | employer
 
@@ -27,6 +28,7 @@ pub fn Contribution.eligible(self, child: Str, due: Costs) -> Costs {
 }
 
 pub fn Contribution.amount(self, eligible: Amount) -> Amount {
+  claim result.units == entitlement(self, eligible.units)
   claim result <= eligible
   claim if @up_to is some(limit) { result <= limit }
 
