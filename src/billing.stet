@@ -9,8 +9,10 @@ import ./contributions { Contribution, Source }
 import ./family { Family }
 import ./funded_hours
 import ./money { Amount, Money }
+import ./overpaying { nobody_overpays, subsidies_come_first }
 import ./payment_rules {
   cents_paid, gains_one_at_most, is_one_turn, paid_in_turn, same_charges, still_owed,
+  subsidies_then_employers_paid,
 }
 import ./refusal { Refusal }
 import ./siblings { Sibling }
@@ -86,14 +88,17 @@ pub fn bill(center: Center, family: Family) -> Statement fails Refusal {
   claim if succeeds { carries_last_week(result.carryover, family, result.accounts) }
   claim if succeeds { highest_fee_is_undiscounted(result.accounts) }
   claim if succeeds { meals_are_only_paid_where_allowed(result.accounts, family) }
-  claim if succeeds {
-    payment_rules.subsidies_then_employers_paid(result.accounts, family)
-  }
+  claim if succeeds { subsidies_then_employers_paid(result.accounts, family) }
+  claim if succeeds { nobody_overpays(result.accounts, family) }
+  claim if succeeds { subsidies_come_first(result.accounts) }
 
   family.check()
   var accounts = open_accounts(center, family)
+  spec opened = accounts
   contribute_all(edit accounts, :subsidy, family.subsidies)
+  spec subsidized = accounts
   contribute_all(edit accounts, :employer, family.employer_contributions)
+  proof overpaying.turns_never_overpay(opened, subsidized, accounts, family)
   add_up(center, family, accounts)
 }
 
@@ -148,17 +153,28 @@ fn open_accounts(center: Center, family: Family) -> List<Account> {
   )
 }
 
-// The accounts are as they were, apart from new payments on these terms.
-spec fn only_paid_into(accounts: [Account], before: [Account], terms: [Contribution]) -> Bool {
+// The accounts are as they were, apart from new payments from this source, on these terms.
+spec fn only_paid_into(
+  accounts: [Account],
+  before: [Account],
+  source: Source,
+  terms: [Contribution],
+) -> Bool {
   accounts.size == before.size and every i, account in accounts {
-    same_charges(before[i], account) and every payment in account.payments {
-      before[i].payments.has(payment) or terms.has(payment.terms)
-    }
+    same_charges(before[i], account)
+      and before[i].payments.size <= account.payments.size
+      and every at, payment in account.payments {
+        if at < before[i].payments.size {
+          payment == before[i].payments[at]
+        } else {
+          payment.source == source and terms.has(payment.terms)
+        }
+      }
   }
 }
 
 fn contribute_all(edit accounts: List<Account>, source: Source, all_terms: [Contribution]) {
-  claim only_paid_into(accounts, old accounts, all_terms)
+  claim only_paid_into(accounts, old accounts, source, all_terms)
   claim paid_in_turn(old accounts, accounts, source, all_terms)
 
   for at, terms in all_terms {
@@ -169,7 +185,7 @@ fn contribute_all(edit accounts: List<Account>, source: Source, all_terms: [Cont
 }
 
 fn contribute(edit accounts: List<Account>, source: Source, terms: Contribution) {
-  claim only_paid_into(accounts, old accounts, [terms])
+  claim only_paid_into(accounts, old accounts, source, [terms])
   claim is_one_turn(old accounts, accounts, source, terms)
 
   costs = accounts.map(account => terms.eligible(account.child, account.due))

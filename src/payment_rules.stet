@@ -86,4 +86,4 @@ pub spec fn cents_paid(accounts: [Account]) -> Int {
   accounts.sum(account => account.payments.sum(payment => cents_of(payment)))
 }
 
-spec fn cents_of(payment: Payment) -> Int { payment.paid.care.units + payment.paid.meals.units }
+pub spec fn cents_of(payment: Payment) -> Int { payment.paid.care.units + payment.paid.meals.units }
