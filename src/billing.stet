@@ -16,7 +16,7 @@ import ./payment_rules {
 }
 import ./refusal { Refusal }
 import ./siblings { Sibling }
-import ./visits { Visit, match_bookings, price_bookings }
+import ./visits { Visit, booked_price, can_be_priced, match_bookings, price_bookings, price_of }
 
 pub data Statement is Json {
   center: Text,
@@ -79,8 +79,17 @@ spec fn meals_are_only_paid_where_allowed(accounts: [Account], family: Family) -
   }
 }
 
+// Each child's bookings can be priced, and the prices aren't too large to add up.
+spec fn has_billable_bookings(center: Center, family: Family) -> Bool {
+  (every child in family.children { can_be_priced(center, child, family.period) })
+    and fits(family.children.sum(child => booked_price(center, child)))
+}
+
+spec fn fits(amount: Money) -> Bool { amount.units <= Int.max_value() }
+
 pub fn bill(center: Center, family: Family) -> Statement fails Refusal {
-  claim if succeeds { family.is_consistent() and result.period == family.period }
+  claim succeeds == (family.is_consistent() and has_billable_bookings(center, family))
+  claim if succeeds { result.period == family.period }
   claim if succeeds { is_balanced(result) }
   claim if succeeds { lines_match_accounts(result.claims, result.accounts) }
   claim if succeeds { charges_match_bookings(result.accounts, center, family) }
@@ -126,6 +135,7 @@ fn add_up(center: Center, family: Family, take accounts: List<Account>) -> State
 
 // Prices the sessions, places the funded hours and applies the sibling discounts.
 fn open_accounts(center: Center, family: Family) -> List<Account> {
+  claim succeeds == has_billable_bookings(center, family)
   claim if succeeds { highest_fee_is_undiscounted(result) }
   claim if succeeds { charges_match_bookings(result, center, family) }
   claim if succeeds { hours_keep_the_rules(result, family) }
@@ -135,6 +145,7 @@ fn open_accounts(center: Center, family: Family) -> List<Account> {
 
   children = family.children
   visits = children.map(child => price_bookings(center, child, family.period))
+  prove visits.sum(each => price_of(each)) == children.sum(child => booked_price(center, child))
   check_size(visits)
 
   funded = List.filled_by(
@@ -210,6 +221,8 @@ fn contribute(edit accounts: List<Account>, source: Source, terms: Contribution)
 
 // Every amount on a statement is a part of the full price, so if that fits in a Money, they all do.
 fn check_size(visits_by_child: [List<Visit>]) {
+  claim succeeds == fits(visits_by_child.sum(visits => price_of(visits)))
+
   var full_price: Money = 0
   for visits in visits_by_child {
     for visit in visits {

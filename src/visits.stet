@@ -3,7 +3,7 @@ import time { Date }
 import ./calendar { Period, Span, ends_by }
 import ./center { Center }
 import ./family { Booking, Child }
-import ./money { Amount }
+import ./money { Amount, Money }
 import ./refusal { BookingFault, Refusal }
 
 // A booking with its time and its prices.
@@ -42,9 +42,45 @@ pub spec fn match_bookings(visits: [Visit], center: Center, child: Child, period
   }
 }
 
+// Each booking is in the period and has a price, and no two of them overlap.
+pub spec fn can_be_priced(center: Center, child: Child, period: Period) -> Bool {
+  every j, booking in child.bookings {
+    period.first <= booking.date <= period.last
+      and has_price(center, child.born, booking)
+      and every i in 0..j { not overlap(center, child.bookings[i], booking) }
+  }
+}
+
+spec fn has_price(center: Center, born: Date, booking: Booking) -> Bool {
+  session = center.sessions.get(booking.session) else return false
+  born <= booking.date
+    and any band in session.prices { band.from_months <= born.months_until(booking.date) }
+}
+
+spec fn overlap(center: Center, a: Booking, b: Booking) -> Bool {
+  first = center.sessions.get(a.session) else return false
+  second = center.sessions.get(b.session) else return false
+  a.date == b.date and first.time.start < second.time.end and second.time.start < first.time.end
+}
+
+pub spec fn price_of(visits: [Visit]) -> Money { visits.sum(visit => visit.care + visit.meals) }
+
+pub spec fn booked_price(center: Center, child: Child) -> Money {
+  child.bookings.sum(booking => booking_price(center, child.born, booking))
+}
+
+// The price of a booking's care and meals, or 0 if it has none.
+spec fn booking_price(center: Center, born: Date, booking: Booking) -> Money {
+  session = center.sessions.get(booking.session) else return 0
+  care = session.price_at(born.months_until(booking.date)) else return 0
+  care + session.meals
+}
+
 // Returns a visit for each booking, earliest first.
 pub fn price_bookings(center: Center, child: Child, period: Period) -> List<Visit> {
   claim if succeeds { match_bookings(result, center, child, period) }
+  claim succeeds == can_be_priced(center, child, period)
+  claim if succeeds { price_of(result) == booked_price(center, child) }
 
   var visits = child.bookings.map(booking => {
     price_booking(center, child.born, period, booking) catch fault {
@@ -52,7 +88,15 @@ pub fn price_bookings(center: Center, child: Child, period: Period) -> List<Visi
     }
   })
 
+  spec unsorted = visits
+  prove can_be_priced(center, child, period) == are_apart(visits)
+  prove every i, visit in visits {
+    visit.care + visit.meals == booking_price(center, child.born, child.bookings[i])
+  }
+
+  prove price_of(visits) == booked_price(center, child)
   visits.sort_by(visit => (visit.date, visit.time.start))
+  proof apart_in_any_order(unsorted, visits)
 
   for i in 1..visits.size {
     invariant in_order(visits.first_items(i))
@@ -83,4 +127,17 @@ fn price_booking(center: Center, born: Date, period: Period, booking: Booking) -
     care,
     meals: session.meals,
   }
+}
+
+spec fn are_apart(visits: [Visit]) -> Bool {
+  every i, a in visits {
+    every j, b in visits {
+      i == j or a.date != b.date or a.time.end <= b.time.start or b.time.end <= a.time.start
+    }
+  }
+}
+
+proof fn apart_in_any_order(visits: [Visit], reordered: [Visit]) {
+  require is_permutation(visits, reordered)
+  claim are_apart(reordered) == are_apart(visits)
 }
