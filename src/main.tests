@@ -41,6 +41,23 @@ test "--json prints the same statement" with scenarios {
   })
 }
 
+test "--json gives a funder each line of its claim, and the next bill its minutes" with scenarios {
+  with_demo(() => {
+    write_file("family", text_of(demo_family).replace("2027-01-10", "2027-01-07"))
+    printed = run_command("center family --json").stdout.words().list().join("")
+    expect printed.contains(
+      each(
+        `"CityCouncil":{"amount":97.50,"lines":[{"child":"Ada","basis":{"kind":"funded_hours",`
+          + `"scheme":"Preschool","date":"2027-01-04","time":"09:00-15:00"},`
+          + `"paid":{"care":39.00,"meals":0.00}},`,
+        `"Acme":{"amount":50.00,"lines":[{"child":"Ben","basis":{"kind":"employer"},`
+          + `"paid":{"care":42.42,"meals":7.58}}]}`,
+        `"carryover":[{"child":"Ada","scheme":"Preschool","minutes_used":900}]`,
+      )
+    )
+  })
+}
+
 test "a bill that ends midweek says what to carry over" with scenarios {
   with_demo(() => {
     expect run_edited("2027-01-10", "2027-01-07").stdout

@@ -1,0 +1,65 @@
+// The claims stop at the Statement, so these tests read the printed page back, as a parent would.
+import random
+import ./billing { bill }
+import ./random_families { any_center, any_family }
+
+fn any_statement(seed: u64) -> Statement {
+  var rng = random.new(seed)
+  center = any_center(edit rng)
+  bill(center, any_family(edit rng))
+}
+
+// The parts of the page below its title: one for each child, then the totals, then any carryover.
+fn sections_of(statement: Statement) -> List<Text> {
+  var sections = statement_text(statement).split_text("\n\n").map(section => "{section}")
+  _ = sections.remove(0)
+  sections
+}
+
+// The last figure on each line that has columns. Headings and explanations have none.
+fn total_column(section: Str) -> List<Money> {
+  section.lines().filter_map(line => {
+    (before, figure) = line.cut_last(' ')
+    if before.ends_with(" ") { Money.read((try figure).replace(",", "")) } else { none }
+  })
+}
+
+test "a child's printed lines add up to what's left for the parents" (seed: u64) {
+  statement = any_statement(seed)
+  sections = sections_of(statement)
+  for i, account in statement.accounts {
+    figures = total_column(sections[i])
+    full_price = account.visits.size
+    left = figures.size - 1
+    expect sections[i].starts_with(account.child)
+    expect figures[..full_price].sum() == figures[full_price]
+    expect figures[full_price..left].sum() == figures[left]
+    expect figures[left] == account.due.care + account.due.meals
+  }
+}
+
+test "the printed totals add up, and show each funder's claim" (seed: u64) {
+  statement = any_statement(seed)
+  totals = sections_of(statement)[statement.accounts.size]
+  figures = total_column(totals)
+  bill_total = figures.size - statement.claims.size - 2
+  expect figures[..bill_total].sum() == figures[bill_total]
+  expect figures[bill_total..figures.size - 1].sum() == statement.parents_owe
+  expect figures.last() == statement.parents_owe
+  for funder, owed in statement.claims {
+    line = try totals.lines().first_where(each => each.starts_with("  Claimed from {funder} "))
+    expect total_column(line) == [-owed.amount]
+  }
+}
+
+test "the printed carryover gives back each scheme's minutes" (seed: u64) {
+  statement = any_statement(seed)
+  sections = sections_of(statement)
+  lines = sections[statement.accounts.size + 1..].join("").lines()
+  expect lines.is_empty() == statement.carryover.is_empty()
+  for i, entry in statement.carryover {
+    time = try lines[i + 1].strip_prefix("  {entry.child}, {entry.scheme}: ")
+    numbers = time.words().filter_map(word => word.to_int())
+    expect 60 * numbers[0] + numbers[1..].sum() == entry.minutes_used
+  }
+}
