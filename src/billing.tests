@@ -87,6 +87,16 @@ test "more help than the bill leaves only the meals that nobody covers" {
   expect statement.parents_owe == 8
 }
 
+test "terms that are listed twice, as for two parents with one employer, pay once for each" {
+  half = Contribution { funder: "Acme", percent: 50, up_to: 25 }
+  statement = bill(oak_street(), Family {
+    ..family_of([ada(booked("day", [4]))]),
+    employer_contributions: [half, half],
+  })
+
+  expect statement.claims["Acme"].lines.map(line => "{line.paid.care}") == ["25.00", "17.50"]
+}
+
 test "a contribution for a child who isn't in the family is refused" {
   stray = Contribution { funder: "Acme", up_to: 20, child: "Ben" }
   expect bill(oak_street(), Family {
@@ -122,6 +132,11 @@ test "a week that's split between three bills is funded as it would be on one" {
   expect [first, second, third].flat_map(part => part.accounts[0].funded)
     == bill_days(4, 17, none).accounts[0].funded
   expect third.carryover.is_empty()
+}
+
+test "the largest minutes_used funds nothing, and is carried over as it is" {
+  statement = bill_days(5, 6, 1 << 56)
+  expect statement.claims.is_empty() and statement.carryover[0].minutes_used == 1 << 56
 }
 
 test "minutes_used has to fit the day that the bill starts on" {

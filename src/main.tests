@@ -84,6 +84,24 @@ test "a mistake in the input is named, and nothing is billed" with scenarios {
   })
 }
 
+test "funding that makes no sense is named, and nothing is billed" with scenarios {
+  with_demo(() => {
+    ages = `"from_months": 36`
+    expect run_edited(ages, ages + `, "under_months": 36`)
+      == refused(`family: "children[0].funded_hours[0]": covers no age`)
+    expect run_edited(ages, ages + `, "minutes_used": 1`)
+      == refused(`the bill starts on a Monday, so Ada's "Preschool" can't have minutes_used`)
+    expect run_edited(`"first": "2027-01-04"`, `"first": "2027-01-03"`)
+      == refused(`the bill starts after a Monday, so Ada's "Preschool" needs minutes_used`)
+    expect run_edited(`"up_to": 50, `, "")
+      == refused(`family: "employer_contributions[0]": needs a percent or an up_to`)
+    expect run_edited(`"percent": 40`, `"percent": 100.01`)
+      == refused(`family: "subsidies[0].percent": must be 0 to 100`)
+    expect run_edited(`"child": "Ben"`, `"child": "ben"`)
+      == refused("Acme pays for ben, who isn't in the family")
+  })
+}
+
 test "a name can't send control characters to the terminal" with scenarios {
   with_demo(() => {
     printed = run_edited(each("Okafor", "Ada", "Acme", "Preschool", "morning"), `x\u001by`)
@@ -95,5 +113,12 @@ test "a file that can't be read exits with 2" with scenarios {
   with_demo(() => {
     expect run_command("center x")
       == CommandResult { exit_code: 2, stderr: "daycare-fees: \"x\": no such file or folder\n" }
+  })
+}
+
+test "a wrong option exits with 2" with scenarios {
+  with_demo(() => {
+    printed = run_command("center family --jsn")
+    expect printed.exit_code == 2 and printed.stdout == "" and printed.stderr.contains("--jsn")
   })
 }

@@ -16,6 +16,13 @@ test "the price changes on the birthday" {
   expect visits.map(visit => "{visit.care}") == ["80.00", "60.00"]
 }
 
+test "a child who was born on February 29 changes price on March 1" {
+  days = Period { first: date("2026-02-28"), last: date("2026-03-01") }
+  bookings = [days.first, days.last].map(day => Booking { date: day, session: "day" })
+  visits = price_bookings(oak_street(), Child { ..ada(bookings), born: date("2024-02-29") }, days)
+  expect visits.map(visit => "{visit.care}") == ["80.00", "60.00"]
+}
+
 test "a booking that can't be priced is refused" {
   late = Booking { date: date("2027-02-01"), session: "day" }
   expect priced(ada([late])) fails :bad_booking("Ada", _, :outside_period)
