@@ -145,7 +145,6 @@ fn open_accounts(center: Center, family: Family) -> List<Account> {
 
   children = family.children
   visits = children.map(child => price_bookings(center, child, family.period))
-  prove visits.sum(each => price_of(each)) == children.sum(child => booked_price(center, child))
   check_size(visits)
 
   funded = List.filled_by(
@@ -188,11 +187,7 @@ fn contribute_all(edit accounts: List<Account>, source: Source, all_terms: [Cont
   claim only_paid_into(accounts, old accounts, source, all_terms)
   claim paid_in_turn(old accounts, accounts, source, all_terms)
 
-  for at, terms in all_terms {
-    invariant paid_in_turn(old accounts, accounts, source, all_terms[..at])
-
-    contribute(edit accounts, source, terms)
-  }
+  for terms in all_terms { contribute(edit accounts, source, terms) }
 }
 
 fn contribute(edit accounts: List<Account>, source: Source, terms: Contribution) {
@@ -207,7 +202,6 @@ fn contribute(edit accounts: List<Account>, source: Source, terms: Contribution)
 
   parts = contributions.spread(amount, costs)
   for i, paid in parts {
-    invariant every later in i..accounts.size { accounts[later] == (old accounts)[later] }
     invariant every j, account in accounts {
       gains_one_at_most((old accounts)[j], account, source, terms, eligible)
     }

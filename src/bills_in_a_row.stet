@@ -30,7 +30,6 @@ pub proof fn weekly_limit_holds(
   } {
     bills.sum(each => minutes_funded(each.statement.accounts, child, scheme, week)) <= limit
   } by {
-    prove every each in bills { keeps_the_rules(each) }
     many_bills(bills, child, scheme, limit, week)
   }
 }
@@ -142,15 +141,11 @@ proof fn one_bill(issued: Issued, child: Text, scheme: Text, week: Int) {
   i = children.find_where(each => each.name == child and each.funded_hours.has(issued.grant))
     else never
   index = children[i].funded_hours.find(issued.grant) else never
-  prove issued.family.is_consistent()
-  prove accounts.size == children.size
-  prove every j, account in accounts { account.child == children[j].name }
   names_pick_out(issued.family, i, index)
-  prove every j, account in accounts { (account.child == child) == (j == i) }
-  prove all_eligible(accounts[i].funded, children[i].funded_hours, accounts[i].visits)
-  prove every visit in accounts[i].visits { period.first <= visit.date <= period.last }
   only_child(accounts, i, child, scheme, week)
   only_grant(accounts[i].funded, children[i].funded_hours, accounts[i].visits, index, period, week)
+
+  // Going by names gives the same minutes as going by positions, which `bill`'s claims do.
   prove funded == minutes_in_week(accounts[i].funded, index, week)
   prove within_limits(accounts[i].funded, children[i].funded_hours, week_of(period.first))
   prove carries_last_week(issued.statement.carryover, issued.family, accounts)
@@ -181,13 +176,4 @@ proof fn only_grant(
   spec minutes = minutes_in_week(funded, index, week)
   claim minutes_under(funded, grants[index].scheme, week) == minutes
   claim minutes == 0 or week_of(period.first) <= week <= week_of(period.last)
-
-  prove every part in funded {
-    (part.scheme == grants[index].scheme) == (part.grant == index)
-  }
-
-  prove every part in funded { period.first <= part.date <= period.last }
-  prove every part in funded {
-    week_of(period.first) <= week_of(part.date) <= week_of(period.last)
-  }
 }

@@ -60,9 +60,6 @@ pub proof fn names_pick_out(family: Family, i: Int, index: Int) {
   spec grants = children[i].funded_hours
   claim every j, child in children { (child.name == children[i].name) == (j == i) }
   claim every j, grant in grants { (grant.scheme == grants[index].scheme) == (j == index) }
-
-  prove every j, child in children { children.map(each => each.name)[j] == child.name }
-  prove every j, grant in grants { grants.map(each => each.scheme)[j] == grant.scheme }
 }
 
 // Refuses a family whose parts don't fit together.
@@ -103,7 +100,6 @@ fn first_repeat(names: [Name]) -> Text? {
   var seen = Set<Text>()
   for at, name in names {
     invariant every other: Text { seen.has(other) == names[..at].any(each => each == other) }
-    invariant all_differ(names[..at])
 
     if seen.has(name) { return name }
     seen.add(name)

@@ -137,8 +137,6 @@ pub fn place(grants: [Grant], visits: [Visit], first_week: Int) -> List<FundedTi
       all_end_by(placement.funded, visits[i].date, visits[i].time.start)
     }
 
-    invariant all_eligible(placement.funded, grants, visits)
-    invariant all_cost_their_share(placement.funded, visits)
     invariant placement.funded.sum(part => part.amount) <= visits[..at].sum(done => done.care)
 
     placement.fund_visit(grants, visit)

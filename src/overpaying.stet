@@ -103,6 +103,7 @@ proof fn one_turn(
         <= covered_on(account, terms)
     }
 
+    // What's still owed is at most the covered costs, so the same goes for a percent of each.
     prove still_owed(before, terms).units <= cents_covered(before, terms)
     prove if terms.percent is some(percent) {
       entitlement(terms, still_owed(before, terms).units)
@@ -116,8 +117,6 @@ proof fn one_turn(
     prove every i, account in after {
       cents_on(account, source, terms) == cents_on(before[i], source, terms)
     }
-
-    prove cents_paid_on(after, source, terms) == cents_paid_on(before, source, terms)
   }
 }
 

@@ -16,7 +16,6 @@ pub fn discounts(siblings: [Sibling], scale: [Percent]) -> List<Percent> {
   ranked.sort_by(i => (-siblings[i].fee, siblings[i].born))
 
   var percents = List<Percent>.filled(siblings.size, 0)
-  prove every i in 0..siblings.size { siblings[i].fee <= siblings[ranked[0]].fee }
   for rank in 1..ranked.size {
     invariant siblings.is_empty() or percents[ranked[0]] == 0
 
