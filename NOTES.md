@@ -13,15 +13,21 @@
 5. **Should a family-wide contribution be steered to leave room for later ones?** We spread it in
    proportion, so a later one for a single child, or for care alone, may find less left to pay. To
    avoid that, list the narrowest first. Employers always come after subsidies.
+6. **Is a contribution that's listed twice a mistake?** We let each listing pay, up to its own `up_to`,
+   since both parents may have the same benefit from one employer.
 
 ## Rules that always hold
 1. What we and our funders pay adds up to the bill, to the cent, and nobody's part is negative.
 2. No hour of my child's day is funded twice.
-3. Funded hours never go over a scheme's daily or weekly limit.
+3. Funded hours never go over a scheme's daily or weekly limit, even in a week that's split between
+   bills, as long as each is given the carryover.
 4. Funded hours only go on time that we booked, and that the scheme covers.
 5. Our child with the highest fee pays the undiscounted rate.
 6. Nobody pays for meals unless their funding allows it.
-7. Each funder is asked for exactly what our statement says that it pays.
+7. Each funder is asked for exactly what our statement says that it pays, line by line.
+8. Funded time costs its funder just that time's share of the session's price.
+9. Each listed contribution pays at most once, within its percent and its `up_to`, and subsidies pay
+   before employers.
 
 ## Other rules
 - A week runs from Monday to Sunday. Unused hours don't pass to the next week.
@@ -43,5 +49,6 @@
 - No bill is made if a booking is outside the period, before the child's birth, for an unknown
   session, for an age with no price, or overlaps another of that child's.
 - Nor is one made if two children or two of a child's schemes share a name, a contribution names an
-  unknown child, a bill that starts on a Monday has `minutes_used` above 0, or the JSON has an unknown
-  field.
+  unknown child, a bill that starts on a Monday has `minutes_used` above 0, one that starts on another
+  day lacks `minutes_used`, or the full price is too large to add up.
+- The command also refuses JSON that has an unknown field.

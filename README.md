@@ -38,7 +38,8 @@ A subsidy or an employer's contribution pays `percent` of what's still owed, but
 one bill. For a fixed amount, give just `up_to`.
 
 If a bill starts on any day but Monday, each grant needs `minutes_used`: what earlier bills used of
-that week. Copy it from the previous statement's `carryover`, or give 0 if there was none.
+that week. Copy it from the `carryover` of the latest statement that ended in that week and listed the
+grant, or give 0 if there was none. A carryover from an earlier week doesn't count.
 
 ## The library
 
@@ -59,25 +60,53 @@ pub fn print_shares(center: Center, family: Family) {
 
 ## What's proved
 
-These hold for every statement that `bill` returns.
+`bill` refuses a family for the reasons in NOTES.md, and for no others. These hold for every statement
+that it returns.
 
-- The parents' part and the claims add up to the bill exactly. Each claim's amount is what the
-  children's accounts show that funder paying.
-- A child is only charged for sessions that they booked, at the center's price for their age.
+- The parents' part and the claims add up to the bill exactly, and the parents' part is what's left on
+  the children's accounts.
+- A funder's claim has just the lines that the accounts show it paying, each with the same child,
+  scheme, date, time, care and meals. Its amount is their total.
+- A child is charged once for each session that they booked, at the center's price for their age, and
+  for nothing else.
 - No minute of a child's day is funded twice.
+- Funded hours lie inside a booked session, and inside the scheme's time of day, weekdays, terms and
+  ages.
 - A scheme's hours stay within its daily limit, and within what `minutes_used` leaves of its weekly
-  limit. Working out the carryover for the next bill is only tested.
-- Funded hours lie inside a booked session and the scheme's time of day. Matching the scheme's
-  weekdays, terms and ages is only tested.
+  limit.
+- Unless the bill ends on a Sunday, its carryover has all that each scheme has funded in its last
+  week. That includes `minutes_used`, if the bill started in that week.
+- Funded time costs its funder that time's share of the session's care, to within a cent.
 - A child with the highest fee gets no sibling discount.
+- Each listed contribution has one turn to pay, in the order listed, with subsidies before employers.
+  It pays its percent of what's then owed toward the costs that it covers, to the nearest cent, or its
+  `up_to` if that's less. One that names a child only pays for that child.
 - Meals are only paid for by the parents, or by one of the family's contributions that covers meals.
+
+The claims are at the top of `bill`. One more, in src/bills_in_a_row.stet, is about several bills:
+
+- However many bills share a week, they keep a scheme's weekly limit between them. If the limit
+  changes from one to the next, that's the highest of their limits.
+
+## Where the proofs stop
+
+- The library remembers nothing between bills. So the proof about several bills supposes that each
+  starts after the one before ends, lists the scheme under the same child's and scheme's names, and
+  is given the carryover. Nothing checks that a caller does so.
+- They end at the `Statement`, and don't cover reading JSON, printing or the command.
+- They say when a bill is refused, but not that the refusal names the right reason.
+- They're about calls that return or refuse, and don't rule out a panic.
 
 ## What's only tested or checked
 
 - Whole statements are compared with a minute-by-minute model, on random families. That's what shows
-  that valid input is billed, that a family gets all the hours, discounts and contributions that the
-  rules give it, that each funder pays the right amount, and that the claims' lines are right.
-- Refusals, reading JSON and printing are tested by examples. A script bills four children for every
-  day of fifty years, which takes under a second.
+  that a family gets all the funded hours and sibling discounts that it's due, that the earliest time
+  and the first scheme are used first, and that a contribution is spread in proportion over children,
+  care and meals.
+- Random periods are cut into several bills, which have to fund the same time as one bill does.
+- Random statements are printed and read back, to see that the Total column adds up and that the
+  carryover is right.
+- The rest of the page, the JSON, the refusals' reasons and the exit codes are tested by examples. A
+  script bills four children for every day of fifty years, which takes under a second.
 - An amount can't be negative or overflow. Where the compiler doesn't prove that, it's checked at run
   time.
