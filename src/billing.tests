@@ -24,6 +24,12 @@ test "a child who's listed twice is refused" {
   expect bill(oak_street(), family_of([ada([]), ada([])])) fails :repeated_child("Ada")
 }
 
+test "a child who's listed again in another spelling is refused" {
+  zoe = Child { ..ada(booked("day", [4])), name: "Zo\u{eb}", funded_hours: [grant("A", 6, 15)] }
+  again = Child { ..zoe, name: "Zoe\u{308}" }
+  expect bill(oak_street(), family_of([zoe, again])) fails :repeated_child("Zoe\u{308}")
+}
+
 test "funded hours pay for care, and never for meals" {
   child = Child { ..ada(booked("day", [4, 5])), funded_hours: [grant("A", 10, 30)] }
   statement = bill(oak_street(), family_of([child]))
@@ -147,6 +153,12 @@ test "minutes_used has to fit the day that the bill starts on" {
 test "a scheme that's listed twice for one child is refused" {
   child = Child { ..ada([]), funded_hours: [grant("A", 6, 15), grant("A", 6, 15)] }
   expect bill(oak_street(), family_of([child])) fails :repeated_scheme("Ada", "A")
+}
+
+test "a scheme that's listed again in another spelling is refused" {
+  funded_hours = [grant("Preschool", 6, 15), grant("Preschool ", 6, 15)]
+  child = Child { ..ada(booked("day", [4])), funded_hours }
+  expect bill(oak_street(), family_of([child])) fails :repeated_scheme("Ada", "Preschool ")
 }
 
 fn center_charging(price: Amount) -> Center {
