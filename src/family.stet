@@ -4,6 +4,7 @@ import time { Date }
 import ./calendar { Period, weekday_of }
 import ./contributions { Contribution }
 import ./grants { Grant }
+import ./names { key_of }
 import ./refusal { Refusal }
 
 pub type Name = Text where not it.is_blank(), "can't be blank"
@@ -25,8 +26,8 @@ pub data Child {
 
 pub data Booking { date: Date, session: Text }
 
-// Each name picks out one child or one of a child's schemes, and `minutes_used` suits the day that
-// the bill starts on.
+// Each name, however it's typed, picks out one child or one of a child's schemes, and
+// `minutes_used` suits the day that the bill starts on.
 pub spec fn Family.is_consistent(self) -> Bool {
   all_differ(@children.map(child => child.name))
     and (every child in @children { has_consistent_grants(child, @period.first) })
@@ -47,7 +48,7 @@ spec fn has_consistent_grants(child: Child, first_day: Date) -> Bool {
 
 spec fn all_differ(names: [Name]) -> Bool {
   every j, name in names {
-    every i in 0..j { names[i] != name }
+    every i in 0..j { key_of(names[i]) != key_of(name) }
   }
 }
 
