@@ -45,10 +45,13 @@
 - A contribution is spread over the children, and over care and meals, in proportion to what's owed.
   A spare cent goes to the child who lost most by rounding, or to the first of those who tie.
 - Help that exceeds what's owed is never paid out or carried forward.
-- A funder has one claim, however many ways it pays. Names have to match exactly.
+- A funder has one claim, however many ways it pays. Its name has to match exactly, and so does the
+  name of a booking's session or a contribution's child.
 - No bill is made if a booking is outside the period, before the child's birth, for an unknown
   session, for an age with no price, or overlaps another of that child's.
 - Nor is one made if two children or two of a child's schemes share a name, a contribution names an
   unknown child, a bill that starts on a Monday has `minutes_used` above 0, one that starts on another
   day lacks `minutes_used`, or the full price is too large to add up.
+- Two children or schemes share a name even if it differs in case, in extra or unusual spaces, in
+  invisible characters, or in how an accent was typed. "Zoe" and "Zoë" are different names.
 - The command also refuses JSON that has an unknown field.

@@ -94,6 +94,7 @@ The claims are at the top of `bill`. One more, in src/bills_in_a_row.stet, is ab
   starts after the one before ends, lists the scheme under the same child's and scheme's names, and
   is given the carryover. Nothing checks that a caller does so.
 - They end at the `Statement`, and don't cover reading JSON, printing or the command.
+- They know a child or a scheme by its name alone. Which spellings count as one name is only tested.
 - They say when a bill is refused, but not that the refusal names the right reason.
 - They're about calls that return or refuse, and don't rule out a panic.
 

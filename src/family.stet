@@ -100,10 +100,13 @@ fn first_repeat(names: [Name]) -> Text? {
 
   var seen = Set<Text>()
   for at, name in names {
-    invariant every other: Text { seen.has(other) == names[..at].any(each => each == other) }
+    invariant every other: Text {
+      seen.has(other) == names[..at].any(each => key_of(each) == other)
+    }
 
-    if seen.has(name) { return name }
-    seen.add(name)
+    key = key_of(name)
+    if seen.has(key) { return name }
+    seen.add(key)
   }
 
   none
