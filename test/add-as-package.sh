@@ -1,0 +1,53 @@
+#!/bin/sh
+# Another project adds the library, and bills a family that it builds in code.
+set -eu
+
+library=$(cd "$(dirname "$0")/.." && pwd)
+stet new caller tool empty
+cd caller
+stet add "$library" chain/daycare_fees
+
+cat > src/main.stet <<'STET'
+import time { Date }
+import chain/daycare_fees {
+  AgePrice, Booking, Center, Child, Contribution, Family, Grant, Period, Session, Span, bill,
+}
+
+fn main() {
+  time = Span { start: 8 * 60, end: 18 * 60 }
+  day = Session { time, prices: [AgePrice { from_months: 0, price: 60 }], meals: 8 }
+  center = Center { name: "Oak Street", sessions: Map.of_pairs([("day", day)]) }
+
+  monday = Date { year: 2027, month: 1, day: 4 }
+  ada = Child {
+    name: "Ada",
+    born: Date { year: 2023, month: 6, day: 15 },
+    bookings: [Booking { date: monday, session: "day" }],
+    funded_hours: [
+      Grant { scheme: "Preschool", funder: "Council", daily_minutes: 360, weekly_minutes: 900 },
+    ],
+  }
+
+  family = Family {
+    name: "Okafor",
+    period: Period { first: monday, last: monday },
+    children: [ada],
+    subsidies: [Contribution { funder: "State", percent: 50 }],
+  }
+
+  statement = bill(center, family)
+  Console.print("The parents owe {statement.parents_owe}")
+  for funder, owed in statement.claims { Console.print("{funder} owes {owed.amount}") }
+  _ = bill(center, Family { ..family, children: [ada, ada] }) catch refusal {
+    Console.print("{refusal}")
+  }
+}
+STET
+
+stet run src/main.stet > printed
+diff - printed <<'EXPECTED'
+The parents owe 20.00
+Council owes 36.00
+State owes 12.00
+two children are named Ada
+EXPECTED
