@@ -1,11 +1,9 @@
 // daycare-fees CENTER FAMILY [--json]
 import cli
+import daycare_fees { Center, Family }
 import io
 import json { Json }
 import system
-import ./billing
-import ./center { Center }
-import ./family { Family }
 import ./printing
 
 // Prints a family's daycare statement, from two JSON files.
@@ -28,7 +26,10 @@ fn load<T: Json + Owned>(file: cli.File) -> T {
 fn run(options: Options) {
   center = load<Center>(options.center)
   family = load<Family>(options.family)
-  statement = billing.bill(center, family) catch refusal { fail Failure.bad_input("{refusal}") }
+  statement = daycare_fees.bill(center, family) catch refusal {
+    fail Failure.bad_input("{refusal}")
+  }
+
   output = if options.as_json {
     json.pretty(json.encode(statement)) + "\n"
   } else {

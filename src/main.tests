@@ -36,7 +36,7 @@ test "the demo prints its statement" with scenarios {
 
 test "--json prints the same statement" with scenarios {
   with_demo(() => {
-    printed = json.decode<billing.Statement>(run_command("center family --json").stdout)
+    printed = json.decode<daycare_fees.Statement>(run_command("center family --json").stdout)
     expect printing.statement_text(printed) == text_of(demo_statement)
   })
 }

@@ -1,11 +1,9 @@
 // Lays a statement out for a parent to read, so that each figure follows from the lines above it.
+import daycare_fees {
+  Account, Carryover, Costs, Discount, FundedTime, Money, Payment, Percent, Statement,
+}
 import printf
 import unicode
-import ./account { Account, Costs, Discount, Payment }
-import ./billing { Statement }
-import ./carryover { Carryover }
-import ./funded_hours { FundedTime }
-import ./money { Money, Percent }
 
 type Row = List<Text>
 
