@@ -43,16 +43,15 @@ grant, or give 0 if there was none. A carryover from an earlier week doesn't cou
 
 ## The library
 
-Call `bill(center, family)` in src/billing.stet. It returns a `Statement`, or fails with a `Refusal`
-that says what's wrong, and it reads no file or clock. From a module in src/:
+Add this folder to your project with `stet add FOLDER chain/daycare_fees`, where `chain` is a scope of
+your choice, and call `bill(center, family)`. It returns a `Statement`, or fails with a `Refusal` that
+says what's wrong, and it reads no file or clock. [daycare_fees.stet](daycare_fees.stet) lists the types.
 
 ```stet
-import ./billing
-import ./center { Center }
-import ./family { Family }
+import chain/daycare_fees { Center, Family }
 
 pub fn print_shares(center: Center, family: Family) {
-  statement = billing.bill(center, family)
+  statement = daycare_fees.bill(center, family)
   Console.print("The parents owe {statement.parents_owe}")
   for funder, owed in statement.claims { Console.print("{funder} owes {owed.amount}") }
 }
@@ -83,7 +82,8 @@ that it returns.
   `up_to` if that's less. One that names a child only pays for that child.
 - Meals are only paid for by the parents, or by one of the family's contributions that covers meals.
 
-The claims are at the top of `bill`. One more, in src/bills_in_a_row.stet, is about several bills:
+The claims are at the top of `bill` in src/billing.stet. One more, in src/bills_in_a_row.stet, is about
+several bills:
 
 - However many bills share a week, they keep a scheme's weekly limit between them. If the limit
   changes from one to the next, that's the highest of their limits.
@@ -109,5 +109,6 @@ The claims are at the top of `bill`. One more, in src/bills_in_a_row.stet, is ab
   carryover is right.
 - The rest of the page, the JSON, the refusals' reasons and the exit codes are tested by examples. A
   script bills four children for every day of fifty years, which takes under a second.
+- A script adds the library to a new project, and calls it from there.
 - An amount can't be negative or overflow. Where the compiler doesn't prove that, it's checked at run
   time.

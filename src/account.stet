@@ -45,7 +45,7 @@ pub fn fee_for(visits: [Visit], funded: [FundedTime]) -> Amount {
 }
 
 // Opens an account on which the parents owe all that the funded hours and the discount leave.
-pub fn Account.new(
+internal fn Account.new(
   child: Str,
   take visits: List<Visit>,
   take funded: List<FundedTime>,
@@ -59,7 +59,7 @@ pub fn Account.new(
   Account { child, visits, funded, discount, due }
 }
 
-pub fn Account.pay(edit self, take payment: Payment) {
+internal fn Account.pay(edit self, take payment: Payment) {
   proved require payment.paid.care <= @due.care and payment.paid.meals <= @due.meals
   proved require is_allowed(payment, @child)
 

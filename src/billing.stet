@@ -1,4 +1,4 @@
-// The library's entry point: builds a family's statement.
+// Builds a family's statement.
 import json { Json }
 import ./account { Account, Payment, fee_for }
 import ./calendar { Period, week_of }

@@ -64,7 +64,7 @@ pub proof fn names_pick_out(family: Family, i: Int, index: Int) {
 }
 
 // Refuses a family whose parts don't fit together.
-pub fn Family.check(self) {
+internal fn Family.check(self) {
   claim succeeds == @is_consistent()
 
   if first_repeat(@children.map(child => child.name)) is some(name) {
