@@ -106,7 +106,7 @@ several bills:
   care and meals.
 - Random periods are cut into several bills, which have to fund the same time as one bill does.
 - Random statements are printed and read back, to see that the Total column adds up and that the
-  carryover is right.
+  hours, percentages and carryover are right.
 - The rest of the page, the JSON, the refusals' reasons and the exit codes are tested by examples. A
   script bills four children for every day of fifty years, which takes under a second.
 - A script adds the library to a new project, and calls it from there.

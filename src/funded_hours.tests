@@ -62,6 +62,12 @@ test "a scheme with no time to give funds nothing" {
   expect placed([idle], booked("day", [4])).is_empty()
 }
 
+test "a scheme with no time of day covers from midnight to midnight" {
+  time = span("00:00-24:00")
+  visit = Visit { date: january(4), session: "day", time, age_months: 0, care: 10, meals: 0 }
+  expect place([grant("A", 24, 24)], [visit], week_of(visit.date)).map(part => part.time) == [time]
+}
+
 test "the parts of a fully funded visit add up to its price" {
   visit = Visit {
     date: january(4),

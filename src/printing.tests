@@ -1,6 +1,7 @@
 // The claims stop at the Statement, so these tests read the printed page back, as a parent would.
 import random
 import ./billing { bill }
+import ./money { Percentage }
 import ./random_families { any_center, any_family }
 
 fn any_statement(seed: u64) -> Statement {
@@ -52,6 +53,26 @@ test "the printed totals add up, and show each funder's claim" (seed: u64) {
   }
 }
 
+// The minutes in "2 h" or "2 h 30 min".
+fn minutes_in(duration: Str) -> Int {
+  numbers = duration.words().filter_map(word => word.to_int())
+  60 * numbers[0] + numbers[1..].sum()
+}
+
+test "a child's printed hours and percentages are those on the account" (seed: u64) {
+  statement = any_statement(seed)
+  sections = sections_of(statement)
+  for i, account in statement.accounts {
+    hours = sections[i].lines().filter_map(line => line.strip_prefix("  Funded hours: "))
+    expect hours.sum(minutes_in) == account.funded.sum(part => part.time.end - part.time.start)
+
+    var percents = account.payments.map(payment => payment.terms.percent else 100)
+    if account.discount.amount > 0 { percents.insert(0, account.discount.percent) }
+    expect sections[i].words().filter_map(word => Percentage.read(try word.strip_suffix("%")))
+      == percents
+  }
+}
+
 test "the printed carryover gives back each scheme's minutes" (seed: u64) {
   statement = any_statement(seed)
   sections = sections_of(statement)
@@ -59,7 +80,6 @@ test "the printed carryover gives back each scheme's minutes" (seed: u64) {
   expect lines.is_empty() == statement.carryover.is_empty()
   for i, entry in statement.carryover {
     time = try lines[i + 1].strip_prefix("  {entry.child}, {entry.scheme}: ")
-    numbers = time.words().filter_map(word => word.to_int())
-    expect 60 * numbers[0] + numbers[1..].sum() == entry.minutes_used
+    expect minutes_in(time) == entry.minutes_used
   }
 }
