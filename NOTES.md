@@ -9,18 +9,29 @@
 3. **Which scheme pays for an hour that two could fund?** The one that's listed first. We don't
    search for the placement that would save the parents most, so list the narrowest scheme first.
 4. **Are the daily and weekly limits per scheme, or per child?** We give each of a child's schemes
-   limits of its own.
+   limits of its own. So in the week that a child moves from one 15-hour scheme to the next, they can
+   get 30 hours. The alternative is a limit for the child, across their schemes.
 5. **Should a family-wide contribution be steered to leave room for later ones?** We spread it in
    proportion, so a later one for a single child, or for care alone, may find less left to pay. To
    avoid that, list the narrowest first. Employers always come after subsidies.
 6. **Is a contribution that's listed twice a mistake?** We let each listing pay, up to its own `up_to`,
-   since both parents may have the same benefit from one employer.
+   since both parents may have the same benefit from one employer. That reason doesn't fit a subsidy,
+   but one that's listed twice pays twice too. The alternative is to refuse a repeated subsidy.
+7. **Can a child have two bills for the same days, as at two centers of the chain?** We suppose not.
+   Each would get the full daily and weekly limits, and a bill that starts on a Monday refuses
+   `minutes_used`. The same goes for a late bill for the start of a week. For now, lower the second
+   bill's limits by hand. The alternative is to give each bill the time that's already been funded.
+8. **Is `up_to` for a bill, or for a week or a month?** We take it for each bill, so a period that's cut
+   into two bills can claim it twice. The alternative is a carryover, as for funded hours.
+9. **Should a free session use up funded hours?** We let it, and its funder gets a line for 0.00. So
+   a free trial day on Monday can leave fewer hours for the days that are paid for. The alternative is
+   to skip sessions whose care is free.
 
 ## Rules that always hold
 1. What we and our funders pay adds up to the bill, to the cent, and nobody's part is negative.
 2. No hour of my child's day is funded twice.
 3. Funded hours never go over a scheme's daily or weekly limit, even in a week that's split between
-   bills, as long as each is given the carryover.
+   bills, as long as each starts after the one before ends, and is given the carryover.
 4. Funded hours only go on time that we booked, and that the scheme covers.
 5. Our child with the highest fee pays the undiscounted rate.
 6. Nobody pays for meals unless their funding allows it.

@@ -39,7 +39,8 @@ one bill. For a fixed amount, give just `up_to`.
 
 If a bill starts on any day but Monday, each grant needs `minutes_used`: what earlier bills used of
 that week. Copy it from the `carryover` of the latest statement that ended in that week and listed the
-grant, or give 0 if there was none. A carryover from an earlier week doesn't count.
+grant, or give 0 if there was none. A carryover from an earlier week doesn't count. The printed page
+shows it in hours, so its "15 h" is 900.
 
 ## The library
 
@@ -76,7 +77,7 @@ that it returns.
 - Unless the bill ends on a Sunday, its carryover has all that each scheme has funded in its last
   week. That includes `minutes_used`, if the bill started in that week.
 - Funded time costs its funder that time's share of the session's care, to within a cent.
-- A child with the highest fee gets no sibling discount.
+- A child with the highest fee, after funded hours and without meals, gets no sibling discount.
 - Each listed contribution has one turn to pay, in the order listed, with subsidies before employers.
   It pays its percent of what's then owed toward the costs that it covers, to the nearest cent, or its
   `up_to` if that's less. One that names a child only pays for that child.
