@@ -1,5 +1,6 @@
 // Places funded hours on a child's visits. Each booked minute, earliest first, goes to the first
-// grant in the list that covers it and has time left for that day and that week.
+// grant in the list that covers it and has time left for that day and that week. A visit whose care
+// is free gets none.
 import time { Date }
 import ./calendar { Minute, Span, ends_by, week_of }
 import ./grants { Grant, is_day_covered, used_earlier }
@@ -51,11 +52,12 @@ pub spec fn minutes_in_week(funded: [FundedTime], grant: Int, week: Int) -> Int 
   })
 }
 
-// The time is part of this visit, and the grant that it names covers it.
+// The time is part of this visit, whose care isn't free, and the grant that it names covers it.
 pub spec fn is_eligible(part: FundedTime, grants: [Grant], visit: Visit) -> Bool {
   grant = grants.get(part.grant) else return false
   part.scheme == grant.scheme
     and part.funder == grant.funder
+    and visit.care > 0
     and part.date == visit.date
     and visit.time.start <= part.time.start
     and part.time.end <= visit.time.end
@@ -153,6 +155,8 @@ fn Placement.fund_visit(edit self, grants: [Grant], visit: Visit) {
   claim every part in @funded { before.has(part) or is_eligible(part, grants, visit) }
   claim every part in @funded { before.has(part) or costs_its_share(part, visit) }
   claim @funded.sum(part => part.amount) <= before.sum(part => part.amount) + visit.care
+
+  if visit.care == 0 { return }
 
   var start = visit.time.start
   while start < visit.time.end {

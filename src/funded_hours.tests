@@ -82,3 +82,11 @@ test "the parts of a fully funded visit add up to its price" {
     place([grant("A", 1, 1), grant("B", 1, 1), grant("C", 1, 1)], [visit], week_of(visit.date))
   expect funded.map(part => "{part.amount}") == ["3.33", "3.34", "3.33"]
 }
+
+test "a visit whose care is free leaves the day's hours for one that costs even a cent" {
+  time = span("08:00-13:00")
+  free = Visit { date: january(4), session: "trial", time, age_months: 40, care: 0, meals: 5 }
+  cheap = Visit { ..free, time: span("13:00-18:00"), care: 0.01 }
+  funded = place([grant("A", 1, 15)], [free, cheap], week_of(free.date))
+  expect funded.map(part => "{part.time} {part.amount}") == ["13:00-14:00 0.00"]
+}

@@ -56,6 +56,7 @@ fn attend(edit outcome: Outcome, center: Center, family: Family, child: Child) -
       tab.care += price
       tab.meals += session.meals.units
       outcome.total += price + session.meals.units
+      if price == 0 { continue }
       length = session.time.end - session.time.start
       for passed in 0..length {
         minute = session.time.start + passed
