@@ -9,7 +9,7 @@ import ./contributions { Contribution, Source }
 import ./family { Family }
 import ./funded_hours
 import ./money { Amount, Money }
-import ./overpaying { nobody_overpays, subsidies_come_first }
+import ./overpaying { no_subsidy_pays_twice, nobody_overpays, subsidies_come_first }
 import ./payment_rules {
   cents_paid, gains_one_at_most, is_one_turn, paid_in_turn, same_charges, still_owed,
   subsidies_then_employers_paid,
@@ -99,6 +99,7 @@ pub fn bill(center: Center, family: Family) -> Statement fails Refusal {
   claim if succeeds { meals_are_only_paid_where_allowed(result.accounts, family) }
   claim if succeeds { subsidies_then_employers_paid(result.accounts, family) }
   claim if succeeds { nobody_overpays(result.accounts, family) }
+  claim if succeeds { no_subsidy_pays_twice(result.accounts) }
   claim if succeeds { subsidies_come_first(result.accounts) }
 
   family.check()

@@ -103,6 +103,43 @@ test "terms that are listed twice, as for two parents with one employer, pay onc
   expect statement.claims["Acme"].lines.map(line => "{line.paid.care}") == ["25.00", "17.50"]
 }
 
+test "a subsidy that's listed twice is refused, however it's written" {
+  state = Contribution { funder: "State", up_to: 20 }
+  again = each(
+    state,
+    Contribution { ..state, funder: " STATE\u{200b}" },
+    Contribution { ..state, percent: 100 },
+  )
+  subsidies = [state, Contribution { ..state, funder: "Charity" }, again]
+  expect bill(oak_street(), Family { ..family_of([]), subsidies }) fails :repeated_subsidy(_)
+}
+
+test "subsidies that differ in any one way both pay" {
+  state = Contribution { funder: "State", percent: 50, up_to: 20 }
+  other = each(
+    Contribution { ..state, funder: "Stäte" },
+    Contribution { ..state, child: "Ada" },
+    Contribution { ..state, covers: :care_and_meals },
+    Contribution { ..state, percent: 50.01 },
+    Contribution { ..state, percent: none },
+    Contribution { ..state, up_to: 20.01 },
+    Contribution { ..state, up_to: none },
+  )
+  family = Family { ..family_of([ada(booked("day", [4]))]), subsidies: [state, other] }
+  expect bill(oak_street(), family).parents_owe == 28
+}
+
+test "a subsidy and an employer's contribution on the same terms both pay" {
+  terms = Contribution { funder: "State", up_to: 20 }
+  statement = bill(oak_street(), Family {
+    ..family_of([ada(booked("day", [4]))]),
+    subsidies: [terms],
+    employer_contributions: [terms],
+  })
+
+  expect claimed(statement) == ["State 40.00"]
+}
+
 test "a contribution for a child who isn't in the family is refused" {
   stray = Contribution { funder: "Acme", up_to: 20, child: "Ben" }
   expect bill(oak_street(), Family {

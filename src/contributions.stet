@@ -2,6 +2,7 @@
 import ./account { Costs }
 import ./family { Name }
 import ./money { Amount, Money, Percent, percent_of, share }
+import ./names { key_of }
 import ./payment_rules { entitlement }
 
 pub type Source = subsidy | employer
@@ -16,6 +17,21 @@ pub data Contribution {
   covers: Coverage = :care,
   child: Name? = none,  // none means every child
 } where percent is not none or up_to is not none, "needs a percent or an up_to"
+
+// The claims use `is_same_subsidy`, and the code uses `subsidy_key`. Don't merge them, or a slip
+// would change the claims along with the code.
+pub spec fn is_same_subsidy(a: Contribution, b: Contribution) -> Bool {
+  key_of(a.funder) == key_of(b.funder)
+    and a.child == b.child
+    and a.covers == b.covers
+    and (a.percent else 100) == (b.percent else 100)
+    and a.up_to == b.up_to
+}
+
+// Two listings of one subsidy have the same key.
+pub fn Contribution.subsidy_key(self) -> (Text, Name?, Coverage, Percent, Amount?) {
+  (key_of(@funder), @child, @covers, @percent else 100, @up_to)
+}
 
 // Returns the part of what's owed for a child that the contribution may go toward.
 pub fn Contribution.eligible(self, child: Str, due: Costs) -> Costs {

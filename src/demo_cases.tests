@@ -2,6 +2,7 @@
 import json
 import ./billing { Statement, bill }
 import ./center { AgePrice, Center, Session }
+import ./contributions { Contribution }
 import ./family { Booking, Child, Family }
 import ./samples { booked, span }
 
@@ -39,4 +40,21 @@ test "a free trial day uses no funded hours, and its meals are charged" {
   statement = bill(center, ada_alone(booked("trial", [4]) + booked("full day", [5, 6, 7])))
   expect funded(statement) == ["5 09:00-15:00", "6 09:00-15:00", "7 09:00-12:00"]
   expect amounts(statement) == ["bill 229.00", "City Council 97.50", "parents 131.50"]
+}
+
+test "a subsidy may be listed for each child, and an employer's contribution twice" {
+  demo = demo_family()
+  statement = bill(demo_center(), Family {
+    ..demo,
+    subsidies: demo.children.map(child => Contribution { ..demo.subsidies[0], child: child.name }),
+    employer_contributions: demo.employer_contributions + demo.employer_contributions,
+  })
+
+  expect amounts(statement) == [
+    "bill 350.25",
+    "City Council 97.50",
+    "State Childcare Fund 85.50",
+    "Acme 89.10",
+    "parents 78.15",
+  ]
 }

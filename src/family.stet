@@ -2,7 +2,7 @@
 import json { Json }
 import time { Date }
 import ./calendar { Period, weekday_of }
-import ./contributions { Contribution }
+import ./contributions { Contribution, is_same_subsidy }
 import ./grants { Grant }
 import ./names { key_of }
 import ./refusal { Refusal }
@@ -26,11 +26,12 @@ pub data Child {
 
 pub data Booking { date: Date, session: Text }
 
-// Each name, however it's typed, picks out one child or one of a child's schemes, and
-// `minutes_used` suits the day that the bill starts on.
+// Each name, however it's typed, picks out one child or one of a child's schemes, `minutes_used`
+// suits the day that the bill starts on, and no subsidy is listed twice.
 pub spec fn Family.is_consistent(self) -> Bool {
   all_differ(@children.map(child => child.name))
     and (every child in @children { has_consistent_grants(child, @period.first) })
+    and each_listed_once(@subsidies)
     and every terms in @subsidies + @employer_contributions {
       terms.child is none or any child in @children { terms.child == child.name }
     }
@@ -52,6 +53,12 @@ spec fn all_differ(names: [Name]) -> Bool {
   }
 }
 
+pub spec fn each_listed_once(subsidies: [Contribution]) -> Bool {
+  every j, terms in subsidies {
+    every i in 0..j { not is_same_subsidy(subsidies[i], terms) }
+  }
+}
+
 // No other child has the name of child `i`, and no other grant of theirs has the scheme at `index`.
 pub proof fn names_pick_out(family: Family, i: Int, index: Int) {
   require family.is_consistent()
@@ -67,14 +74,14 @@ pub proof fn names_pick_out(family: Family, i: Int, index: Int) {
 internal fn Family.check(self) {
   claim succeeds == @is_consistent()
 
-  if first_repeat(@children.map(child => child.name)) is some(name) {
-    fail Refusal.repeated_child(name)
+  if first_repeat(@children.map(child => key_of(child.name))) is some(at) {
+    fail Refusal.repeated_child(@children[at].name)
   }
 
   for child in @children {
     // A scheme that's listed twice would get twice its limits.
-    if first_repeat(child.funded_hours.map(grant => grant.scheme)) is some(scheme) {
-      fail Refusal.repeated_scheme(child.name, scheme)
+    if first_repeat(child.funded_hours.map(grant => key_of(grant.scheme))) is some(at) {
+      fail Refusal.repeated_scheme(child.name, child.funded_hours[at].scheme)
     }
 
     for grant in child.funded_hours {
@@ -93,19 +100,24 @@ internal fn Family.check(self) {
       fail Refusal.unknown_child(contribution.funder, name)
     }
   }
+
+  // An employer's contribution may be repeated, since both parents may have the same benefit.
+  if first_repeat(@subsidies.map(terms => terms.subsidy_key())) is some(at) {
+    fail Refusal.repeated_subsidy(@subsidies[at].funder)
+  }
 }
 
-fn first_repeat(names: [Name]) -> Text? {
-  claim (result is none) == all_differ(names)
+// Returns the position of the first key that equals an earlier one.
+fn first_repeat<K: Key + Copy + Owned>(keys: [K]) -> Size? {
+  claim (result is none) == every j, key in keys {
+    every i in 0..j { keys[i] != key }
+  }
 
-  var seen = Set<Text>()
-  for at, name in names {
-    invariant every other: Text {
-      seen.has(other) == names[..at].any(each => key_of(each) == other)
-    }
+  var seen = Set<K>()
+  for at, key in keys {
+    invariant every other: K { seen.has(other) == keys[..at].has(other) }
 
-    key = key_of(name)
-    if seen.has(key) { return name }
+    if seen.has(key) { return at }
     seen.add(key)
   }
 

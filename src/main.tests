@@ -102,6 +102,14 @@ test "funding that makes no sense is named, and nothing is billed" with scenario
   })
 }
 
+test "a subsidy that's listed twice is named, and nothing is billed" with scenarios {
+  with_demo(() => {
+    again = `{"funder": "state childcare fund ", "percent": 40, "up_to": 100, "covers": "care"}`
+    expect run_edited(`"up_to": 100 }`, `"up_to": 100 }, ` + again)
+      == refused(`the subsidy from "state childcare fund " is listed twice`)
+  })
+}
+
 test "a name can't send control characters to the terminal" with scenarios {
   with_demo(() => {
     printed = run_edited(each("Okafor", "Ada", "Acme", "Preschool", "morning"), `x\u001by`)

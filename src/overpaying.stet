@@ -1,20 +1,35 @@
 // The harm that a funder has to be safe from, in terms of what it could check on a finished
 // statement. Nothing here runs.
 import ./account { Account, Payment }
-import ./contributions { Contribution, Source }
+import ./contributions { Contribution, Source, is_same_subsidy }
 import ./family { Family }
 import ./money { nearest }
 import ./payment_rules {
   cents_of, cents_paid, covered, is_one_turn, paid_in_turn, same_charges, still_owed, entitlement,
 }
 
-// No contribution pays for a child twice, or goes over its `up_to` or its percent. The same terms
-// may be listed twice, as when both parents have one employer, and each listing counts.
+// No contribution pays for a child twice, or goes over its `up_to` or its percent. An employer's
+// terms may be listed twice, as when both parents work there, and each listing counts.
 pub spec fn nobody_overpays(accounts: [Account], family: Family) -> Bool {
   every terms: Contribution {
     is_within_terms(accounts, :subsidy, terms, family.subsidies.count_of(terms))
       and is_within_terms(accounts, :employer, terms, family.employer_contributions.count_of(terms))
   }
+}
+
+// Whatever the family lists, a subsidy pays no more than one listing's worth, and never appears
+// again with its name or its terms written another way.
+pub spec fn no_subsidy_pays_twice(accounts: [Account]) -> Bool {
+  (every terms: Contribution { is_within_terms(accounts, :subsidy, terms, 1) })
+    and every a: Contribution, b: Contribution {
+      if is_subsidized_by(accounts, a) and is_subsidized_by(accounts, b) {
+        a == b or not is_same_subsidy(a, b)
+      }
+    }
+}
+
+spec fn is_subsidized_by(accounts: [Account], terms: Contribution) -> Bool {
+  any account in accounts { times_paid(account, :subsidy, terms) > 0 }
 }
 
 // No child's account has a subsidy after an employer's payment.

@@ -27,7 +27,7 @@ pub fn any_family(edit rng: Rng) -> Family {
   Family {
     name: "Family",
     period,
-    subsidies: List.filled_by(rng.below(3), _ => any_contribution(edit rng, children)),
+    subsidies: any_subsidies(edit rng, children),
     employer_contributions: List.filled_by(rng.below(3), _ => any_contribution(edit rng, children)),
     children,
   }
@@ -61,6 +61,13 @@ fn any_grant(edit rng: Rng, scheme: Str, period: Period) -> Grant {
     under_months: if rng.chance(0.3) { 36 } else { none },
     minutes_used: if period.first.weekday() == 1 { none } else { rng.below(150) },
   }
+}
+
+// A subsidy that's listed twice is refused, so a repeat is dropped.
+fn any_subsidies(edit rng: Rng, children: [Child]) -> List<Contribution> {
+  var subsidies = List.filled_by(rng.below(3), _ => any_contribution(edit rng, children))
+  subsidies.dedup_by(terms => Contribution { ..terms, percent: terms.percent else 100 })
+  subsidies
 }
 
 fn any_contribution(edit rng: Rng, children: [Child]) -> Contribution {

@@ -8,6 +8,7 @@ pub type Refusal =
   | needs_minutes_used(child: Text, scheme: Text)
   | stale_minutes_used(child: Text, scheme: Text)
   | unknown_child(funder: Text, child: Text)
+  | repeated_subsidy(funder: Text)
   | too_large
 
 pub table BookingFault | message: Str {
@@ -30,6 +31,7 @@ pub Refusal is Shown {
       :stale_minutes_used(child, scheme) =>
         "the bill starts on a Monday, so {child}'s \"{scheme}\" can't have minutes_used"
       :unknown_child(funder, child) => "{funder} pays for {child}, who isn't in the family"
+      :repeated_subsidy(funder) => "the subsidy from \"{funder}\" is listed twice"
       :too_large => "the bill is too large to add up"
     }
   }
