@@ -8,6 +8,7 @@ import ./src/carryover
 import ./src/center
 import ./src/claims
 import ./src/contributions
+import ./src/elsewhere
 import ./src/family
 import ./src/funded_hours
 import ./src/grants
@@ -35,6 +36,7 @@ pub type Name = family.Name
 pub type Child = family.Child
 pub type Booking = family.Booking
 pub type Grant = grants.Grant
+pub type FundedElsewhere = elsewhere.FundedElsewhere
 pub type Contribution = contributions.Contribution
 pub type Coverage = contributions.Coverage
 

@@ -54,9 +54,11 @@ pub spec fn hours_keep_the_rules(accounts: [Account], family: Family) -> Bool {
   children = family.children
   accounts.size == children.size and every i, account in accounts {
     funded_hours.nothing_funded_twice(account.funded)
+      and funded_hours.nothing_funded_again(account.funded, children[i].funded_elsewhere)
       and funded_hours.within_limits(
         account.funded,
         children[i].funded_hours,
+        children[i].funded_elsewhere,
         week_of(family.period.first),
       )
       and funded_hours.all_eligible(account.funded, children[i].funded_hours, account.visits)
@@ -150,7 +152,12 @@ fn open_accounts(center: Center, family: Family) -> List<Account> {
 
   funded = List.filled_by(
     children.size,
-    i => funded_hours.place(children[i].funded_hours, visits[i], family.period.first_week()),
+    i => funded_hours.place(
+      children[i].funded_hours,
+      children[i].funded_elsewhere,
+      visits[i],
+      family.period.first_week(),
+    ),
   )
   fees = List.filled_by(children.size, i => Sibling {
     fee: fee_for(visits[i], funded[i]),

@@ -147,7 +147,12 @@ proof fn one_bill(issued: Issued, child: Text, scheme: Text, week: Int) {
 
   // Going by names gives the same minutes as going by positions, which `bill`'s claims do.
   prove funded == minutes_in_week(accounts[i].funded, index, week)
-  prove within_limits(accounts[i].funded, children[i].funded_hours, week_of(period.first))
+  prove within_limits(
+    accounts[i].funded,
+    children[i].funded_hours,
+    children[i].funded_elsewhere,
+    week_of(period.first),
+  )
   prove carries_last_week(issued.statement.carryover, issued.family, accounts)
 }
 

@@ -1,10 +1,12 @@
 // Bills that the owner worked out by hand, at the demo's center.
 import json
 import ./billing { Statement, bill }
+import ./calendar { Period }
 import ./center { AgePrice, Center, Session }
 import ./contributions { Contribution }
+import ./elsewhere { FundedElsewhere }
 import ./family { Booking, Child, Family }
-import ./samples { booked, span }
+import ./samples { booked, entry, january, span }
 
 const center_json: [u8] = embed "../demo/center.json"
 const family_json: [u8] = embed "../demo/family.json"
@@ -14,12 +16,15 @@ fn demo_center() -> Center { json.decode<Center>(center_json) }
 fn demo_family() -> Family { json.decode<Family>(family_json) }
 
 // The demo's Ada, with her Preschool grant and no contributions, from January 4 to 10.
-fn ada_alone(take bookings: List<Booking>) -> Family {
+fn ada_alone(
+  take bookings: List<Booking>,
+  take funded_elsewhere: List<FundedElsewhere> = [],
+) -> Family {
   demo = demo_family()
   Family {
     name: demo.name,
     period: demo.period,
-    children: [Child { ..demo.children[0], bookings }],
+    children: [Child { ..demo.children[0], bookings, funded_elsewhere }],
   }
 }
 
@@ -31,6 +36,38 @@ fn funded(statement: Statement) -> List<Text> {
 fn amounts(statement: Statement) -> List<Text> {
   claimed = statement.claims.map((funder, owed) => "{funder} {owed.amount}")
   ["bill {statement.total}"] + claimed + ["parents {statement.parents_owe}"]
+}
+
+test "a bill for the end of a week gets what the other center left of it" {
+  entries = [4, 5].map(day => entry("Preschool", day, "09:00-15:00"))
+  statement = bill(demo_center(), ada_alone(booked("full day", [7, 8]), entries))
+  expect funded(statement) == ["7 09:00-12:00"]
+  expect amounts(statement) == ["bill 147.00", "City Council 19.50", "parents 127.50"]
+}
+
+test "a morning gets what an afternoon elsewhere left of the day" {
+  entries = [entry("Preschool", 4, "13:00-16:00")]
+  statement = bill(demo_center(), ada_alone(booked("morning", [4]), entries))
+  expect funded(statement) == ["4 09:00-12:00"]
+  expect amounts(statement) == ["bill 43.00", "City Council 22.80", "parents 20.20"]
+}
+
+test "hours go around the time that's funded elsewhere, which is charged as usual" {
+  entries = [entry("Preschool", 4, "10:00-11:00"), entry("Preschool", 4, "11:00-12:00")]
+  statement = bill(demo_center(), ada_alone(booked("full day", [4]), entries))
+  expect funded(statement) == ["4 09:00-10:00", "4 12:00-15:00"]
+  expect amounts(statement) == ["bill 73.50", "City Council 26.00", "parents 47.50"]
+}
+
+test "entries count on top of minutes_used, and stay out of the carryover" {
+  entries = [8, 11].map(day => entry("Preschool", day, "09:00-15:00"))
+  var family = ada_alone(booked("full day", [6]), entries)
+  family.period = Period { first: january(6), last: january(7) }
+  family.children[0].funded_hours[0].minutes_used = 360
+  statement = bill(demo_center(), family)
+  expect funded(statement) == ["6 09:00-12:00"]
+  expect amounts(statement) == ["bill 73.50", "City Council 19.50", "parents 54.00"]
+  expect statement.carryover.map(each => each.minutes_used) == [540]
 }
 
 test "a free trial day uses no funded hours, and its meals are charged" {

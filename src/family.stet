@@ -3,6 +3,7 @@ import json { Json }
 import time { Date }
 import ./calendar { Period, weekday_of }
 import ./contributions { Contribution, is_same_subsidy }
+import ./elsewhere { FundedElsewhere }
 import ./grants { Grant }
 import ./names { key_of }
 import ./refusal { Refusal }
@@ -21,7 +22,8 @@ pub data Child {
   name: Name,
   born: Date,
   bookings: List<Booking> = [],
-  funded_hours: List<Grant> = [],  // in the order that they're used
+  funded_hours: List<Grant> = [],                // in the order that they're used
+  funded_elsewhere: List<FundedElsewhere> = [],  // in any order
 }
 
 pub data Booking { date: Date, session: Text }

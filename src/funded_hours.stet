@@ -1,8 +1,9 @@
 // Places funded hours on a child's visits. Each booked minute, earliest first, goes to the first
 // grant in the list that covers it and has time left for that day and that week. A visit whose care
-// is free gets none.
+// is free gets none, and nor does time that another bill has funded.
 import time { Date }
 import ./calendar { Minute, Span, ends_by, week_of }
+import ./elsewhere { FundedElsewhere, OtherBills, elsewhere_in_week, elsewhere_on, is_clear }
 import ./grants { Grant, is_day_covered, used_earlier }
 import ./money { Amount, nearest, share }
 import ./visits { Visit, in_order }
@@ -26,12 +27,26 @@ pub spec fn nothing_funded_twice(funded: [FundedTime]) -> Bool {
   }
 }
 
-pub spec fn within_limits(funded: [FundedTime], grants: [Grant], first_week: Int) -> Bool {
+pub spec fn nothing_funded_again(funded: [FundedTime], entries: [FundedElsewhere]) -> Bool {
+  every part in funded { is_clear(entries, part.date, part.time.start, part.time.end) }
+}
+
+// Each grant funds no more than other bills have left of its limits.
+pub spec fn within_limits(
+  funded: [FundedTime],
+  grants: [Grant],
+  entries: [FundedElsewhere],
+  first_week: Int,
+) -> Bool {
   every index, grant in grants {
-    (every date: Date { minutes_on(funded, index, date) <= grant.daily_minutes })
+    (every date: Date {
+      minutes_on(funded, index, date)
+        <= max(0, grant.daily_minutes - elsewhere_on(entries, grant.scheme, date))
+    })
       and (every week: Int {
-        minutes_in_week(funded, index, week)
-          <= max(0, grant.weekly_minutes - used_earlier(grant, first_week, week))
+        used =
+          used_earlier(grant, first_week, week) + elsewhere_in_week(entries, grant.scheme, week)
+        minutes_in_week(funded, index, week) <= max(0, grant.weekly_minutes - used)
       })
   }
 }
@@ -108,6 +123,7 @@ spec fn all_end_by(funded: [FundedTime], date: Date, minute: Minute) -> Bool {
 // The time that's funded so far, with each grant's running totals.
 type Placement {
   first_week: Int,
+  other_bills: OtherBills,
   funded: List<FundedTime> = [],
   minutes_by_day: Map<(Int, Date), Int> = Map(),
   minutes_by_week: Map<(Int, Int), Int> = Map(),
@@ -119,20 +135,27 @@ type Placement {
     (@minutes_by_week.get((grant, week)) else 0) == minutes_in_week(@funded, grant, week)
   }
   claim nothing_funded_twice(@funded)
+  claim nothing_funded_again(@funded, @other_bills.entries)
 
 // Who pays for the time from some minute until `end`. With no grant, it's left unfunded.
 data Stretch { grant: Size?, end: Minute }
 
 // Returns the funded time, earliest first, for a bill that starts in `first_week`.
-pub fn place(grants: [Grant], visits: [Visit], first_week: Int) -> List<FundedTime> {
+pub fn place(
+  grants: [Grant],
+  entries: [FundedElsewhere],
+  visits: [Visit],
+  first_week: Int,
+) -> List<FundedTime> {
   proved require in_order(visits)
   claim nothing_funded_twice(result)
-  claim within_limits(result, grants, first_week)
+  claim nothing_funded_again(result, entries)
+  claim within_limits(result, grants, entries, first_week)
   claim all_eligible(result, grants, visits)
   claim all_cost_their_share(result, visits)
   claim result.sum(part => part.amount) <= visits.sum(visit => visit.care)
 
-  var placement = Placement { first_week }
+  var placement = Placement { first_week, other_bills: OtherBills(entries) }
   for at, visit in visits {
     // All that's funded is over before the remaining visits start, so it can't be funded again.
     invariant every i in at..visits.size {
@@ -148,10 +171,10 @@ pub fn place(grants: [Grant], visits: [Visit], first_week: Int) -> List<FundedTi
 }
 
 fn Placement.fund_visit(edit self, grants: [Grant], visit: Visit) {
-  proved require within_limits(@funded, grants, @first_week)
+  proved require within_limits(@funded, grants, @other_bills.entries, @first_week)
   proved require all_end_by(@funded, visit.date, visit.time.start)
   spec before = old @funded
-  claim within_limits(@funded, grants, @first_week)
+  claim within_limits(@funded, grants, @other_bills.entries, @first_week)
   claim every part in @funded { before.has(part) or is_eligible(part, grants, visit) }
   claim every part in @funded { before.has(part) or costs_its_share(part, visit) }
   claim @funded.sum(part => part.amount) <= before.sum(part => part.amount) + visit.care
@@ -161,7 +184,7 @@ fn Placement.fund_visit(edit self, grants: [Grant], visit: Visit) {
   var start = visit.time.start
   while start < visit.time.end {
     invariant visit.time.start <= start <= visit.time.end
-    invariant within_limits(@funded, grants, @first_week)
+    invariant within_limits(@funded, grants, @other_bills.entries, @first_week)
     invariant all_end_by(@funded, visit.date, start)
     invariant every part in @funded { before.has(part) or is_eligible(part, grants, visit) }
     invariant every part in @funded { before.has(part) or costs_its_share(part, visit) }
@@ -186,9 +209,15 @@ fn Placement.next_stretch(self, grants: [Grant], visit: Visit, start: Minute) ->
       and grants[index].time.start <= start
       and result.end <= grants[index].time.end
       and result.end - start <= @minutes_left(index, grants[index], visit.date)
+      and is_clear(@other_bills.entries, visit.date, start, result.end)
   }
 
   var end = visit.time.end
+  if @other_bills.next_time(visit.date, start) is some(taken) {
+    if taken.has(start) { return Stretch { grant: none, end: min(end, taken.end) } }
+    end = min(end, taken.start)
+  }
+
   for index, grant in grants {
     left = @minutes_left(index, grant, visit.date)
     if left <= 0 or not grant.covers_day(visit.date, visit.age_months) { continue }
@@ -204,14 +233,17 @@ fn Placement.next_stretch(self, grants: [Grant], visit: Visit, start: Minute) ->
 }
 
 fn Placement.minutes_left(self, index: Int, grant: Grant, date: Date) -> Int {
-  today = @minutes_by_day.get((index, date)) else 0
+  today = @other_bills.used_on(grant.scheme, date) + (@minutes_by_day.get((index, date)) else 0)
   week = week_of(date)
-  this_week = grant.used_before(@first_week, week) + (@minutes_by_week.get((index, week)) else 0)
+  this_week = grant.used_before(@first_week, week)
+    + @other_bills.used_in_week(grant.scheme, week)
+    + (@minutes_by_week.get((index, week)) else 0)
   min(grant.daily_minutes - today, grant.weekly_minutes - this_week)
 }
 
 fn Placement.add(edit self, take funded: FundedTime) {
   proved require all_end_by(@funded, funded.date, funded.time.start)
+  proved require is_clear(@other_bills.entries, funded.date, funded.time.start, funded.time.end)
   claim @funded == old @funded + [old funded]
 
   @minutes_by_day.get_or_insert((funded.grant, funded.date), 0) += funded.time.minutes()

@@ -1,12 +1,13 @@
 import ./calendar { Period }
 import ./family { Booking }
-import ./samples { ada, all_january, booked, grant, january, oak_street, span }
+import ./samples { ada, all_january, booked, entry, grant, january, oak_street, span }
 import ./visits { price_bookings }
 
 // Lists Ada's funded time, each by its scheme, day of January, time and amount.
-fn placed(grants: [Grant], bookings: List<Booking>) -> List<Text> {
+fn placed(grants: [Grant], bookings: List<Booking>, entries: [FundedElsewhere] = []) -> List<Text> {
   place(
     grants,
+    entries,
     price_bookings(oak_street(), ada(bookings), all_january()),
     all_january().first_week(),
   ).map(funded => "{funded.scheme} {funded.date.day} {funded.time} {funded.amount}")
@@ -65,7 +66,8 @@ test "a scheme with no time to give funds nothing" {
 test "a scheme with no time of day covers from midnight to midnight" {
   time = span("00:00-24:00")
   visit = Visit { date: january(4), session: "day", time, age_months: 0, care: 10, meals: 0 }
-  expect place([grant("A", 24, 24)], [visit], week_of(visit.date)).map(part => part.time) == [time]
+  expect place([grant("A", 24, 24)], [], [visit], week_of(visit.date)).map(part => part.time)
+    == [time]
 }
 
 test "the parts of a fully funded visit add up to its price" {
@@ -79,7 +81,7 @@ test "the parts of a fully funded visit add up to its price" {
   }
 
   funded =
-    place([grant("A", 1, 1), grant("B", 1, 1), grant("C", 1, 1)], [visit], week_of(visit.date))
+    place([grant("A", 1, 1), grant("B", 1, 1), grant("C", 1, 1)], [], [visit], week_of(visit.date))
   expect funded.map(part => "{part.amount}") == ["3.33", "3.34", "3.33"]
 }
 
@@ -87,6 +89,25 @@ test "a visit whose care is free leaves the day's hours for one that costs even 
   time = span("08:00-13:00")
   free = Visit { date: january(4), session: "trial", time, age_months: 40, care: 0, meals: 5 }
   cheap = Visit { ..free, time: span("13:00-18:00"), care: 0.01 }
-  funded = place([grant("A", 1, 15)], [free, cheap], week_of(free.date))
+  funded = place([grant("A", 1, 15)], [], [free, cheap], week_of(free.date))
   expect funded.map(part => "{part.time} {part.amount}") == ["13:00-14:00 0.00"]
+}
+
+test "no scheme funds an entry's time, and only its own scheme's limits are used" {
+  entries = [entry("A", 4, "11:00-12:00"), entry("A", 4, "07:00-09:00")]
+  expect placed([grant("A", 4, 15), grant("B", 3, 15)], booked("day", [4]), entries)
+    == ["A 4 09:00-10:00 6.00", "B 4 10:00-11:00 6.00", "B 4 12:00-14:00 12.00"]
+}
+
+test "an entry counts even where its scheme wouldn't cover it" {
+  mondays = Grant { ..grant("A", 6, 15), weekdays: [:monday], time: span("08:00-18:00") }
+  used = each(entry("A", 4, "19:00-24:00"), entry("A", 10, "00:00-14:00"))
+  expect placed([mondays], booked("day", [4]), [used]) == ["A 4 08:00-09:00 6.00"]
+}
+
+test "entries that go over a limit leave nothing of it, and take nothing from the next" {
+  expect placed([grant("A", 1, 15)], booked("morning", [4, 5]), [entry("A", 4, "13:00-18:00")])
+    == ["A 5 08:00-09:00 7.00"]
+  expect placed([grant("A", 1, 2)], booked("morning", [4, 11]), [entry("A", 10, "13:00-18:00")])
+    == ["A 11 08:00-09:00 7.00"]
 }

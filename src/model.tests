@@ -37,12 +37,36 @@ fn covers(grant: Grant, age: Int, date: Date, minute: Int) -> Bool {
     and (grant.terms?.any(term => term.first <= date <= term.last) else true)
 }
 
+fn minutes_elsewhere(child: Child) -> List<FundedMinute> {
+  var minutes = List<FundedMinute>()
+  for entry in child.funded_elsewhere {
+    for minute in entry.time.start..entry.time.end {
+      minutes.push(FundedMinute { scheme: entry.scheme, date: entry.date, minute })
+    }
+  }
+
+  minutes
+}
+
+fn monday_of(date: Date) -> Int { date.day_number() - date.weekday() + 1 }
+
 fn attend(edit outcome: Outcome, center: Center, family: Family, child: Child) -> Tab {
   var tab = Tab {}
+  elsewhere = minutes_elsewhere(child)
   var used_this_week = child.funded_hours.map(grant => Int(grant.minutes_used else 0))
   for date in family.period.first.through(family.period.last) {
     if date.weekday() == 1 { used_this_week = child.funded_hours.map(_ => 0) }
-    var used_today = child.funded_hours.map(_ => 0)
+    if date.weekday() == 1 or date == family.period.first {
+      for i, grant in child.funded_hours {
+        used_this_week[i] += elsewhere.count(
+          each => each.scheme == grant.scheme and monday_of(each.date) == monday_of(date)
+        )
+      }
+    }
+
+    taken = elsewhere.filter(each => each.date == date)
+    var used_today =
+      child.funded_hours.map(grant => Int(taken.count(each => each.scheme == grant.scheme)))
     age = age_on(child.born, date)
     sessions = child.bookings
       .filter(booking => booking.date == date)
@@ -60,6 +84,7 @@ fn attend(edit outcome: Outcome, center: Center, family: Family, child: Child) -
       length = session.time.end - session.time.start
       for passed in 0..length {
         minute = session.time.start + passed
+        if taken.any(each => each.minute == minute) { continue }
         for i, grant in child.funded_hours {
           has_time =
             used_today[i] < grant.daily_minutes and used_this_week[i] < grant.weekly_minutes

@@ -5,6 +5,7 @@ import time { Date }
 import ./calendar { Period, Span, Weekday }
 import ./center { AgePrice, Center, Session }
 import ./contributions { Contribution, Coverage }
+import ./elsewhere { FundedElsewhere }
 import ./family { Booking, Child, Family }
 import ./grants { Grant }
 import ./money { Amount, Money, Percent, Percentage }
@@ -44,7 +45,32 @@ fn any_child(edit rng: Rng, name: Str, period: Period) -> Child {
   rng.shuffle(edit bookings)
   born = Date { year: rng.between(2024, 2025), month: 1, day: pick(edit rng, [5, 12]) }
   funded_hours = List.filled_by(rng.below(4), i => any_grant(edit rng, "scheme {i}", period))
-  Child { name, born, bookings, funded_hours }
+  Child {
+    name,
+    born,
+    bookings,
+    funded_elsewhere: any_entries(edit rng, funded_hours),
+    funded_hours,
+  }
+}
+
+// These fall before, in and after any period, and around the sessions' times. Many of them touch.
+fn any_entries(edit rng: Rng, grants: [Grant]) -> List<FundedElsewhere> {
+  if grants.is_empty() or rng.chance(0.4) { return [] }
+
+  var entries = List<FundedElsewhere>()
+  for day in 1..=26 {
+    var start = rng.between(7 * 60 + 30, 9 * 60)
+    while rng.chance(0.35) and start < 10 * 60 {
+      time = Span { start, end: start + rng.between(1, 45) }
+      scheme = pick(edit rng, grants).scheme
+      entries.push(FundedElsewhere { scheme, date: january(day), time })
+      start = time.end + pick(edit rng, [0, 0, 1, 20])
+    }
+  }
+
+  rng.shuffle(edit entries)
+  entries
 }
 
 fn any_grant(edit rng: Rng, scheme: Str, period: Period) -> Grant {

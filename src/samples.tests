@@ -2,6 +2,7 @@
 import time { Date }
 import ./calendar { Period, Span }
 import ./center { AgePrice, Center, Session }
+import ./elsewhere { FundedElsewhere }
 import ./family { Booking, Child, Family }
 import ./grants { Grant }
 import ./money { Amount }
@@ -66,4 +67,9 @@ pub fn grant(scheme: Str, daily_hours: u8, weekly_hours: u8) -> Grant {
     weekly_minutes: 60 * Int(weekly_hours),
     minutes_used: 0,
   }
+}
+
+// Time that another bill funded, on a day of January.
+pub fn entry(scheme: Str, day: Int, time: Str) -> FundedElsewhere {
+  FundedElsewhere { scheme, date: january(day), time: span(time) }
 }

@@ -1,0 +1,87 @@
+// Time that other bills have funded for a child, as at another center of the chain.
+import time { Date }
+import ./calendar { Span, week_of }
+
+pub data FundedElsewhere { scheme: Text, date: Date, time: Span }
+
+pub spec fn elsewhere_on(entries: [FundedElsewhere], scheme: Text, date: Date) -> Int {
+  entries.sum(entry => if entry.scheme == scheme and entry.date == date {
+    entry.time.end - entry.time.start
+  } else {
+    0
+  })
+}
+
+pub spec fn elsewhere_in_week(entries: [FundedElsewhere], scheme: Text, week: Int) -> Int {
+  entries.sum(entry => if entry.scheme == scheme and week_of(entry.date) == week {
+    entry.time.end - entry.time.start
+  } else {
+    0
+  })
+}
+
+// No entry has any of this time, whatever its scheme.
+pub spec fn is_clear(entries: [FundedElsewhere], date: Date, start: Int, end: Int) -> Bool {
+  every entry in entries {
+    entry.date != date or entry.time.end <= start or end <= entry.time.start
+  }
+}
+
+// A child's entries, arranged so that a long bill doesn't search them all for each visit.
+pub type OtherBills {
+  pub readonly entries: List<FundedElsewhere> = [],
+  times_by_day: Map<Date, List<Span>> = Map(),
+  minutes_by_day: Map<(Text, Date), Int> = Map(),
+  minutes_by_week: Map<(Text, Int), Int> = Map(),
+}
+  claim every entry in @entries {
+    @times_by_day.get(entry.date) is some(times) and times.has(entry.time)
+  }
+  claim every scheme: Text, date: Date {
+    (@minutes_by_day.get((scheme, date)) else 0) == elsewhere_on(@entries, scheme, date)
+  }
+  claim every scheme: Text, week: Int {
+    (@minutes_by_week.get((scheme, week)) else 0) == elsewhere_in_week(@entries, scheme, week)
+  }
+
+pub fn OtherBills.new(entries: [FundedElsewhere]) -> OtherBills {
+  claim result.entries == entries
+
+  var other_bills = OtherBills {}
+  for entry in entries { other_bills.add(entry) }
+  other_bills
+}
+
+fn OtherBills.add(edit self, entry: FundedElsewhere) {
+  claim @entries == old @entries + [entry]
+
+  @times_by_day.get_or_insert(entry.date, []).push(entry.time)
+  @minutes_by_day.get_or_insert((entry.scheme, entry.date), 0) += entry.time.minutes()
+  @minutes_by_week.get_or_insert((entry.scheme, week_of(entry.date)), 0) += entry.time.minutes()
+  @entries.push(entry)
+}
+
+pub fn OtherBills.used_on(self, scheme: Text, date: Date) -> Int {
+  claim result == elsewhere_on(@entries, scheme, date)
+
+  @minutes_by_day.get((scheme, date)) else 0
+}
+
+pub fn OtherBills.used_in_week(self, scheme: Text, week: Int) -> Int {
+  claim result == elsewhere_in_week(@entries, scheme, week)
+
+  @minutes_by_week.get((scheme, week)) else 0
+}
+
+// Returns the earliest of a day's entries that isn't over by this minute.
+pub fn OtherBills.next_time(self, date: Date, minute: Int) -> Span? {
+  claim if result is some(time) { minute < time.end }
+  claim every entry in @entries {
+    if entry.date == date and minute < entry.time.end {
+      result is some(time) and time.start <= entry.time.start
+    }
+  }
+
+  times = try @times_by_day.get(date)
+  times.filter(time => minute < time.end).min_by(time => time.start)
+}
