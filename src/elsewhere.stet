@@ -1,6 +1,6 @@
 // Time that other bills have funded for a child, as at another center of the chain.
 import time { Date }
-import ./calendar { Span, week_of }
+import ./calendar { Span, ends_by, week_of }
 
 pub data FundedElsewhere { scheme: Text, date: Date, time: Span }
 
@@ -25,6 +25,31 @@ pub spec fn is_clear(entries: [FundedElsewhere], date: Date, start: Int, end: In
   every entry in entries {
     entry.date != date or entry.time.end <= start or end <= entry.time.start
   }
+}
+
+// Entries may touch, but no two of them overlap, whatever their schemes.
+pub spec fn are_apart(entries: [FundedElsewhere]) -> Bool {
+  every i, a in entries {
+    every j, b in entries {
+      i == j or a.date != b.date or a.time.end <= b.time.start or b.time.end <= a.time.start
+    }
+  }
+}
+
+// Returns the earliest date on which two entries overlap.
+pub fn first_overlap(entries: [FundedElsewhere]) -> Date? {
+  claim (result is none) == are_apart(entries)
+
+  sorted = entries.sorted_by(entry => (entry.date, entry.time.start))
+  for i in 1..sorted.size {
+    previous = sorted[i - 1]
+    next = sorted[i]
+    if not ends_by(previous.date, previous.time.end, next.date, next.time.start) {
+      return next.date
+    }
+  }
+
+  none
 }
 
 // A child's entries, arranged so that a long bill doesn't search them all for each visit.

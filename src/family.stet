@@ -3,7 +3,7 @@ import json { Json }
 import time { Date }
 import ./calendar { Period, weekday_of }
 import ./contributions { Contribution, is_same_subsidy }
-import ./elsewhere { FundedElsewhere }
+import ./elsewhere { FundedElsewhere, are_apart, first_overlap }
 import ./grants { Grant }
 import ./names { key_of }
 import ./refusal { Refusal }
@@ -29,10 +29,12 @@ pub data Child {
 pub data Booking { date: Date, session: Text }
 
 // Each name, however it's typed, picks out one child or one of a child's schemes, `minutes_used`
-// suits the day that the bill starts on, and no subsidy is listed twice.
+// suits the day that the bill starts on, the entries fit the child's schemes and each other, and no
+// subsidy is listed twice.
 pub spec fn Family.is_consistent(self) -> Bool {
   all_differ(@children.map(child => child.name))
     and (every child in @children { has_consistent_grants(child, @period.first) })
+    and (every child in @children { has_consistent_entries(child) })
     and each_listed_once(@subsidies)
     and every terms in @subsidies + @employer_contributions {
       terms.child is none or any child in @children { terms.child == child.name }
@@ -46,6 +48,12 @@ spec fn has_consistent_grants(child: Child, first_day: Date) -> Bool {
     } else {
       grant.minutes_used is not none
     }
+  }
+}
+
+spec fn has_consistent_entries(child: Child) -> Bool {
+  are_apart(child.funded_elsewhere) and every entry in child.funded_elsewhere {
+    any grant in child.funded_hours { grant.scheme == entry.scheme }
   }
 }
 
@@ -95,6 +103,8 @@ internal fn Family.check(self) {
         fail Refusal.needs_minutes_used(child.name, grant.scheme)
       }
     }
+
+    child.check_entries()
   }
 
   for contribution in @subsidies + @employer_contributions {
@@ -106,6 +116,21 @@ internal fn Family.check(self) {
   // An employer's contribution may be repeated, since both parents may have the same benefit.
   if first_repeat(@subsidies.map(terms => terms.subsidy_key())) is some(at) {
     fail Refusal.repeated_subsidy(@subsidies[at].funder)
+  }
+}
+
+fn Child.check_entries(self) {
+  claim succeeds == has_consistent_entries(self)
+
+  // An entry whose scheme is misspelled would use up no limit.
+  for entry in @funded_elsewhere {
+    if not @funded_hours.any(grant => grant.scheme == entry.scheme) {
+      fail Refusal.unknown_scheme(@name, entry.scheme, entry.date)
+    }
+  }
+
+  if first_overlap(@funded_elsewhere) is some(date) {
+    fail Refusal.overlapping_entries(@name, date)
   }
 }
 

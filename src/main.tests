@@ -102,6 +102,26 @@ test "funding that makes no sense is named, and nothing is billed" with scenario
   })
 }
 
+// Runs the demo with two entries for Ada on the 4th, the first of which is for 10:00-11:00.
+fn run_with_entry(scheme: Str, time: Str) -> CommandResult {
+  first = `{"scheme": "Preschool", "date": "2027-01-04", "time": "10:00-11:00"}`
+  second = `{"scheme": "` + scheme + `", "date": "2027-01-04", "time": "` + time + `"}`
+  run_edited(
+    `"funded_hours"`,
+    `"funded_elsewhere": [` + first + ", " + second + `], "funded_hours"`,
+  )
+}
+
+test "a wrong entry is named by its child and date, and nothing is billed" with scenarios {
+  with_demo(() => {
+    expect run_with_entry("Preschool", "11:00-12:00").exit_code == 0
+    expect run_with_entry("Preschool", "10:59-12:00")
+      == refused("two of Ada's funded_elsewhere entries overlap on 2027-01-04")
+    expect run_with_entry("Pre-school", "11:00-12:00")
+      == refused(`Ada has no scheme "Pre-school" for the funded_elsewhere entry on 2027-01-04`)
+  })
+}
+
 test "a subsidy that's listed twice is named, and nothing is billed" with scenarios {
   with_demo(() => {
     again = `{"funder": "state childcare fund ", "percent": 40, "up_to": 100, "covers": "care"}`

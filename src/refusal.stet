@@ -1,4 +1,5 @@
 // Why a bill can't be made. Each of these would otherwise give a wrong bill.
+import time { Date }
 import ./family { Booking }
 
 pub type Refusal =
@@ -7,6 +8,8 @@ pub type Refusal =
   | repeated_scheme(child: Text, scheme: Text)
   | needs_minutes_used(child: Text, scheme: Text)
   | stale_minutes_used(child: Text, scheme: Text)
+  | unknown_scheme(child: Text, scheme: Text, date: Date)
+  | overlapping_entries(child: Text, date: Date)
   | unknown_child(funder: Text, child: Text)
   | repeated_subsidy(funder: Text)
   | too_large
@@ -30,6 +33,10 @@ pub Refusal is Shown {
         "the bill starts after a Monday, so {child}'s \"{scheme}\" needs minutes_used"
       :stale_minutes_used(child, scheme) =>
         "the bill starts on a Monday, so {child}'s \"{scheme}\" can't have minutes_used"
+      :unknown_scheme(child, scheme, date) =>
+        "{child} has no scheme \"{scheme}\" for the funded_elsewhere entry on {date}"
+      :overlapping_entries(child, date) =>
+        "two of {child}'s funded_elsewhere entries overlap on {date}"
       :unknown_child(funder, child) => "{funder} pays for {child}, who isn't in the family"
       :repeated_subsidy(funder) => "the subsidy from \"{funder}\" is listed twice"
       :too_large => "the bill is too large to add up"
