@@ -45,6 +45,7 @@ pub type Statement = billing.Statement
 pub type Account = account.Account
 pub type Visit = visits.Visit
 pub type FundedTime = funded_hours.FundedTime
+pub type SchemeTotal = elsewhere.SchemeTotal
 pub type Discount = account.Discount
 pub type Payment = account.Payment
 pub type Source = contributions.Source

@@ -1,6 +1,7 @@
 // One child's part of a bill. Only this module can change one, so it always balances.
 import json { Json }
 import ./contributions { Contribution, Source }
+import ./elsewhere { SchemeTotal }
 import ./funded_hours { FundedTime }
 import ./money { Amount, Money, Percent, percent_of }
 import ./visits { Visit }
@@ -20,6 +21,7 @@ pub type Account {
   pub readonly child: Text,
   pub readonly visits: List<Visit>,
   pub readonly funded: List<FundedTime>,
+  pub readonly funded_elsewhere: List<SchemeTotal> = [],  // nothing is charged or claimed for it
   pub readonly discount: Discount,
   pub readonly payments: List<Payment> = [],
   pub readonly due: Costs,  // what's left for the parents
@@ -49,6 +51,7 @@ internal fn Account.new(
   child: Str,
   take visits: List<Visit>,
   take funded: List<FundedTime>,
+  take funded_elsewhere: List<SchemeTotal>,
   percent: Percent,
 ) -> Account {
   proved require funded.sum(part => part.amount) <= visits.sum(visit => visit.care)
@@ -56,7 +59,7 @@ internal fn Account.new(
   fee = fee_for(visits, funded)
   discount = Discount { fee, percent, amount: percent_of(fee, percent) }
   due = Costs { care: fee - discount.amount, meals: visits.sum(visit => visit.meals) }
-  Account { child, visits, funded, discount, due }
+  Account { child, visits, funded, funded_elsewhere, discount, due }
 }
 
 internal fn Account.pay(edit self, take payment: Payment) {

@@ -6,6 +6,7 @@ import ./carryover { Carryover, carries_last_week }
 import ./center { Center }
 import ./claims { Claims, claimed_from, lines_match_accounts, total_claimed }
 import ./contributions { Contribution, Source }
+import ./elsewhere { are_totals_of }
 import ./family { Family }
 import ./funded_hours
 import ./money { Amount, Money }
@@ -66,6 +67,17 @@ pub spec fn hours_keep_the_rules(accounts: [Account], family: Family) -> Bool {
   }
 }
 
+spec fn shows_time_funded_elsewhere(accounts: [Account], family: Family) -> Bool {
+  accounts.size == family.children.size and every i, child in family.children {
+    are_totals_of(
+      accounts[i].funded_elsewhere,
+      child.funded_elsewhere,
+      child.funded_hours,
+      family.period,
+    )
+  }
+}
+
 spec fn highest_fee_is_undiscounted(accounts: [Account]) -> Bool {
   accounts.size == 0 or any top in accounts {
     top.discount.amount == 0 and every other in accounts { other.discount.fee <= top.discount.fee }
@@ -96,6 +108,7 @@ pub fn bill(center: Center, family: Family) -> Statement fails Refusal {
   claim if succeeds { lines_match_accounts(result.claims, result.accounts) }
   claim if succeeds { charges_match_bookings(result.accounts, center, family) }
   claim if succeeds { hours_keep_the_rules(result.accounts, family) }
+  claim if succeeds { shows_time_funded_elsewhere(result.accounts, family) }
   claim if succeeds { carries_last_week(result.carryover, family, result.accounts) }
   claim if succeeds { highest_fee_is_undiscounted(result.accounts) }
   claim if succeeds { meals_are_only_paid_where_allowed(result.accounts, family) }
@@ -142,6 +155,7 @@ fn open_accounts(center: Center, family: Family) -> List<Account> {
   claim if succeeds { highest_fee_is_undiscounted(result) }
   claim if succeeds { charges_match_bookings(result, center, family) }
   claim if succeeds { hours_keep_the_rules(result, family) }
+  claim if succeeds { shows_time_funded_elsewhere(result, family) }
   claim if succeeds {
     every account in result { account.payments.is_empty() }
   }
@@ -164,10 +178,13 @@ fn open_accounts(center: Center, family: Family) -> List<Account> {
     born: children[i].born,
   })
 
+  totals = children.map(
+    child => elsewhere.totals(child.funded_elsewhere, child.funded_hours, family.period)
+  )
   percents = siblings.discounts(fees, center.sibling_discounts)
   List.filled_by(
     children.size,
-    i => Account.new(children[i].name, visits[i], funded[i], percents[i]),
+    i => Account.new(children[i].name, visits[i], funded[i], totals[i], percents[i]),
   )
 }
 

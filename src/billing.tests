@@ -239,6 +239,26 @@ test "entries may touch, or share their time with a sibling's, and cost nothing"
   expect statement.total == 0 and statement.claims.is_empty()
 }
 
+test "an account totals each scheme's entries in the weeks that the period touches" {
+  child = Child {
+    ..ada([]),
+    funded_hours: ["A", "B", "C"].map(scheme => grant(scheme, 6, 15)),
+    funded_elsewhere: [
+      entry("C", 17, "09:00-09:01"),
+      entry("A", 4, "09:00-10:00"),
+      entry("A", 11, "09:00-11:30"),
+      entry("A", 18, "09:00-12:00"),
+      entry("B", 3, "09:00-12:00"),
+    ],
+  }
+
+  period = Period { first: january(10), last: january(11) }
+  statement = bill(oak_street(), Family { ..family_of([child, ben([])]), period })
+  expect statement.accounts[0].funded_elsewhere.map(total => "{total.scheme} {total.minutes}")
+    == ["A 210", "C 1"]
+  expect statement.accounts[1].funded_elsewhere.is_empty()
+}
+
 fn center_charging(price: Amount) -> Center {
   day = Session { time: span("08:00-18:00"), prices: [AgePrice { from_months: 0, price }] }
   Center { name: "Gold Street", sessions: Map.of_pairs([("day", day)]) }

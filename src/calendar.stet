@@ -44,6 +44,10 @@ pub fn Period.has(self, date: Date) -> Bool { @first <= date <= @last }
 
 pub fn Period.first_week(self) -> Int { week_of(@first) }
 
+pub fn Period.touches_week_of(self, date: Date) -> Bool {
+  week_of(@first) <= week_of(date) <= week_of(@last)
+}
+
 pub type Weekday = monday | tuesday | wednesday | thursday | friday | saturday | sunday
 
 pub fn weekday_of(date: Date) -> Weekday { Weekday.all[date.weekday() - 1] }

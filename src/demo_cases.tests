@@ -6,6 +6,7 @@ import ./center { AgePrice, Center, Session }
 import ./contributions { Contribution }
 import ./elsewhere { FundedElsewhere }
 import ./family { Booking, Child, Family }
+import ./printing { statement_text }
 import ./samples { booked, entry, january, span }
 
 const center_json: [u8] = embed "../demo/center.json"
@@ -43,6 +44,7 @@ test "a bill for the end of a week gets what the other center left of it" {
   statement = bill(demo_center(), ada_alone(booked("full day", [7, 8]), entries))
   expect funded(statement) == ["7 09:00-12:00"]
   expect amounts(statement) == ["bill 147.00", "City Council 19.50", "parents 127.50"]
+  expect statement_text(statement).lines().has("  Funded on other bills: Preschool, 12 h")
 }
 
 test "a morning gets what an afternoon elsewhere left of the day" {
@@ -68,6 +70,7 @@ test "entries count on top of minutes_used, and stay out of the carryover" {
   expect funded(statement) == ["6 09:00-12:00"]
   expect amounts(statement) == ["bill 73.50", "City Council 19.50", "parents 54.00"]
   expect statement.carryover.map(each => each.minutes_used) == [540]
+  expect statement_text(statement).lines().has("  Funded on other bills: Preschool, 6 h")
 }
 
 test "a free trial day uses no funded hours, and its meals are charged" {

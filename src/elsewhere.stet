@@ -1,8 +1,12 @@
 // Time that other bills have funded for a child, as at another center of the chain.
 import time { Date }
-import ./calendar { Span, ends_by, week_of }
+import ./calendar { Period, Span, ends_by, week_of }
+import ./grants { Grant }
 
 pub data FundedElsewhere { scheme: Text, date: Date, time: Span }
+
+// What a scheme's entries come to, in the weeks that a bill's period touches.
+pub data SchemeTotal { scheme: Text, minutes: Size }
 
 pub spec fn elsewhere_on(entries: [FundedElsewhere], scheme: Text, date: Date) -> Int {
   entries.sum(entry => if entry.scheme == scheme and entry.date == date {
@@ -50,6 +54,45 @@ pub fn first_overlap(entries: [FundedElsewhere]) -> Date? {
   }
 
   none
+}
+
+// Each grant whose scheme has entries in the period's weeks has their total, and there are no
+// others.
+pub spec fn are_totals_of(
+  totals: [SchemeTotal],
+  entries: [FundedElsewhere],
+  grants: [Grant],
+  period: Period,
+) -> Bool {
+  listed = grants.filter(grant => elsewhere_around(entries, grant.scheme, period) > 0)
+  totals.size == listed.size and every i, total in totals {
+    total.scheme == listed[i].scheme
+      and total.minutes == elsewhere_around(entries, total.scheme, period)
+  }
+}
+
+spec fn elsewhere_around(entries: [FundedElsewhere], scheme: Text, period: Period) -> Int {
+  entries.sum(entry => {
+    is_around = week_of(period.first) <= week_of(entry.date) <= week_of(period.last)
+    if entry.scheme == scheme and is_around { entry.time.end - entry.time.start } else { 0 }
+  })
+}
+
+// Returns a total for each scheme that has entries in the period's weeks, in the grants' order.
+pub fn totals(entries: [FundedElsewhere], grants: [Grant], period: Period) -> List<SchemeTotal> {
+  claim are_totals_of(result, entries, grants, period)
+
+  grants.filter_map(grant => {
+    minutes = entries.sum(entry => {
+      if entry.scheme == grant.scheme and period.touches_week_of(entry.date) {
+        entry.time.minutes()
+      } else {
+        0
+      }
+    })
+
+    if minutes > 0 { SchemeTotal { scheme: grant.scheme, minutes } } else { none }
+  })
 }
 
 // A child's entries, arranged so that a long bill doesn't search them all for each visit.

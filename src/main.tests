@@ -112,6 +112,22 @@ fn run_with_entry(scheme: Str, time: Str) -> CommandResult {
   )
 }
 
+test "--json has the minutes that other bills funded" with scenarios {
+  with_demo(() => {
+    _ = run_with_entry("Preschool", "11:00-12:30")
+    printed = run_command("center family --json").stdout.words().list().join("")
+    expect printed.contains(`"funded_elsewhere":[{"scheme":"Preschool","minutes":150}]`)
+  })
+}
+
+test "a statement's JSON from before it had those minutes still opens" {
+  statement = daycare_fees.bill(json.decode<Center>(demo_center), json.decode<Family>(demo_family))
+  older = json.encode(statement).replace(`"funded_elsewhere":[],`, "")
+  expect not older.contains("funded_elsewhere")
+  expect printing.statement_text(json.decode<daycare_fees.Statement>(older))
+    == text_of(demo_statement)
+}
+
 test "a wrong entry is named by its child and date, and nothing is billed" with scenarios {
   with_demo(() => {
     expect run_with_entry("Preschool", "11:00-12:00").exit_code == 0

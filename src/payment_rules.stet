@@ -59,7 +59,11 @@ pub spec fn gains_one_at_most(
 }
 
 pub spec fn same_charges(a: Account, b: Account) -> Bool {
-  a.child == b.child and a.visits == b.visits and a.funded == b.funded and a.discount == b.discount
+  a.child == b.child
+    and a.visits == b.visits
+    and a.funded == b.funded
+    and a.funded_elsewhere == b.funded_elsewhere
+    and a.discount == b.discount
 }
 
 pub spec fn still_owed(accounts: [Account], terms: Contribution) -> Money {

@@ -39,6 +39,10 @@ fn account_rows(account: Account) -> List<Row> {
 
   rows.push(costs_row("  Full price", account.charged()))
   if not account.funded.is_empty() { rows.append(funded_rows(account.funded)) }
+  for total in account.funded_elsewhere {
+    rows.push(["  Funded on other bills: {total.scheme}, {duration(total.minutes)}"])
+  }
+
   if account.discount.amount > 0 { rows.push(discount_row(account.discount)) }
   for payment in account.payments { rows.append(payment_rows(payment)) }
   rows.push(costs_row("  Left for you", account.due))

@@ -83,3 +83,15 @@ test "the printed carryover gives back each scheme's minutes" (seed: u64) {
     expect minutes_in(time) == entry.minutes_used
   }
 }
+
+test "a child's section gives back each scheme's minutes on other bills" (seed: u64) {
+  statement = any_statement(seed)
+  sections = sections_of(statement)
+  for i, account in statement.accounts {
+    lines = sections[i].lines().filter_map(line => line.strip_prefix("  Funded on other bills: "))
+    expect lines.size == account.funded_elsewhere.size
+    for at, total in account.funded_elsewhere {
+      expect minutes_in(try lines[at].strip_prefix("{total.scheme}, ")) == total.minutes
+    }
+  }
+}
