@@ -1,5 +1,8 @@
 import random
+import time { Date }
 import ./carryover { Carryover }
+import ./elsewhere { FundedElsewhere }
+import ./family { Child }
 import ./random_families { any_center, any_family }
 
 // The family as it would be given for one part of its period, after a bill with this carryover.
@@ -36,4 +39,70 @@ test "however a period is cut into bills, the same time is funded at the same pr
   whole = bill(center, family)
   expect funded == whole.accounts.map(account => account.funded)
   expect carryover == whole.carryover
+}
+
+// A center that bills a period piece by piece. `funded` has each child's time on its bills so far.
+data Branch {
+  center: Center,
+  first_unbilled: Date,
+  funded: List<List<FundedElsewhere>>,
+  carryover: List<Carryover> = [],
+}
+
+// Bills up to `last` as README.md says: with its own carryover, and the other center's time.
+fn Branch.bill_until(edit self, last: Date, family: Family, other: Branch) {
+  var part = part_of(family, Period { first: @first_unbilled, last }, @carryover)
+  for i in 0..part.children.size { part.children[i].funded_elsewhere.extend(other.funded[i]) }
+
+  statement = bill(@center, part)
+  for i, account in statement.accounts {
+    for each in account.funded {
+      @funded[i].push(FundedElsewhere { scheme: each.scheme, date: each.date, time: each.time })
+    }
+  }
+
+  @carryover = statement.carryover
+  @first_unbilled = last.plus_days(1) else panic("the period is in January")
+}
+
+// Checks all that the two centers funded for a child, beside what had been funded before.
+fn expect_no_harm(funded: [FundedElsewhere], child: Child, period: Period) {
+  all = funded + child.funded_elsewhere
+  for part in funded {
+    same_day = all.filter(each => each.date == part.date)
+    expect same_day.count(
+      each => each.time.start < part.time.end and part.time.start < each.time.end
+    ) == 1
+
+    grant = child.funded_hours.first_where(each => each.scheme == part.scheme)
+      else panic("it has a grant")
+    week = week_of(part.date)
+    same_week = all.filter(each => each.scheme == part.scheme and week_of(each.date) == week)
+    earlier = if week == week_of(period.first) { grant.minutes_used else 0 } else { 0 }
+    expect earlier + same_week.sum(each => each.time.minutes()) <= grant.weekly_minutes
+    expect same_week.filter(each => each.date == part.date).sum(each => each.time.minutes())
+      <= grant.daily_minutes
+  }
+}
+
+// Both centers have all of the bookings, so they compete for every minute.
+test "two centers that bill in any order keep the limits, and fund no minute twice" (seed: u64) {
+  var rng = random.new(seed)
+  family = any_family(edit rng)
+  period = family.period
+  var branches = List.filled_by(2, _ => Branch {
+    center: any_center(edit rng),
+    first_unbilled: period.first,
+    funded: family.children.map(_ => List<FundedElsewhere>()),
+  })
+
+  while branches.any(branch => branch.first_unbilled <= period.last) {
+    at = rng.below(2)
+    last = branches[at].first_unbilled.plus_days(rng.below(5)) else panic("it's in January")
+    if last <= period.last { branches[at].bill_until(last, family, branches[1 - at]) }
+  }
+
+  for i, child in family.children {
+    expect_no_harm(branches[0].funded[i] + branches[1].funded[i], child, period)
+  }
 }

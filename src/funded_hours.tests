@@ -111,3 +111,16 @@ test "entries that go over a limit leave nothing of it, and take nothing from th
   expect placed([grant("A", 1, 2)], booked("morning", [4, 11]), [entry("A", 10, "13:00-18:00")])
     == ["A 11 08:00-09:00 7.00"]
 }
+
+test "a child who changes schemes on a birthday gets both that week, but not on a Monday" {
+  days = booked("day", [13, 14, 15, 18])  // Ada is 43 months old from Friday the 15th.
+  younger = grant("A", 1, 1)
+  older = grant("B", 1, 1)
+  expect placed([Grant { ..younger, under_months: 43 }, Grant { ..older, from_months: 43 }], days)
+    == ["A 13 08:00-09:00 6.00", "B 15 08:00-09:00 6.00", "B 18 08:00-09:00 6.00"]
+
+  before = Period { first: january(1), last: january(17) }
+  after = Period { first: january(18), last: january(31) }
+  expect placed([Grant { ..younger, terms: [before] }, Grant { ..older, terms: [after] }], days)
+    == ["A 13 08:00-09:00 6.00", "B 18 08:00-09:00 6.00"]
+}

@@ -10,7 +10,8 @@ stet add "$library" chain/daycare_fees
 cat > src/main.stet <<'STET'
 import time { Date }
 import chain/daycare_fees {
-  AgePrice, Booking, Center, Child, Contribution, Family, Grant, Period, Session, Span, bill,
+  AgePrice, Booking, Center, Child, Contribution, Family, FundedElsewhere, Grant, Period, Session,
+  Span, bill,
 }
 
 fn main() {
@@ -41,6 +42,10 @@ fn main() {
   _ = bill(center, Family { ..family, children: [ada, ada] }) catch refusal {
     Console.print("{refusal}")
   }
+
+  entry = FundedElsewhere { scheme: "Preschool", date: monday, time: Span { start: 0, end: 60 } }
+  told = bill(center, Family { ..family, children: [Child { ..ada, funded_elsewhere: [entry] }] })
+  Console.print("After {told.accounts[0].funded_elsewhere[0].minutes} minutes, {told.parents_owe}")
 }
 STET
 
@@ -50,4 +55,5 @@ The parents owe 20.00
 Council owes 36.00
 State owes 12.00
 two children are named Ada
+After 60 minutes, 23.00
 EXPECTED

@@ -34,12 +34,13 @@ family = {
     "subsidies": [{"funder": "State", "percent": 50}],
     "employer_contributions": [{"funder": "Acme", "percent": 100, "covers": "meals"}],
 }
-for name, value in [("center.json", center), ("family.json", family)]:
-    with open(name, "w") as file:
-        json.dump(value, file)
 
 
 def run(*options):
+    for name, value in [("center.json", center), ("family.json", family)]:
+        with open(name, "w") as file:
+            json.dump(value, file)
+
     command = [os.environ["PROGRAM"], "center.json", "family.json", *options]
     return subprocess.run(command, check=True, capture_output=True, text=True, timeout=60).stdout
 
@@ -53,3 +54,17 @@ assert claims == {"Council": 360 * WEEKS, "State": half, "Acme": 140 * WEEKS}, c
 assert statement["parents_owe"] == half
 assert statement["total"] == (4 * 455 - 99) * WEEKS
 assert run().splitlines()[-1].split() == ["You", "owe", f"{half:,}"]
+
+# Other bills have now funded an hour of every day, in two entries. That leaves each child 8 hours a
+# week, which cost 48.
+for child in family["children"]:
+    child["funded_elsewhere"] = [
+        {"scheme": "Preschool", "date": day, "time": time}
+        for time in ["11:00-11:30", "09:00-09:30"]
+        for day in reversed(days)
+    ]
+
+statement = json.loads(run("--json"), parse_float=Decimal)
+assert statement["claims"]["Council"]["amount"] == 4 * 48 * WEEKS
+for account in statement["accounts"]:
+    assert account["funded_elsewhere"] == [{"scheme": "Preschool", "minutes": 7 * 60 * WEEKS}]
