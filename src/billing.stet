@@ -10,7 +10,9 @@ import ./elsewhere { are_totals_of }
 import ./family { Family }
 import ./funded_hours
 import ./money { Amount, Money }
-import ./overpaying { no_subsidy_pays_twice, nobody_overpays, subsidies_come_first }
+import ./overpaying {
+  no_minute_is_paid_twice, no_subsidy_pays_twice, nobody_overpays, subsidies_come_first,
+}
 import ./payment_rules {
   cents_paid, gains_one_at_most, is_one_turn, paid_in_turn, same_charges, still_owed,
   subsidies_then_employers_paid,
@@ -114,6 +116,7 @@ pub fn bill(center: Center, family: Family) -> Statement fails Refusal {
   claim if succeeds { meals_are_only_paid_where_allowed(result.accounts, family) }
   claim if succeeds { subsidies_then_employers_paid(result.accounts, family) }
   claim if succeeds { nobody_overpays(result.accounts, family) }
+  claim if succeeds { no_minute_is_paid_twice(result.accounts, family) }
   claim if succeeds { no_subsidy_pays_twice(result.accounts) }
   claim if succeeds { subsidies_come_first(result.accounts) }
 
@@ -124,6 +127,8 @@ pub fn bill(center: Center, family: Family) -> Statement fails Refusal {
   spec subsidized = accounts
   contribute_all(edit accounts, :employer, family.employer_contributions)
   proof overpaying.turns_never_overpay(opened, subsidized, accounts, family)
+  proof overpaying.subsidies_pay_once(accounts, family)
+  proof overpaying.minutes_are_paid_once(accounts, family)
   add_up(center, family, accounts)
 }
 

@@ -193,10 +193,37 @@ fn Placement.fund_visit(edit self, grants: [Grant], visit: Visit) {
 
     stretch = @next_stretch(grants, visit, start)
     if stretch.grant is some(index) {
-      @add(funded_time(index, grants[index], visit, Span { start, end: stretch.end }))
+      part = funded_time(index, grants[index], visit, Span { start, end: stretch.end })
+      proof fits_the_limits(@funded, part, grants, @other_bills.entries, @first_week)
+      @add(part)
     }
 
     start = stretch.end
+  }
+}
+
+proof fn fits_the_limits(
+  funded: [FundedTime],
+  part: FundedTime,
+  grants: [Grant],
+  entries: [FundedElsewhere],
+  first_week: Int,
+) {
+  require within_limits(funded, grants, entries, first_week), part.grant < grants.size
+
+  spec grant = grants[part.grant]
+  spec week = week_of(part.date)
+  spec minutes = part.time.end - part.time.start
+  claim if minutes
+          + minutes_on(funded, part.grant, part.date)
+          + elsewhere_on(entries, grant.scheme, part.date)
+        <= grant.daily_minutes
+      and minutes
+          + minutes_in_week(funded, part.grant, week)
+          + elsewhere_in_week(entries, grant.scheme, week)
+          + used_earlier(grant, first_week, week)
+        <= grant.weekly_minutes {
+    within_limits(funded + [part], grants, entries, first_week)
   }
 }
 

@@ -1,8 +1,11 @@
 // The harm that a funder has to be safe from, in terms of what it could check on a finished
 // statement. Nothing here runs.
+import time { Date }
 import ./account { Account, Payment }
 import ./contributions { Contribution, Source, is_same_subsidy }
-import ./family { Family }
+import ./elsewhere { FundedElsewhere, are_apart }
+import ./family { Family, each_listed_once }
+import ./funded_hours { FundedTime, nothing_funded_again, nothing_funded_twice }
 import ./money { nearest }
 import ./payment_rules {
   cents_of, cents_paid, covered, is_one_turn, paid_in_turn, same_charges, still_owed, entitlement,
@@ -30,6 +33,25 @@ pub spec fn no_subsidy_pays_twice(accounts: [Account]) -> Bool {
 
 spec fn is_subsidized_by(accounts: [Account], terms: Contribution) -> Bool {
   any account in accounts { times_paid(account, :subsidy, terms) > 0 }
+}
+
+// Between this bill and those that it's told about, one scheme at most pays for any minute.
+pub spec fn no_minute_is_paid_twice(accounts: [Account], family: Family) -> Bool {
+  accounts.size == family.children.size and every i, child in family.children {
+    every date: Date, minute: Int {
+      times_funded(accounts[i].funded, child.funded_elsewhere, date, minute) <= 1
+    }
+  }
+}
+
+spec fn times_funded(
+  funded: [FundedTime],
+  entries: [FundedElsewhere],
+  date: Date,
+  minute: Int,
+) -> Int {
+  funded.count(part => part.date == date and part.time.start <= minute < part.time.end)
+    + entries.count(entry => entry.date == date and entry.time.start <= minute < entry.time.end)
 }
 
 // No child's account has a subsidy after an employer's payment.
@@ -205,4 +227,50 @@ pub proof fn turns_never_overpay(
       if source == :subsidy { family.subsidies.count_of(terms) } else { 0 },
     )
   }
+}
+
+pub proof fn subsidies_pay_once(accounts: [Account], family: Family) {
+  require each_listed_once(family.subsidies), nobody_overpays(accounts, family)
+  claim no_subsidy_pays_twice(accounts)
+
+  prove every terms: Contribution { is_within_terms(accounts, :subsidy, terms, 1) } by {
+    listed_at_most_once(family.subsidies, terms)
+    prove is_within_terms(accounts, :subsidy, terms, family.subsidies.count_of(terms))
+    prove cents_covered(accounts, terms) >= 0
+  }
+
+  prove every terms: Contribution {
+    if is_subsidized_by(accounts, terms) { family.subsidies.has(terms) }
+  } by {
+    prove is_within_terms(accounts, :subsidy, terms, family.subsidies.count_of(terms))
+  }
+}
+
+proof fn listed_at_most_once(subsidies: [Contribution], terms: Contribution) {
+  require each_listed_once(subsidies)
+  claim subsidies.count_of(terms) <= 1
+}
+
+pub proof fn minutes_are_paid_once(accounts: [Account], family: Family) {
+  require accounts.size == family.children.size
+  require every i, child in family.children {
+    nothing_funded_twice(accounts[i].funded)
+      and nothing_funded_again(accounts[i].funded, child.funded_elsewhere)
+      and are_apart(child.funded_elsewhere)
+  }
+
+  claim no_minute_is_paid_twice(accounts, family)
+
+  prove every i, child in family.children {
+    every date: Date, minute: Int {
+      times_funded(accounts[i].funded, child.funded_elsewhere, date, minute) <= 1
+    }
+  } by {
+    one_minute(accounts[i].funded, child.funded_elsewhere, date, minute)
+  }
+}
+
+proof fn one_minute(funded: [FundedTime], entries: [FundedElsewhere], date: Date, minute: Int) {
+  require nothing_funded_twice(funded), nothing_funded_again(funded, entries), are_apart(entries)
+  claim times_funded(funded, entries, date, minute) <= 1
 }
