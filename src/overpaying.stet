@@ -235,14 +235,10 @@ pub proof fn subsidies_pay_once(accounts: [Account], family: Family) {
 
   prove every terms: Contribution { is_within_terms(accounts, :subsidy, terms, 1) } by {
     listed_at_most_once(family.subsidies, terms)
-    prove is_within_terms(accounts, :subsidy, terms, family.subsidies.count_of(terms))
-    prove cents_covered(accounts, terms) >= 0
   }
 
   prove every terms: Contribution {
     if is_subsidized_by(accounts, terms) { family.subsidies.has(terms) }
-  } by {
-    prove is_within_terms(accounts, :subsidy, terms, family.subsidies.count_of(terms))
   }
 }
 
