@@ -196,10 +196,28 @@ fn Placement.fund_visit(edit self, grants: [Grant], visit: Visit) {
       part = funded_time(index, grants[index], visit, Span { start, end: stretch.end })
       proof fits_the_limits(@funded, part, grants, @other_bills.entries, @first_week)
       @add(part)
+      prove within_limits(@funded, grants, @other_bills.entries, @first_week)
     }
 
     start = stretch.end
   }
+}
+
+// What's left of both of a grant's limits on a date.
+spec fn room(
+  funded: [FundedTime],
+  index: Int,
+  grant: Grant,
+  entries: [FundedElsewhere],
+  first_week: Int,
+  date: Date,
+) -> Int {
+  week = week_of(date)
+  today = minutes_on(funded, index, date) + elsewhere_on(entries, grant.scheme, date)
+  this_week = minutes_in_week(funded, index, week)
+    + elsewhere_in_week(entries, grant.scheme, week)
+    + used_earlier(grant, first_week, week)
+  min(grant.daily_minutes - today, grant.weekly_minutes - this_week)
 }
 
 proof fn fits_the_limits(
@@ -210,21 +228,9 @@ proof fn fits_the_limits(
   first_week: Int,
 ) {
   require within_limits(funded, grants, entries, first_week), part.grant < grants.size
-
-  spec grant = grants[part.grant]
-  spec week = week_of(part.date)
-  spec minutes = part.time.end - part.time.start
-  claim if minutes
-          + minutes_on(funded, part.grant, part.date)
-          + elsewhere_on(entries, grant.scheme, part.date)
-        <= grant.daily_minutes
-      and minutes
-          + minutes_in_week(funded, part.grant, week)
-          + elsewhere_in_week(entries, grant.scheme, week)
-          + used_earlier(grant, first_week, week)
-        <= grant.weekly_minutes {
-    within_limits(funded + [part], grants, entries, first_week)
-  }
+  require part.time.end - part.time.start
+    <= room(funded, part.grant, grants[part.grant], entries, first_week, part.date)
+  claim within_limits(funded + [part], grants, entries, first_week)
 }
 
 fn Placement.next_stretch(self, grants: [Grant], visit: Visit, start: Minute) -> Stretch {
@@ -235,7 +241,8 @@ fn Placement.next_stretch(self, grants: [Grant], visit: Visit, start: Minute) ->
       and is_day_covered(grants[index], visit.date, visit.age_months)
       and grants[index].time.start <= start
       and result.end <= grants[index].time.end
-      and result.end - start <= @minutes_left(index, grants[index], visit.date)
+      and result.end - start
+        <= room(@funded, index, grants[index], @other_bills.entries, @first_week, visit.date)
       and is_clear(@other_bills.entries, visit.date, start, result.end)
   }
 
@@ -246,6 +253,9 @@ fn Placement.next_stretch(self, grants: [Grant], visit: Visit, start: Minute) ->
   }
 
   for index, grant in grants {
+    invariant start < end <= visit.time.end
+    invariant is_clear(@other_bills.entries, visit.date, start, end)
+
     left = @minutes_left(index, grant, visit.date)
     if left <= 0 or not grant.covers_day(visit.date, visit.age_months) { continue }
     if grant.time.has(start) {
@@ -260,6 +270,8 @@ fn Placement.next_stretch(self, grants: [Grant], visit: Visit, start: Minute) ->
 }
 
 fn Placement.minutes_left(self, index: Int, grant: Grant, date: Date) -> Int {
+  claim result == room(@funded, index, grant, @other_bills.entries, @first_week, date)
+
   today = @other_bills.used_on(grant.scheme, date) + (@minutes_by_day.get((index, date)) else 0)
   week = week_of(date)
   this_week = grant.used_before(@first_week, week)
@@ -272,6 +284,7 @@ fn Placement.add(edit self, take funded: FundedTime) {
   proved require all_end_by(@funded, funded.date, funded.time.start)
   proved require is_clear(@other_bills.entries, funded.date, funded.time.start, funded.time.end)
   claim @funded == old @funded + [old funded]
+  claim @other_bills.entries == old @other_bills.entries and @first_week == old @first_week
 
   @minutes_by_day.get_or_insert((funded.grant, funded.date), 0) += funded.time.minutes()
   @minutes_by_week.get_or_insert((funded.grant, week_of(funded.date)), 0) += funded.time.minutes()
