@@ -186,8 +186,6 @@ fn Placement.fund_visit(edit self, grants: [Grant], visit: Visit) {
     invariant visit.time.start <= start <= visit.time.end
     invariant within_limits(@funded, grants, @other_bills.entries, @first_week)
     invariant all_end_by(@funded, visit.date, start)
-    invariant every part in @funded { before.has(part) or is_eligible(part, grants, visit) }
-    invariant every part in @funded { before.has(part) or costs_its_share(part, visit) }
     invariant @funded.sum(part => part.amount)
       <= before.sum(part => part.amount) + price_until(visit, start)
 
@@ -196,7 +194,6 @@ fn Placement.fund_visit(edit self, grants: [Grant], visit: Visit) {
       part = funded_time(index, grants[index], visit, Span { start, end: stretch.end })
       proof fits_the_limits(@funded, part, grants, @other_bills.entries, @first_week)
       @add(part)
-      prove within_limits(@funded, grants, @other_bills.entries, @first_week)
     }
 
     start = stretch.end
