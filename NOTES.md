@@ -10,7 +10,8 @@
 2. No minute of my child's day is funded twice, whether on this bill or on one that it's told about.
 3. A bill never takes a scheme over its daily or weekly limit, counting `minutes_used` and the time
    funded elsewhere. So the limits hold in a week that's split between bills, as long as each is told
-   of those already made, by the carryover or by `funded_elsewhere`.
+   of those already made: by the carryover, for ones that end before it starts, or by
+   `funded_elsewhere`.
 4. Funded hours only go on time that we booked, and that the scheme covers, and never on a session
    whose care is free for that child on that day.
 5. Our child with the highest fee pays the undiscounted rate.

@@ -4,7 +4,8 @@ A library that builds a family's daycare bill, and a small command that drives i
 statement, which shows how each figure was reached, and a matching claim for each funder.
 
 1. Each booked session is priced by the child's age on the day.
-2. Funded hours go on the earliest time that a scheme covers, up to its daily and weekly limits.
+2. Funded hours go on the earliest time that a scheme covers, up to its daily and weekly limits. They
+   skip sessions whose care is free, and time that another bill has funded.
 3. The child with the highest remaining fee pays it in full, and the others get sibling discounts.
 4. Subsidies pay toward what's left, and then employers do. The parents owe the rest.
 
@@ -30,17 +31,66 @@ library's records have the same fields. Those in italics can be left out.
 | Center | name, sessions by name, *sibling_discounts* (percentages for the second child, the third, and so on) |
 | Session | time (`"08:00-13:00"`), prices (each has from_months and price), *meals* (their price) |
 | Family | name, period (first and last date), children, *subsidies*, *employer_contributions* |
-| Child | name, born, *bookings* (each has date and session), *funded_hours* (a list of grants) |
+| Child | name, born, *bookings* (each has date and session), *funded_hours* (a list of grants), *funded_elsewhere* (a list of entries) |
 | Grant | scheme, funder, daily_minutes, weekly_minutes, *time*, *weekdays* (`["monday"]`), *terms* (a list of periods), *from_months*, *under_months*, *minutes_used* |
+| Entry (`FundedElsewhere`) | scheme, date, time |
 | Contribution | funder, percent or up_to or both, *covers* (`care`, the default, `meals` or `care_and_meals`), *child* |
 
 A subsidy or an employer's contribution pays `percent` of what's still owed, but at most `up_to` on
-one bill. For a fixed amount, give just `up_to`.
+one bill. For a fixed amount, give just `up_to`. A subsidy that's listed twice is refused.
 
 If a bill starts on any day but Monday, each grant needs `minutes_used`: what earlier bills used of
 that week. Copy it from the `carryover` of the latest statement that ended in that week and listed the
 grant, or give 0 if there was none. A carryover from an earlier week doesn't count. The printed page
 shows it in hours, so its "15 h" is 900.
+
+### A week at two centers
+
+The library remembers nothing between bills, so **the caller has to supply the entries** in
+`funded_elsewhere`. Without them, each bill gets the full limits.
+
+Say that Ada has full days at one center on Monday and Tuesday, and at another on Thursday and Friday.
+
+1. Bill either center first, as usual. Here the first funds 09:00-15:00 on both of its days.
+2. Copy the scheme, date and time of each item in that statement's `funded` list for Ada
+   (`accounts[0].funded`) to her record on the other bill, which has to list her grant too:
+
+   ```json
+   "funded_elsewhere": [
+     { "scheme": "Preschool", "date": "2027-01-04", "time": "09:00-15:00" },
+     { "scheme": "Preschool", "date": "2027-01-05", "time": "09:00-15:00" }
+   ]
+   ```
+
+3. That bill funds the 3 hours that are left of her 15, and prints
+   `Funded on other bills: Preschool, 12 h`. In the library and the JSON, that total is in the
+   account's `funded_elsewhere`, in minutes.
+
+Entries count on top of `minutes_used`, and never go into the carryover. So if the week has more
+bills, each center passes on its own carryover, and lists all of the other's time again. Time that's
+in both `minutes_used` and an entry uses up the weekly limit twice.
+
+A late bill for the start of a week works the same way: list what the rest of the week has already
+had. Its time isn't in the carryover of those bills, so list it on any later one for that week.
+
+### Moving from one scheme to another
+
+Each scheme has its own limits, so a child who changes schemes by age, on a midweek birthday, gets both
+that week. To avoid that, end the old scheme's `terms` on a Sunday, and start the new one's on the
+Monday. Leave out any `under_months` or `from_months` that would cut those terms short.
+
+```json
+"funded_hours": [
+  {
+    "scheme": "Toddler", "funder": "City Council", "daily_minutes": 360, "weekly_minutes": 900,
+    "terms": [{ "first": "2026-09-07", "last": "2027-01-17" }]
+  },
+  {
+    "scheme": "Preschool", "funder": "City Council", "daily_minutes": 360, "weekly_minutes": 900,
+    "terms": [{ "first": "2027-01-18", "last": "2027-07-25" }]
+  }
+]
+```
 
 ## The library
 
@@ -69,24 +119,28 @@ that it returns.
   scheme, date, time, care and meals. Its amount is their total.
 - A child is charged once for each session that they booked, at the center's price for their age, and
   for nothing else.
-- No minute of a child's day is funded twice.
-- Funded hours lie inside a booked session, and inside the scheme's time of day, weekdays, terms and
-  ages.
-- A scheme's hours stay within its daily limit, and within what `minutes_used` leaves of its weekly
-  limit.
-- Unless the bill ends on a Sunday, its carryover has all that each scheme has funded in its last
-  week. That includes `minutes_used`, if the bill started in that week.
+- No minute of a child's day is funded twice, whether on this bill or in `funded_elsewhere`.
+- Funded hours lie inside a booked session whose care isn't free, and inside the scheme's time of day,
+  weekdays, terms and ages.
+- A scheme's hours stay within what its entries leave of its daily limit, and within what they and
+  `minutes_used` leave of its weekly limit.
+- A child's account has the total of each scheme's entries in the weeks that the period touches, and
+  no total for a scheme that has none there.
+- Unless the bill ends on a Sunday, its carryover has what each scheme funded on this bill in its last
+  week, plus `minutes_used` if the bill started in that week. It has no entry's time.
 - Funded time costs its funder that time's share of the session's care, to within a cent.
 - A child with the highest fee, after funded hours and without meals, gets no sibling discount.
 - Each listed contribution has one turn to pay, in the order listed, with subsidies before employers.
   It pays its percent of what's then owed toward the costs that it covers, to the nearest cent, or its
   `up_to` if that's less. One that names a child only pays for that child.
+- A subsidy pays for a child once at most, and never again with its name or its terms written another
+  way. NOTES.md says which listings count as the same subsidy.
 - Meals are only paid for by the parents, or by one of the family's contributions that covers meals.
 
 The claims are at the top of `bill` in src/billing.stet. One more, in src/bills_in_a_row.stet, is about
 several bills:
 
-- However many bills share a week, they keep a scheme's weekly limit between them. If the limit
+- However many bills in a row share a week, they keep a scheme's weekly limit between them. If the limit
   changes from one to the next, that's the highest of their limits.
 
 ## Where the proofs stop
@@ -94,8 +148,11 @@ several bills:
 - The library remembers nothing between bills. So the proof about several bills supposes that each
   starts after the one before ends, lists the scheme under the same child's and scheme's names, and
   is given the carryover. Nothing checks that a caller does so.
+- They only know of the time funded elsewhere that a bill is told about. That two centers keep the
+  limits between them, by listing each other's time, is only tested.
 - They end at the `Statement`, and don't cover reading JSON, printing or the command.
-- They know a child or a scheme by its name alone. Which spellings count as one name is only tested.
+- They know a child, a scheme or a funder by its name alone. Which spellings count as one name is only
+  tested.
 - They say when a bill is refused, but not that the refusal names the right reason.
 - They're about calls that return or refuse, and don't rule out a panic.
 
@@ -106,10 +163,12 @@ several bills:
   and the first scheme are used first, and that a contribution is spread in proportion over children,
   care and meals.
 - Random periods are cut into several bills, which have to fund the same time as one bill does.
+- Two centers bill a random family piece by piece, in any order, as described above. Between them, they
+  have to keep every limit and fund no minute twice.
 - Random statements are printed and read back, to see that the Total column adds up and that the
-  hours, percentages and carryover are right.
+  hours, percentages, totals on other bills and carryover are right.
 - The rest of the page, the JSON, the refusals' reasons and the exit codes are tested by examples. A
-  script bills four children for every day of fifty years, which takes under a second.
+  script bills four children for every day of fifty years, with and without two entries a day.
 - A script adds the library to a new project, and calls it from there.
 - An amount can't be negative or overflow. Where the compiler doesn't prove that, it's checked at run
   time.
