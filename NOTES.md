@@ -1,9 +1,7 @@
 # Notes
 
 ## Open questions
-1. **Is a subsidy a repeat if it's listed once for the family and once for a child?** We say no, since
-   their `child` differs, so both pay. That's so even for an only child, where the two listings mean
-   the same. The alternative is to refuse equal terms whenever they cover a child in common.
+None.
 
 ## Rules that always hold
 1. What we and our funders pay adds up to the bill, to the cent, and nobody's part is negative.
@@ -17,10 +15,14 @@
 5. Our child with the highest fee pays the undiscounted rate.
 6. Nobody pays for meals unless their funding allows it.
 7. Each funder is asked for exactly what our statement says that it pays, line by line.
-8. Funded time costs its funder just that time's share of the session's price.
+8. A funder never pays more than its rate, or than its time's share of the session's price. Its part,
+   the top-up and what's waived make up that share exactly.
 9. Each listed contribution pays at most once, within its percent and its `up_to`, and subsidies pay
    before employers.
 10. The same subsidy never pays twice on one bill.
+11. We're never charged more for funded time than its top-up rate allows.
+12. A bill never takes a scheme over an allowance, counting the allowance's `minutes_used` and the time
+    funded elsewhere on its dates.
 
 ## Other rules
 - A week runs from Monday to Sunday. Unused hours don't pass to the next week.
@@ -28,15 +30,28 @@
   If a month has no such day, it changes on the 1st of the next.
 - Times are by the center's wall clock, and a session can't run past midnight.
 - A session's meals are always charged with it. Funded hours and discounts never apply to them.
-- A funder pays the center's own price for funded time, which is its share of the session's price. So
-  a fully funded session's care costs the parents nothing.
+- A funded line is one scheme's unbroken time in one session, and its price is its share of the
+  session's price. A funder with no `hourly_rate` pays all of that.
+- A funder with an `hourly_rate` pays that for the line, or the price if that's less. The top-up is
+  `top_up_rate` (0 if missing) for the line, or the rest of the price if that's less. The center waives
+  what's left, which lowers the bill and is claimed from nobody.
+- A top-up is part of the child's fee. It counts in ranking siblings, and discounts and contributions
+  apply to it as care.
+- Rates don't change where hours are placed, so a scheme whose rate is 0 still takes its time.
 - If two schemes could fund a minute, the one that's listed first pays, even if another order would
   save the parents more.
 - Limits are per scheme, and not per child, since some schemes are meant to add up.
-- An entry in `funded_elsewhere` uses up its scheme's limits on its date and in its week, before the
-  bill places any hours. It counts even if it's outside the period, or the scheme wouldn't cover that
-  time. If entries go over a limit, nothing is left of it, and the bill is still made.
-- Entries count on top of `minutes_used`, and never go into the carryover.
+- An allowance limits a scheme's minutes from its `first` date to its `last`, inclusive, on top of the
+  daily and weekly limits. Where allowances overlap, all apply. Other dates have no allowance to keep.
+- Hours stop at the minute that an allowance runs out, and a later scheme may take over. If it's
+  already overspent, the bill is still made.
+- `allowance_carryover` has each allowance that has started by the period's last day and ends after it,
+  in the input's order, even on a Sunday. Its `minutes_used` includes this bill's.
+- An entry in `funded_elsewhere` uses up its scheme's limits on its date and in its week, and each
+  allowance that holds its date, before the bill places any hours. It counts even if it's outside the
+  period, or the scheme wouldn't cover that time. If entries go over a limit, nothing is left of it,
+  and the bill is still made.
+- Entries count on top of a grant's or an allowance's `minutes_used`, and never go into a carryover.
 - Nothing is charged or claimed for an entry. A session that's booked at its time is charged as usual.
 - A child's account totals each scheme's entries in the weeks that the period touches, in the order
   of the child's grants. A scheme with no entries in those weeks has no total.
@@ -46,7 +61,8 @@
 - The last sibling discount in the list also goes to any further children.
 - The center bears the sibling discounts, so they lower the bill and aren't claimed from anyone.
 - Amounts round to the nearest cent, and half a cent rounds up. A discount is rounded once for each
-  child, and a contribution once for the family.
+  child, a contribution once for the family, and each rate once for each funded line. So a line can be
+  up to half a cent over its exact rate.
 - A contribution is spread over the children, and over care and meals, in proportion to what's owed,
   even if that leaves less for a later one to pay. A spare cent goes to the child who lost most by
   rounding, or to the first of those who tie.
@@ -58,14 +74,20 @@
 - No bill is made if a booking is outside the period, before the child's birth, for an unknown
   session, for an age with no price, or overlaps another of that child's.
 - Nor is one made if two children or two of a child's schemes share a name, a contribution names an
-  unknown child, a bill that starts on a Monday has `minutes_used` above 0, one that starts on another
-  day lacks `minutes_used`, or the full price is too large to add up.
+  unknown child, a grant has `minutes_used` above 0 on a bill that starts on a Monday, or lacks it on
+  one that starts on another day, or the full price is too large to add up.
+- Nor is one made if a grant has a `top_up_rate`, even of 0, and no `hourly_rate`, or two allowances
+  with the same dates. An allowance needs `minutes_used` if it starts before the period and reaches
+  into it, and can't have any above 0 if it starts on or after the period's first day. These refusals
+  name the child and the scheme.
+- An allowance can't end before it starts. As with a period, that's refused when the JSON is read.
 - Nor is one made if an entry's scheme isn't exactly one of that child's, or two of a child's entries
   overlap, whatever their schemes and however far they are from the period. Entries may touch. The
   refusal names the child and the entry's date.
-- Nor is one made if a subsidy is listed twice: the funders share a name, and `child`, `covers`,
-  `percent` and `up_to` are all the same. A missing `covers` counts as `care`, and a missing `percent`
-  as 100. The refusal names the funder, as the later listing spells it.
+- Nor is one made if a subsidy is listed twice: the funders share a name, `covers`, `percent` and
+  `up_to` are all the same, and the listings name the same child or either is for the whole family. A
+  missing `covers` counts as `care`, and a missing `percent` as 100. The refusal names the funder, as
+  the later listing spells it.
 - Two children, schemes or repeated subsidies' funders share a name even if it differs in case, in
   extra or unusual spaces, in invisible characters, or in how an accent was typed. "Zoe" and "Zoë" are
   different names.
