@@ -116,11 +116,22 @@ test "a subsidy that's listed twice is refused, however it's written" {
   expect bill(oak_street(), Family { ..family_of([]), subsidies }) fails :repeated_subsidy(_)
 }
 
-test "subsidies that differ in any one way both pay" {
+test "a subsidy is listed twice if any child would get both listings" {
+  family = family_of([ada([]), ben([])])
+  state = Contribution { funder: "State", up_to: 20 }
+  for_ada = Contribution { ..state, child: "Ada" }
+  for_ben = Contribution { ..state, child: "Ben" }
+  expect bill(oak_street(), Family { ..family, subsidies: [for_ada, for_ben] }).total == 0
+
+  again = Contribution { ..each(state, for_ada, for_ben), funder: "STATE" }
+  subsidies = [for_ada, for_ben, again]
+  expect bill(oak_street(), Family { ..family, subsidies }) fails :repeated_subsidy("STATE")
+}
+
+test "subsidies whose terms differ in any one way both pay" {
   state = Contribution { funder: "State", percent: 50, up_to: 20 }
   other = each(
     Contribution { ..state, funder: "Stäte" },
-    Contribution { ..state, child: "Ada" },
     Contribution { ..state, covers: :care_and_meals },
     Contribution { ..state, percent: 50.01 },
     Contribution { ..state, percent: none },

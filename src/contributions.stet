@@ -22,15 +22,17 @@ pub data Contribution {
 // would change the claims along with the code.
 pub spec fn is_same_subsidy(a: Contribution, b: Contribution) -> Bool {
   key_of(a.funder) == key_of(b.funder)
-    and a.child == b.child
+    and (a.child == b.child or a.child is none or b.child is none)
     and a.covers == b.covers
     and (a.percent else 100) == (b.percent else 100)
     and a.up_to == b.up_to
 }
 
-// Two listings of one subsidy have the same key.
-pub fn Contribution.subsidy_key(self) -> (Text, Name?, Coverage, Percent, Amount?) {
-  (key_of(@funder), @child, @covers, @percent else 100, @up_to)
+pub type SubsidyKey = (Text, Coverage, Percent, Amount?)
+
+// Two listings on the same terms have the same key, whichever children they're for.
+pub fn Contribution.subsidy_key(self) -> SubsidyKey {
+  (key_of(@funder), @covers, @percent else 100, @up_to)
 }
 
 // Returns the part of what's owed for a child that the contribution may go toward.

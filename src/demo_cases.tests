@@ -98,3 +98,15 @@ test "a subsidy may be listed for each child, and an employer's contribution twi
     "parents 78.15",
   ]
 }
+
+test "a subsidy for the family and again for a child is a repeat, unless its terms differ" {
+  for_family = Contribution { funder: "State Childcare Fund", percent: 40, up_to: 40 }
+  for_ada = Contribution { ..for_family, child: "Ada" }
+  var family = ada_alone(booked("full day", [4, 5, 7]))
+  family.subsidies = each([for_family, for_ada], [for_ada, for_family])
+  expect bill(demo_center(), family) fails :repeated_subsidy("State Childcare Fund")
+
+  family.subsidies = [for_family, Contribution { ..for_ada, up_to: 30 }]
+  expect amounts(bill(demo_center(), family))
+    == ["bill 220.50", "City Council 97.50", "State Childcare Fund 62.40", "parents 60.60"]
+}

@@ -2,7 +2,7 @@
 import json { Json }
 import time { Date }
 import ./calendar { Period, weekday_of }
-import ./contributions { Contribution, is_same_subsidy }
+import ./contributions { Contribution, SubsidyKey, is_same_subsidy }
 import ./elsewhere { FundedElsewhere, are_apart, first_overlap }
 import ./grants { Grant }
 import ./names { key_of }
@@ -114,7 +114,7 @@ internal fn Family.check(self) {
   }
 
   // An employer's contribution may be repeated, since both parents may have the same benefit.
-  if first_repeat(@subsidies.map(terms => terms.subsidy_key())) is some(at) {
+  if first_repeated_subsidy(@subsidies) is some(at) {
     fail Refusal.repeated_subsidy(@subsidies[at].funder)
   }
 }
@@ -132,6 +132,23 @@ fn Child.check_entries(self) {
   if first_overlap(@funded_elsewhere) is some(date) {
     fail Refusal.overlapping_entries(@name, date)
   }
+}
+
+// Returns the position of the first subsidy that has an earlier one's terms, for any of the same
+// children.
+fn first_repeated_subsidy(subsidies: [Contribution]) -> Size? {
+  claim (result is none) == each_listed_once(subsidies)
+
+  var keys = Set<SubsidyKey>(), listings = Set<(SubsidyKey, Name?)>()
+  for at, terms in subsidies {
+    key = terms.subsidy_key()
+    if terms.child is none and keys.has(key) { return at }
+    if listings.has((key, none)) or listings.has((key, terms.child)) { return at }
+    keys.add(key)
+    listings.add((key, terms.child))
+  }
+
+  none
 }
 
 // Returns the position of the first key that equals an earlier one.

@@ -89,10 +89,16 @@ fn any_grant(edit rng: Rng, scheme: Str, period: Period) -> Grant {
   }
 }
 
-// A subsidy that's listed twice is refused, so a repeat is dropped.
+// A subsidy that's listed twice is refused, so a repeat is dropped. There are two at most.
 fn any_subsidies(edit rng: Rng, children: [Child]) -> List<Contribution> {
   var subsidies = List.filled_by(rng.below(3), _ => any_contribution(edit rng, children))
-  subsidies.dedup_by(terms => Contribution { ..terms, percent: terms.percent else 100 })
+  is_for_family = subsidies.any(terms => terms.child is none)
+  subsidies.dedup_by(terms => Contribution {
+    ..terms,
+    percent: terms.percent else 100,
+    child: if is_for_family { none } else { terms.child },
+  })
+
   subsidies
 }
 
