@@ -10,7 +10,8 @@ pub data Costs { care: Amount, meals: Amount }
 
 pub fn Costs.total(self) -> Amount { @care + @meals }
 
-// `fee` is what the child's care costs after funded hours, and `amount` is `percent` of that.
+// `fee` is what the child's care costs after funded hours, with any top-ups. `amount` is `percent`
+// of that.
 pub data Discount { fee: Amount, percent: Percent, amount: Amount }
 
 // A child's part of a contribution. `eligible` is what the whole family owed toward the costs that
@@ -26,7 +27,8 @@ pub type Account {
   pub readonly payments: List<Payment> = [],
   pub readonly due: Costs,  // what's left for the parents
 }
-  claim @visits.sum(visit => visit.care) == @funded.sum(part => part.amount) + @discount.fee
+  claim @visits.sum(visit => visit.care)
+    == @funded.sum(part => part.amount) + @funded.sum(part => part.waived) + @discount.fee
   claim @discount.amount == percent_of(@discount.fee, @discount.percent)
   claim @discount.fee == @discount.amount + @payments.sum(payment => payment.paid.care) + @due.care
   claim @visits.sum(visit => visit.meals)
@@ -41,9 +43,9 @@ spec fn is_allowed(payment: Payment, child: Text) -> Bool {
     and (payment.terms.child is none or payment.terms.child == child)
 }
 
-// What a child's care costs after funded hours. Sibling discounts go by this.
+// What a child's care costs after funded hours, with any top-ups. Sibling discounts go by this.
 pub fn fee_for(visits: [Visit], funded: [FundedTime]) -> Amount {
-  visits.sum(visit => visit.care) - funded.sum(part => part.amount)
+  visits.sum(visit => visit.care) - funded.sum(part => part.amount + part.waived)
 }
 
 // Opens an account on which the parents owe all that the funded hours and the discount leave.
@@ -54,7 +56,7 @@ internal fn Account.new(
   take funded_elsewhere: List<SchemeTotal>,
   percent: Percent,
 ) -> Account {
-  proved require funded.sum(part => part.amount) <= visits.sum(visit => visit.care)
+  proved require funded.sum(part => part.price()) <= visits.sum(visit => visit.care)
 
   fee = fee_for(visits, funded)
   discount = Discount { fee, percent, amount: percent_of(fee, percent) }
@@ -75,8 +77,13 @@ pub fn Account.charged(self) -> Costs {
   Costs { care: @visits.sum(visit => visit.care), meals: @visits.sum(visit => visit.meals) }
 }
 
+pub fn Account.waived(self) -> Amount { @funded.sum(part => part.waived) }
+
 pub spec fn Account.billed(self) -> Money {
-  @visits.sum(visit => visit.care) + @visits.sum(visit => visit.meals) - @discount.amount
+  @visits.sum(visit => visit.care)
+    + @visits.sum(visit => visit.meals)
+    - @funded.sum(part => part.waived)
+    - @discount.amount
 }
 
 pub spec fn Account.paid_by_funders(self) -> Money {

@@ -17,6 +17,7 @@ import ./payment_rules {
   cents_paid, gains_one_at_most, is_one_turn, paid_in_turn, same_charges, still_owed,
   subsidies_then_employers_paid,
 }
+import ./rates { follows_rates }
 import ./refusal { Refusal }
 import ./siblings { Sibling }
 import ./visits { Visit, booked_price, can_be_priced, match_bookings, price_bookings, price_of }
@@ -26,7 +27,7 @@ pub data Statement is Json {
   family: Text,
   period: Period,
   accounts: List<Account>,  // one for each child, in the family's order
-  total: Amount,            // the full price, less sibling discounts
+  total: Amount,            // the full price, less what's waived and sibling discounts
   parents_owe: Amount,
   claims: Claims,
   carryover: List<Carryover>,
@@ -66,6 +67,7 @@ pub spec fn hours_keep_the_rules(accounts: [Account], family: Family) -> Bool {
       )
       and funded_hours.all_eligible(account.funded, children[i].funded_hours, account.visits)
       and funded_hours.all_cost_their_share(account.funded, account.visits)
+      and every part in account.funded { follows_rates(part, children[i].funded_hours) }
   }
 }
 
@@ -146,7 +148,9 @@ fn add_up(center: Center, family: Family, take accounts: List<Account>) -> State
     center: center.name,
     family: family.name,
     period: family.period,
-    total: accounts.sum(account => account.charged().total() - account.discount.amount),
+    total: accounts.sum(
+      account => account.charged().total() - account.waived() - account.discount.amount
+    ),
     parents_owe: accounts.sum(account => account.due.total()),
     claims: claims.gather(accounts),
     carryover: carryover.for_next_bill(family, accounts),

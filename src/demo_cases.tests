@@ -6,6 +6,7 @@ import ./center { AgePrice, Center, Session }
 import ./contributions { Contribution }
 import ./elsewhere { FundedElsewhere }
 import ./family { Booking, Child, Family }
+import ./money { Amount }
 import ./printing { statement_text }
 import ./samples { booked, entry, january, span }
 
@@ -109,4 +110,70 @@ test "a subsidy for the family and again for a child is a repeat, unless its ter
   family.subsidies = [for_family, Contribution { ..for_ada, up_to: 30 }]
   expect amounts(bill(demo_center(), family))
     == ["bill 220.50", "City Council 97.50", "State Childcare Fund 62.40", "parents 60.60"]
+}
+
+// Gives Ada's Preschool grant these rates.
+fn at_rates(take family: Family, hourly_rate: Amount?, top_up_rate: Amount? = none) -> Family {
+  family.children[0].funded_hours[0].hourly_rate = hourly_rate
+  family.children[0].funded_hours[0].top_up_rate = top_up_rate
+  family
+}
+
+fn ada_for_three_days() -> Family { ada_alone(booked("full day", [4, 5, 7])) }
+
+fn top_up_and_waived(statement: Statement) -> Text {
+  account = statement.accounts[0]
+  "top-up {account.funded.sum(part => part.top_up)}, waived {account.waived()}"
+}
+
+test "the council pays its rate, and the center waives the rest" {
+  statement = bill(demo_center(), at_rates(ada_for_three_days(), 5))
+  expect top_up_and_waived(statement) == "top-up 0.00, waived 22.50"
+  expect amounts(statement) == ["bill 198.00", "City Council 75.00", "parents 123.00"]
+}
+
+test "a rate above the center's price pays just the price" {
+  statement = bill(demo_center(), at_rates(ada_for_three_days(), 7))
+  expect top_up_and_waived(statement) == "top-up 0.00, waived 0.00"
+  expect amounts(statement) == ["bill 220.50", "City Council 97.50", "parents 123.00"]
+}
+
+test "a rate of 0 takes the same hours, and pays nothing for them" {
+  statement = bill(demo_center(), at_rates(ada_for_three_days(), 0, 0))
+  expect funded(statement) == ["4 09:00-15:00", "5 09:00-15:00", "7 09:00-12:00"]
+  expect amounts(statement) == ["bill 123.00", "City Council 0.00", "parents 123.00"]
+}
+
+test "the parents pay the top-up rate, as far as the price goes" {
+  low = bill(demo_center(), at_rates(ada_for_three_days(), 5, 1))
+  expect top_up_and_waived(low) == "top-up 15.00, waived 7.50"
+  expect amounts(low) == ["bill 213.00", "City Council 75.00", "parents 138.00"]
+
+  high = bill(demo_center(), at_rates(ada_for_three_days(), 5, 2))
+  expect top_up_and_waived(high) == "top-up 22.50, waived 0.00"
+  expect amounts(high) == ["bill 220.50", "City Council 75.00", "parents 145.50"]
+}
+
+test "each rate is rounded on each line" {
+  var family = at_rates(ada_alone(booked("morning", [4, 5])), 5.35, 1.05)
+  family.children[0].funded_hours[0].daily_minutes = 90
+  statement = bill(demo_center(), family)
+  expect funded(statement) == ["4 09:00-10:30", "5 09:00-10:30"]
+  expect statement.accounts[0].funded.map(part => "{part.amount} {part.top_up} {part.waived}")
+    == ["8.03 1.58 1.79", "8.03 1.58 1.79"]
+  expect amounts(statement) == ["bill 82.42", "City Council 16.06", "parents 66.36"]
+}
+
+test "a top-up counts in ranking siblings, and is subsidized as care" {
+  statement = bill(demo_center(), at_rates(demo_family(), 4, 2))
+  expect statement.accounts.map(account => "{account.discount.fee} {account.discount.amount}")
+    == ["127.50 0.00", "126.00 12.60"]
+  expect top_up_and_waived(statement) == "top-up 30.00, waived 7.50"
+  expect amounts(statement) == [
+    "bill 339.90",
+    "City Council 60.00",
+    "State Childcare Fund 96.36",
+    "Acme 50.00",
+    "parents 133.54",
+  ]
 }

@@ -5,17 +5,24 @@ import time { Date }
 import ./calendar { Minute, Span, ends_by, week_of }
 import ./elsewhere { FundedElsewhere, OtherBills, elsewhere_in_week, elsewhere_on, is_clear }
 import ./grants { Grant, is_day_covered, used_earlier }
-import ./money { Amount, nearest, share }
+import ./money { Amount, Money, nearest, share }
+import ./rates { follows_rates, split_price }
 import ./visits { Visit, in_order }
 
+// One scheme's unbroken time in one visit.
 pub data FundedTime {
   grant: Size,  // its position among the child's grants
   scheme: Text,
   funder: Text,
   date: Date,
   time: Span,
-  amount: Amount,
+  hourly_rate: Amount? = none,
+  amount: Amount,      // what the funder pays
+  top_up: Amount = 0,  // what stays in the child's fee
+  waived: Amount = 0,  // what nobody pays
 }
+
+pub spec fn FundedTime.price(self) -> Money { @amount + @top_up + @waived }
 
 pub spec fn nothing_funded_twice(funded: [FundedTime]) -> Bool {
   every j, b in funded {
@@ -93,7 +100,7 @@ pub spec fn costs_its_share(part: FundedTime, visit: Visit) -> Bool {
   part.date == visit.date
     and visit.time.start <= part.time.start
     and part.time.end <= visit.time.end
-    and part.amount.units
+    and part.price().units
       == nearest(visit.care.units * (part.time.end - visit.time.start), length)
         - nearest(visit.care.units * (part.time.start - visit.time.start), length)
 }
@@ -105,15 +112,15 @@ pub spec fn all_cost_their_share(funded: [FundedTime], visits: [Visit]) -> Bool 
 }
 
 // Rounding never moves the price of funded time by a whole cent, and a whole visit costs its price.
-pub proof fn funder_pays_within_a_cent(part: FundedTime, visit: Visit) {
+pub proof fn price_is_within_a_cent(part: FundedTime, visit: Visit) {
   require costs_its_share(part, visit)
 
   spec length = visit.time.end - visit.time.start
   spec minutes = part.time.end - part.time.start
-  claim (part.amount.units - 1) * length
+  claim (part.price().units - 1) * length
     < visit.care.units * minutes
-    < (part.amount.units + 1) * length
-  claim if part.time == visit.time { part.amount == visit.care }
+    < (part.price().units + 1) * length
+  claim if part.time == visit.time { part.price() == visit.care }
 }
 
 spec fn all_end_by(funded: [FundedTime], date: Date, minute: Minute) -> Bool {
@@ -153,7 +160,8 @@ pub fn place(
   claim within_limits(result, grants, entries, first_week)
   claim all_eligible(result, grants, visits)
   claim all_cost_their_share(result, visits)
-  claim result.sum(part => part.amount) <= visits.sum(visit => visit.care)
+  claim every part in result { follows_rates(part, grants) }
+  claim result.sum(part => part.price()) <= visits.sum(visit => visit.care)
 
   var placement = Placement { first_week, other_bills: OtherBills(entries) }
   for at, visit in visits {
@@ -162,7 +170,7 @@ pub fn place(
       all_end_by(placement.funded, visits[i].date, visits[i].time.start)
     }
 
-    invariant placement.funded.sum(part => part.amount) <= visits[..at].sum(done => done.care)
+    invariant placement.funded.sum(part => part.price()) <= visits[..at].sum(done => done.care)
 
     placement.fund_visit(grants, visit)
   }
@@ -177,7 +185,8 @@ fn Placement.fund_visit(edit self, grants: [Grant], visit: Visit) {
   claim within_limits(@funded, grants, @other_bills.entries, @first_week)
   claim every part in @funded { before.has(part) or is_eligible(part, grants, visit) }
   claim every part in @funded { before.has(part) or costs_its_share(part, visit) }
-  claim @funded.sum(part => part.amount) <= before.sum(part => part.amount) + visit.care
+  claim every part in @funded { before.has(part) or follows_rates(part, grants) }
+  claim @funded.sum(part => part.price()) <= before.sum(part => part.price()) + visit.care
 
   if visit.care == 0 { return }
 
@@ -186,8 +195,8 @@ fn Placement.fund_visit(edit self, grants: [Grant], visit: Visit) {
     invariant visit.time.start <= start <= visit.time.end
     invariant within_limits(@funded, grants, @other_bills.entries, @first_week)
     invariant all_end_by(@funded, visit.date, start)
-    invariant @funded.sum(part => part.amount)
-      <= before.sum(part => part.amount) + price_until(visit, start)
+    invariant @funded.sum(part => part.price())
+      <= before.sum(part => part.price()) + price_until(visit, start)
 
     stretch = @next_stretch(grants, visit, start)
     if stretch.grant is some(index) {
@@ -290,14 +299,18 @@ fn Placement.add(edit self, take funded: FundedTime) {
 
 fn funded_time(index: Size, grant: Grant, visit: Visit, time: Span) -> FundedTime {
   // Rounding both ends, and not the length, makes the parts of a visit add up to its price.
-  amount = price_until(visit, time.end) - price_until(visit, time.start)
+  price = price_until(visit, time.end) - price_until(visit, time.start)
+  split = split_price(price, time.minutes(), grant)
   FundedTime {
     grant: index,
     scheme: grant.scheme,
     funder: grant.funder,
     date: visit.date,
     time,
-    amount,
+    hourly_rate: grant.hourly_rate,
+    amount: split.amount,
+    top_up: split.top_up,
+    waived: split.waived,
   }
 }
 
