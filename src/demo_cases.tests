@@ -177,3 +177,8 @@ test "a top-up counts in ranking siblings, and is subsidized as care" {
     "parents 133.54",
   ]
 }
+
+test "a top-up rate without an hourly rate is refused" {
+  family = at_rates(ada_for_three_days(), none, each(1, 0))
+  expect bill(demo_center(), family) fails :needs_hourly_rate("Ada", "Preschool")
+}

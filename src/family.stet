@@ -29,11 +29,11 @@ pub data Child {
 pub data Booking { date: Date, session: Text }
 
 // Each name, however it's typed, picks out one child or one of a child's schemes, `minutes_used`
-// suits the day that the bill starts on, the entries fit the child's schemes and each other, and no
-// subsidy is listed twice.
+// suits the day that the bill starts on, a top-up comes with a rate, the entries fit the child's
+// schemes and each other, and no subsidy is listed twice.
 pub spec fn Family.is_consistent(self) -> Bool {
   all_differ(@children.map(child => child.name))
-    and (every child in @children { has_consistent_grants(child, @period.first) })
+    and (every child in @children { has_consistent_grants(child, @period) })
     and (every child in @children { has_consistent_entries(child) })
     and each_listed_once(@subsidies)
     and every terms in @subsidies + @employer_contributions {
@@ -41,14 +41,19 @@ pub spec fn Family.is_consistent(self) -> Bool {
     }
 }
 
-spec fn has_consistent_grants(child: Child, first_day: Date) -> Bool {
-  all_differ(child.funded_hours.map(grant => grant.scheme)) and every grant in child.funded_hours {
-    if first_day.weekday() == 1 {
-      grant.minutes_used is none | some(0)
-    } else {
-      grant.minutes_used is not none
-    }
+spec fn has_consistent_grants(child: Child, period: Period) -> Bool {
+  all_differ(child.funded_hours.map(grant => grant.scheme))
+    and every grant in child.funded_hours { is_consistent_grant(grant, period) }
+}
+
+spec fn is_consistent_grant(grant: Grant, period: Period) -> Bool {
+  knows_its_week = if period.first.weekday() == 1 {
+    grant.minutes_used is none | some(0)
+  } else {
+    grant.minutes_used is not none
   }
+
+  knows_its_week and (grant.top_up_rate is none or grant.hourly_rate is not none)
 }
 
 spec fn has_consistent_entries(child: Child) -> Bool {
@@ -94,16 +99,7 @@ internal fn Family.check(self) {
       fail Refusal.repeated_scheme(child.name, child.funded_hours[at].scheme)
     }
 
-    for grant in child.funded_hours {
-      if weekday_of(@period.first) == :monday {
-        if (grant.minutes_used else 0) > 0 {
-          fail Refusal.stale_minutes_used(child.name, grant.scheme)
-        }
-      } else if grant.minutes_used is none {
-        fail Refusal.needs_minutes_used(child.name, grant.scheme)
-      }
-    }
-
+    for grant in child.funded_hours { check_grant(child.name, grant, @period) }
     child.check_entries()
   }
 
@@ -116,6 +112,20 @@ internal fn Family.check(self) {
   // An employer's contribution may be repeated, since both parents may have the same benefit.
   if first_repeated_subsidy(@subsidies) is some(at) {
     fail Refusal.repeated_subsidy(@subsidies[at].funder)
+  }
+}
+
+fn check_grant(child: Str, grant: Grant, period: Period) {
+  claim succeeds == is_consistent_grant(grant, period)
+
+  if weekday_of(period.first) == :monday {
+    if (grant.minutes_used else 0) > 0 { fail Refusal.stale_minutes_used(child, grant.scheme) }
+  } else if grant.minutes_used is none {
+    fail Refusal.needs_minutes_used(child, grant.scheme)
+  }
+
+  if grant.top_up_rate is not none and grant.hourly_rate is none {
+    fail Refusal.needs_hourly_rate(child, grant.scheme)
   }
 }
 

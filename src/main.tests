@@ -146,6 +146,20 @@ test "a subsidy that's listed twice is named, and nothing is billed" with scenar
   })
 }
 
+// Runs the demo with more fields on Ada's grant.
+fn run_with_fields(fields: Str) -> CommandResult {
+  run_edited(`"daily_minutes"`, fields + `, "daily_minutes"`)
+}
+
+test "a wrong rate is named, and nothing is billed" with scenarios {
+  with_demo(() => {
+    expect run_with_fields(`"top_up_rate": 1`)
+      == refused(`Ada's "Preschool" has a top_up_rate, so it needs an hourly_rate`)
+    expect run_with_fields(`"hourly_rate": -5`)
+      == refused(`family: "children[0].funded_hours[0].hourly_rate": must be at least 0`)
+  })
+}
+
 test "a name can't send control characters to the terminal" with scenarios {
   with_demo(() => {
     printed = run_edited(each("Okafor", "Ada", "Acme", "Preschool", "morning"), `x\u001by`)

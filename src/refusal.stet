@@ -8,6 +8,7 @@ pub type Refusal =
   | repeated_scheme(child: Text, scheme: Text)
   | needs_minutes_used(child: Text, scheme: Text)
   | stale_minutes_used(child: Text, scheme: Text)
+  | needs_hourly_rate(child: Text, scheme: Text)
   | unknown_scheme(child: Text, scheme: Text, date: Date)
   | overlapping_entries(child: Text, date: Date)
   | unknown_child(funder: Text, child: Text)
@@ -33,6 +34,8 @@ pub Refusal is Shown {
         "the bill starts after a Monday, so {child}'s \"{scheme}\" needs minutes_used"
       :stale_minutes_used(child, scheme) =>
         "the bill starts on a Monday, so {child}'s \"{scheme}\" can't have minutes_used"
+      :needs_hourly_rate(child, scheme) =>
+        "{child}'s \"{scheme}\" has a top_up_rate, so it needs an hourly_rate"
       :unknown_scheme(child, scheme, date) =>
         "{child} has no scheme \"{scheme}\" for the funded_elsewhere entry on {date}"
       :overlapping_entries(child, date) =>
