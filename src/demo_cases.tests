@@ -182,3 +182,36 @@ test "a top-up rate without an hourly rate is refused" {
   family = at_rates(ada_for_three_days(), none, each(1, 0))
   expect bill(demo_center(), family) fails :needs_hourly_rate("Ada", "Preschool")
 }
+
+// The page, without the padding between its columns.
+fn unpadded_page(statement: Statement) -> Text {
+  statement_text(statement).lines().map(line => line.words().list().join(" ")).join("\n")
+}
+
+test "the page shows the rate, what's waived and the top-up" {
+  var family = at_rates(demo_family(), 4, 2)
+  family.children[0].funded_hours[0].weekly_minutes += 60
+  family.children[0].funded_elsewhere = [entry("Preschool", 8, "09:00-10:00")]
+  page = unpadded_page(bill(demo_center(), family))
+  expect page.contains("""
+    2027-01-07 09:00-12:00 Preschool (City Council) at 4.00/h -12.00 -12.00
+    Waived by the center -7.50 -7.50
+    Top-up included in your fee: 30.00
+    Funded on other bills: Preschool, 1 h
+    """)
+  expect page.contains("""
+    Full price 360.00
+    Waived by the center -7.50
+    Sibling discounts -12.60
+    Total bill 339.90
+    """)
+}
+
+test "the page leaves out a top-up or a waived amount of 0, but not a rate of 0" {
+  free = statement_text(bill(demo_center(), at_rates(ada_for_three_days(), 0)))
+  expect free.count(" at 0.00/h") == 3 and free.count("Waived") == 2 and not free.contains("Top-up")
+
+  topped_up = statement_text(bill(demo_center(), at_rates(ada_for_three_days(), 5, 2)))
+  expect topped_up.lines().has("  Top-up included in your fee: 22.50")
+  expect not topped_up.contains("Waived")
+}

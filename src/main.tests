@@ -151,6 +151,22 @@ fn run_with_fields(fields: Str) -> CommandResult {
   run_edited(`"daily_minutes"`, fields + `, "daily_minutes"`)
 }
 
+test "--json has each funded item's rate, top-up and what's waived" with scenarios {
+  with_demo(() => {
+    _ = run_with_fields(`"hourly_rate": 5, "top_up_rate": 1`)
+    printed = run_command("center family --json").stdout.words().list().join("")
+    expect printed.contains(`"hourly_rate":5.00,"amount":30.00,"top_up":6.00,"waived":3.00}`)
+  })
+}
+
+test "a statement's JSON from before it had rates still opens" {
+  statement = daycare_fees.bill(json.decode<Center>(demo_center), json.decode<Family>(demo_family))
+  older = json.encode(statement).replace(`,"top_up":0.00,"waived":0.00`, "")
+  expect not older.contains(each("hourly_rate", "top_up", "waived"))
+  expect printing.statement_text(json.decode<daycare_fees.Statement>(older))
+    == text_of(demo_statement)
+}
+
 test "a wrong rate is named, and nothing is billed" with scenarios {
   with_demo(() => {
     expect run_with_fields(`"top_up_rate": 1`)

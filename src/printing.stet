@@ -15,6 +15,8 @@ pub fn statement_text(statement: Statement) -> Text {
   }
 
   rows.push(total_row("Full price", statement.accounts.sum(account => account.charged().total())))
+  waived = statement.accounts.sum(account => account.waived())
+  if waived > 0 { rows.push(total_row("  Waived by the center", -waived)) }
   discounts = statement.accounts.sum(account => account.discount.amount)
   if discounts > 0 { rows.push(total_row("  Sibling discounts", -discounts)) }
   rows.push(total_row("Total bill", statement.total))
@@ -38,7 +40,7 @@ fn account_rows(account: Account) -> List<Row> {
   }
 
   rows.push(costs_row("  Full price", account.charged()))
-  if not account.funded.is_empty() { rows.append(funded_rows(account.funded)) }
+  if not account.funded.is_empty() { rows.append(funded_rows(account)) }
   for total in account.funded_elsewhere {
     rows.push(["  Funded on other bills: {total.scheme}, {duration(total.minutes)}"])
   }
@@ -49,14 +51,25 @@ fn account_rows(account: Account) -> List<Row> {
   rows
 }
 
-fn funded_rows(funded: [FundedTime]) -> List<Row> {
+fn funded_rows(account: Account) -> List<Row> {
+  funded = account.funded
   var rows: List<Row> = [["  Funded hours: {duration(funded.sum(part => part.time.minutes()))}"]]
-  for part in funded {
-    label = "    {part.date} {part.time} {part.scheme} ({part.funder})"
-    rows.push(deduction_row(label, Costs { care: part.amount, meals: 0 }))
+  for part in funded { rows.push(funded_row(part)) }
+
+  waived = Costs { care: account.waived(), meals: 0 }
+  if waived.care > 0 { rows.push(deduction_row("  Waived by the center", waived)) }
+  top_up = funded.sum(part => part.top_up)
+  if top_up > 0 {
+    rows.push(["  Top-up included in your fee: {figure(top_up)}"])
   }
 
   rows
+}
+
+fn funded_row(part: FundedTime) -> Row {
+  var label = "    {part.date} {part.time} {part.scheme} ({part.funder})"
+  if part.hourly_rate is some(rate) { label.add(" at {figure(rate)}/h") }
+  deduction_row(label, Costs { care: part.amount, meals: 0 })
 }
 
 fn discount_row(discount: Discount) -> Row {
