@@ -12,7 +12,16 @@ import ./random_families { any_center, any_family }
 data FundedMinute { scheme: Text, date: Date, minute: Int }
 
 // All amounts are in cents.
-data Tab { minutes: List<FundedMinute> = [], care: Int = 0, meals: Int = 0 }
+data Tab {
+  minutes: List<FundedMinute> = [],
+  care: Int = 0,
+  meals: Int = 0,
+  top_up: Int = 0,
+  waived: Int = 0,
+}
+
+// One grant's unbroken minutes in a session.
+data Run { grant: Int, start: Int, end: Int, price: Int }
 
 data Outcome {
   tabs: List<Tab> = [],
@@ -50,6 +59,29 @@ fn minutes_elsewhere(child: Child) -> List<FundedMinute> {
 
 fn monday_of(date: Date) -> Int { date.day_number() - date.weekday() + 1 }
 
+fn add_minute(edit runs: List<Run>, grant: Int, minute: Int, cents: Int) {
+  if runs.last() is some(last) and last.grant == grant and last.end == minute {
+    runs[runs.size - 1] = Run { ..last, end: minute + 1, price: last.price + cents }
+  } else {
+    runs.push(Run { grant, start: minute, end: minute + 1, price: cents })
+  }
+}
+
+fn pay_for(edit outcome: Outcome, edit tab: Tab, child: Child, run: Run) {
+  grant = child.funded_hours[run.grant]
+  minutes = run.end - run.start
+  var paid = run.price
+  if grant.hourly_rate is some(rate) { paid = min(paid, rounded(rate.units, minutes, 60)) }
+  top_up = min(run.price - paid, rounded(grant.top_up_rate?.units else 0, minutes, 60))
+  waived = run.price - paid - top_up
+
+  tab.care += top_up - run.price
+  tab.top_up += top_up
+  tab.waived += waived
+  outcome.total -= waived
+  outcome.note(grant.funder, child.name, "funded_hours care", paid)
+}
+
 fn attend(edit outcome: Outcome, center: Center, family: Family, child: Child) -> Tab {
   var tab = Tab {}
   elsewhere = minutes_elsewhere(child)
@@ -82,6 +114,7 @@ fn attend(edit outcome: Outcome, center: Center, family: Family, child: Child) -
       outcome.total += price + session.meals.units
       if price == 0 { continue }
       length = session.time.end - session.time.start
+      var runs = List<Run>()
       for passed in 0..length {
         minute = session.time.start + passed
         if taken.any(each => each.minute == minute) { continue }
@@ -92,12 +125,13 @@ fn attend(edit outcome: Outcome, center: Center, family: Family, child: Child) -
           used_today[i] += 1
           used_this_week[i] += 1
           cents = rounded(price, passed + 1, length) - rounded(price, passed, length)
-          tab.care -= cents
+          add_minute(edit runs, i, minute, cents)
           tab.minutes.push(FundedMinute { scheme: grant.scheme, date, minute })
-          outcome.note(grant.funder, child.name, "funded_hours care", cents)
           break
         }
       }
+
+      for run in runs { pay_for(edit outcome, edit tab, child, run) }
     }
   }
 
@@ -167,6 +201,8 @@ fn outcome_of(statement: Statement) -> Outcome {
   for account in statement.accounts {
     var tab = Tab { care: account.due.care.units, meals: account.due.meals.units }
     for part in account.funded {
+      tab.top_up += part.top_up.units
+      tab.waived += part.waived.units
       for minute in part.time.start..part.time.end {
         tab.minutes.push(FundedMinute { scheme: part.scheme, date: part.date, minute })
       }

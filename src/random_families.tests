@@ -75,6 +75,7 @@ fn any_entries(edit rng: Rng, grants: [Grant]) -> List<FundedElsewhere> {
 
 fn any_grant(edit rng: Rng, scheme: Str, period: Period) -> Grant {
   start = rng.between(7 * 60 + 30, 9 * 60)
+  has_rate = rng.chance(0.6)
   Grant {
     scheme,
     funder: any_funder(edit rng),
@@ -85,6 +86,12 @@ fn any_grant(edit rng: Rng, scheme: Str, period: Period) -> Grant {
     terms: if rng.chance(0.3) { [any_period(edit rng), any_period(edit rng)] } else { none },
     from_months: pick(edit rng, [0, 0, 24]),
     under_months: if rng.chance(0.3) { 36 } else { none },
+    hourly_rate: if has_rate { any_amount(edit rng) } else { none },
+    top_up_rate: if has_rate and rng.chance(0.6) {
+      any_amount(edit rng).div(4, :down)
+    } else {
+      none
+    },
     minutes_used: if period.first.weekday() == 1 { none } else { rng.below(150) },
   }
 }
