@@ -2,6 +2,7 @@
 pub module
 
 import ./src/account
+import ./src/allowances
 import ./src/billing
 import ./src/calendar
 import ./src/carryover
@@ -36,6 +37,7 @@ pub type Name = family.Name
 pub type Child = family.Child
 pub type Booking = family.Booking
 pub type Grant = grants.Grant
+pub type Allowance = allowances.Allowance
 pub type FundedElsewhere = elsewhere.FundedElsewhere
 pub type Contribution = contributions.Contribution
 pub type Coverage = contributions.Coverage

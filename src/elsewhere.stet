@@ -1,5 +1,6 @@
 // Time that other bills have funded for a child, as at another center of the chain.
 import time { Date }
+import ./allowances { Allowance }
 import ./calendar { Period, Span, ends_by, week_of }
 import ./grants { Grant }
 
@@ -22,6 +23,20 @@ pub spec fn elsewhere_in_week(entries: [FundedElsewhere], scheme: Text, week: In
   } else {
     0
   })
+}
+
+pub spec fn elsewhere_during(
+  entries: [FundedElsewhere],
+  scheme: Text,
+  allowance: Allowance,
+) -> Int {
+  entries.sum(
+    entry => if entry.scheme == scheme and allowance.first <= entry.date <= allowance.last {
+      entry.time.end - entry.time.start
+    } else {
+      0
+    }
+  )
 }
 
 // No entry has any of this time, whatever its scheme.
@@ -139,6 +154,14 @@ pub fn OtherBills.used_in_week(self, scheme: Text, week: Int) -> Int {
   claim result == elsewhere_in_week(@entries, scheme, week)
 
   @minutes_by_week.get((scheme, week)) else 0
+}
+
+pub fn OtherBills.used_during(self, scheme: Text, allowance: Allowance) -> Int {
+  claim result == elsewhere_during(@entries, scheme, allowance)
+
+  @entries.sum(entry => {
+    if allowance.has(entry.date) and entry.scheme == scheme { entry.time.minutes() } else { 0 }
+  })
 }
 
 // Returns the earliest of a day's entries that isn't over by this minute.

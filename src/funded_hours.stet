@@ -1,9 +1,12 @@
 // Places funded hours on a child's visits. Each booked minute, earliest first, goes to the first
-// grant in the list that covers it and has time left for that day and that week. A visit whose care
-// is free gets none, and nor does time that another bill has funded.
+// grant in the list that covers it and has time left for that day, that week and its allowances. A
+// visit whose care is free gets none, and nor does time that another bill has funded.
 import time { Date }
+import ./allowances { Allowance }
 import ./calendar { Minute, Span, ends_by, week_of }
-import ./elsewhere { FundedElsewhere, OtherBills, elsewhere_in_week, elsewhere_on, is_clear }
+import ./elsewhere {
+  FundedElsewhere, OtherBills, elsewhere_during, elsewhere_in_week, elsewhere_on, is_clear,
+}
 import ./grants { Grant, is_day_covered, used_earlier }
 import ./money { Amount, Money, nearest, share }
 import ./rates { follows_rates, split_price }
@@ -58,6 +61,25 @@ pub spec fn within_limits(
   }
 }
 
+// Each grant funds no more than other bills have left of each of its allowances.
+pub spec fn within_allowances(
+  funded: [FundedTime],
+  grants: [Grant],
+  entries: [FundedElsewhere],
+) -> Bool {
+  every index, grant in grants {
+    every allowance in grant.allowances {
+      minutes_during(funded, index, allowance)
+        <= max(0, available(allowance, grant.scheme, entries))
+    }
+  }
+}
+
+// What other bills have left of an allowance. It's negative if they overspent it.
+spec fn available(allowance: Allowance, scheme: Text, entries: [FundedElsewhere]) -> Int {
+  allowance.minutes - (allowance.minutes_used else 0) - elsewhere_during(entries, scheme, allowance)
+}
+
 pub spec fn minutes_on(funded: [FundedTime], grant: Int, date: Date) -> Int {
   funded.sum(part => if part.grant == grant and part.date == date {
     part.time.end - part.time.start
@@ -68,6 +90,14 @@ pub spec fn minutes_on(funded: [FundedTime], grant: Int, date: Date) -> Int {
 
 pub spec fn minutes_in_week(funded: [FundedTime], grant: Int, week: Int) -> Int {
   funded.sum(part => if part.grant == grant and week_of(part.date) == week {
+    part.time.end - part.time.start
+  } else {
+    0
+  })
+}
+
+pub spec fn minutes_during(funded: [FundedTime], grant: Int, allowance: Allowance) -> Int {
+  funded.sum(part => if part.grant == grant and allowance.first <= part.date <= allowance.last {
     part.time.end - part.time.start
   } else {
     0
@@ -129,11 +159,13 @@ spec fn all_end_by(funded: [FundedTime], date: Date, minute: Minute) -> Bool {
 
 // The time that's funded so far, with each grant's running totals.
 type Placement {
+  grants: [Grant],
   first_week: Int,
   other_bills: OtherBills,
   funded: List<FundedTime> = [],
   minutes_by_day: Map<(Int, Date), Int> = Map(),
   minutes_by_week: Map<(Int, Int), Int> = Map(),
+  allowances_left: List<List<Int>>,  // for each grant, the minutes left of each of its allowances
 }
   claim every grant: Int, date: Date {
     (@minutes_by_day.get((grant, date)) else 0) == minutes_on(@funded, grant, date)
@@ -141,8 +173,29 @@ type Placement {
   claim every grant: Int, week: Int {
     (@minutes_by_week.get((grant, week)) else 0) == minutes_in_week(@funded, grant, week)
   }
+  claim @allowances_left.size == @grants.size and every index, grant in @grants {
+    @allowances_left[index].size == grant.allowances.size
+      and every at, allowance in grant.allowances {
+        @allowances_left[index][at]
+          == available(allowance, grant.scheme, @other_bills.entries)
+            - minutes_during(@funded, index, allowance)
+      }
+  }
   claim nothing_funded_twice(@funded)
   claim nothing_funded_again(@funded, @other_bills.entries)
+  claim within_limits(@funded, @grants, @other_bills.entries, @first_week)
+  claim within_allowances(@funded, @grants, @other_bills.entries)
+
+fn Placement.new(grants: [Grant], entries: [FundedElsewhere], first_week: Int) -> Placement {
+  other_bills = OtherBills(entries)
+  allowances_left = grants.map(grant => grant.allowances.map(allowance => {
+    allowance.minutes
+      - (allowance.minutes_used else 0)
+      - other_bills.used_during(grant.scheme, allowance)
+  }))
+
+  Placement { grants, first_week, other_bills, allowances_left }
+}
 
 // Who pays for the time from some minute until `end`. With no grant, it's left unfunded.
 data Stretch { grant: Size?, end: Minute }
@@ -158,12 +211,13 @@ pub fn place(
   claim nothing_funded_twice(result)
   claim nothing_funded_again(result, entries)
   claim within_limits(result, grants, entries, first_week)
+  claim within_allowances(result, grants, entries)
   claim all_eligible(result, grants, visits)
   claim all_cost_their_share(result, visits)
   claim every part in result { follows_rates(part, grants) }
   claim result.sum(part => part.price()) <= visits.sum(visit => visit.care)
 
-  var placement = Placement { first_week, other_bills: OtherBills(entries) }
+  var placement = Placement(grants, entries, first_week)
   for at, visit in visits {
     // All that's funded is over before the remaining visits start, so it can't be funded again.
     invariant every i in at..visits.size {
@@ -172,20 +226,18 @@ pub fn place(
 
     invariant placement.funded.sum(part => part.price()) <= visits[..at].sum(done => done.care)
 
-    placement.fund_visit(grants, visit)
+    placement.fund_visit(visit)
   }
 
   placement.funded
 }
 
-fn Placement.fund_visit(edit self, grants: [Grant], visit: Visit) {
-  proved require within_limits(@funded, grants, @other_bills.entries, @first_week)
+fn Placement.fund_visit(edit self, visit: Visit) {
   proved require all_end_by(@funded, visit.date, visit.time.start)
   spec before = old @funded
-  claim within_limits(@funded, grants, @other_bills.entries, @first_week)
-  claim every part in @funded { before.has(part) or is_eligible(part, grants, visit) }
+  claim every part in @funded { before.has(part) or is_eligible(part, @grants, visit) }
   claim every part in @funded { before.has(part) or costs_its_share(part, visit) }
-  claim every part in @funded { before.has(part) or follows_rates(part, grants) }
+  claim every part in @funded { before.has(part) or follows_rates(part, @grants) }
   claim @funded.sum(part => part.price()) <= before.sum(part => part.price()) + visit.care
 
   if visit.care == 0 { return }
@@ -193,23 +245,33 @@ fn Placement.fund_visit(edit self, grants: [Grant], visit: Visit) {
   var start = visit.time.start
   while start < visit.time.end {
     invariant visit.time.start <= start <= visit.time.end
-    invariant within_limits(@funded, grants, @other_bills.entries, @first_week)
     invariant all_end_by(@funded, visit.date, start)
     invariant @funded.sum(part => part.price())
       <= before.sum(part => part.price()) + price_until(visit, start)
 
-    stretch = @next_stretch(grants, visit, start)
+    stretch = @next_stretch(visit, start)
     if stretch.grant is some(index) {
-      part = funded_time(index, grants[index], visit, Span { start, end: stretch.end })
-      proof fits_the_limits(@funded, part, grants, @other_bills.entries, @first_week)
-      @add(part)
+      @add(funded_time(index, @grants[index], visit, Span { start, end: stretch.end }))
     }
 
     start = stretch.end
   }
 }
 
-// What's left of both of a grant's limits on a date.
+// The grant can fund this many more minutes on a date, and keep its limits and its allowances.
+spec fn Placement.has_room(self, index: Int, date: Date, minutes: Int) -> Bool {
+  grant = @grants.get(index) else return false
+  entries = @other_bills.entries
+  minutes <= room(@funded, index, grant, entries, @first_week, date)
+    and every allowance in grant.allowances {
+      if allowance.first <= date <= allowance.last {
+        minutes_during(@funded, index, allowance) + minutes
+          <= available(allowance, grant.scheme, entries)
+      }
+    }
+}
+
+// What's left of a grant's daily and weekly limits on a date.
 spec fn room(
   funded: [FundedTime],
   index: Int,
@@ -239,16 +301,15 @@ proof fn fits_the_limits(
   claim within_limits(funded + [part], grants, entries, first_week)
 }
 
-fn Placement.next_stretch(self, grants: [Grant], visit: Visit, start: Minute) -> Stretch {
+fn Placement.next_stretch(self, visit: Visit, start: Minute) -> Stretch {
   require visit.time.has(start)
   claim start < result.end <= visit.time.end
   claim if result.grant is some(index) {
-    index < grants.size
-      and is_day_covered(grants[index], visit.date, visit.age_months)
-      and grants[index].time.start <= start
-      and result.end <= grants[index].time.end
-      and result.end - start
-        <= room(@funded, index, grants[index], @other_bills.entries, @first_week, visit.date)
+    index < @grants.size
+      and is_day_covered(@grants[index], visit.date, visit.age_months)
+      and @grants[index].time.start <= start
+      and result.end <= @grants[index].time.end
+      and @has_room(index, visit.date, result.end - start)
       and is_clear(@other_bills.entries, visit.date, start, result.end)
   }
 
@@ -258,11 +319,11 @@ fn Placement.next_stretch(self, grants: [Grant], visit: Visit, start: Minute) ->
     end = min(end, taken.start)
   }
 
-  for index, grant in grants {
+  for index, grant in @grants {
     invariant start < end <= visit.time.end
     invariant is_clear(@other_bills.entries, visit.date, start, end)
 
-    left = @minutes_left(index, grant, visit.date)
+    left = @minutes_left(index, visit.date)
     if left <= 0 or not grant.covers_day(visit.date, visit.age_months) { continue }
     if grant.time.has(start) {
       return Stretch { grant: index, end: start + min(left, min(end, grant.time.end) - start) }
@@ -275,25 +336,37 @@ fn Placement.next_stretch(self, grants: [Grant], visit: Visit, start: Minute) ->
   Stretch { grant: none, end }
 }
 
-fn Placement.minutes_left(self, index: Int, grant: Grant, date: Date) -> Int {
-  claim result == room(@funded, index, grant, @other_bills.entries, @first_week, date)
+fn Placement.minutes_left(self, index: Int, date: Date) -> Int {
+  claim every minutes: Int { @has_room(index, date, minutes) == (minutes <= result) }
 
+  grant = @grants[index]
   today = @other_bills.used_on(grant.scheme, date) + (@minutes_by_day.get((index, date)) else 0)
   week = week_of(date)
   this_week = grant.used_before(@first_week, week)
     + @other_bills.used_in_week(grant.scheme, week)
     + (@minutes_by_week.get((index, week)) else 0)
-  min(grant.daily_minutes - today, grant.weekly_minutes - this_week)
+  var left = min(grant.daily_minutes - today, grant.weekly_minutes - this_week)
+  for at, allowance in grant.allowances {
+    if allowance.has(date) { left = min(left, @allowances_left[index][at]) }
+  }
+
+  left
 }
 
 fn Placement.add(edit self, take funded: FundedTime) {
   proved require all_end_by(@funded, funded.date, funded.time.start)
   proved require is_clear(@other_bills.entries, funded.date, funded.time.start, funded.time.end)
-  claim @funded == old @funded + [old funded]
+  proved require @has_room(funded.grant, funded.date, funded.time.minutes())
+  claim @funded == old @funded + [old funded] and @grants == old @grants
   claim @other_bills.entries == old @other_bills.entries and @first_week == old @first_week
 
+  proof fits_the_limits(@funded, funded, @grants, @other_bills.entries, @first_week)
   @minutes_by_day.get_or_insert((funded.grant, funded.date), 0) += funded.time.minutes()
   @minutes_by_week.get_or_insert((funded.grant, week_of(funded.date)), 0) += funded.time.minutes()
+  for at, allowance in @grants[funded.grant].allowances {
+    if allowance.has(funded.date) { @allowances_left[funded.grant][at] -= funded.time.minutes() }
+  }
+
   @funded.push(funded)
 }
 

@@ -1,5 +1,6 @@
 // A child's right to publicly funded hours, and the time that it covers.
 import time { Date }
+import ./allowances { Allowance }
 import ./calendar { Period, Span, Weekday, all_day, weekday_of }
 import ./family { Name }
 import ./money { Amount }
@@ -14,8 +15,9 @@ pub data Grant {
   terms: List<Period>? = none,      // none means all year
   from_months: Size = 0,
   under_months: Size? = none,
-  hourly_rate: Amount? = none,  // none means that the funder pays the center's price
-  top_up_rate: Amount? = none,  // the most that parents may be charged for a funded hour
+  hourly_rate: Amount? = none,       // none means that the funder pays the center's price
+  top_up_rate: Amount? = none,       // the most that parents may be charged for a funded hour
+  allowances: List<Allowance> = [],  // where they overlap, all apply
 
   // What earlier bills used of the week that this one starts in. A bill that starts on any day but
   // Monday needs it, or that week's limit would be given twice.

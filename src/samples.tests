@@ -1,5 +1,6 @@
 // Sample values that the tests share.
 import time { Date }
+import ./allowances { Allowance }
 import ./calendar { Period, Span }
 import ./center { AgePrice, Center, Session }
 import ./elsewhere { FundedElsewhere }
@@ -67,6 +68,11 @@ pub fn grant(scheme: Str, daily_hours: u8, weekly_hours: u8) -> Grant {
     weekly_minutes: 60 * Int(weekly_hours),
     minutes_used: 0,
   }
+}
+
+// Runs from one day of January to another.
+pub fn allowance(first: Int, last: Int, minutes: Size, minutes_used: Size? = none) -> Allowance {
+  Allowance { first: january(first), last: january(last), minutes, minutes_used }
 }
 
 // Time that another bill funded, on a day of January.
