@@ -1,9 +1,12 @@
 import time { Date }
+import ./allowances { Allowance }
 import ./center { AgePrice, Session }
 import ./elsewhere { FundedElsewhere }
 import ./family { Booking, Child }
 import ./grants { Grant }
-import ./samples { ada, ben, booked, date, entry, family_of, grant, january, oak_street, span }
+import ./samples {
+  ada, allowance, ben, booked, date, entry, family_of, grant, january, oak_street, span,
+}
 
 fn claimed(statement: Statement) -> List<Text> {
   statement.claims.map((funder, owed) => "{funder} {owed.amount}")
@@ -268,6 +271,53 @@ test "an account totals each scheme's entries in the weeks that the period touch
   expect statement.accounts[0].funded_elsewhere.map(total => "{total.scheme} {total.minutes}")
     == ["A 210", "C 1"]
   expect statement.accounts[1].funded_elsewhere.is_empty()
+}
+
+// Bills Ada for January 11 to 17, with a full day on the 11th.
+fn bill_with_allowances(take allowances: List<Allowance>) -> Statement {
+  child = Child {
+    ..ada(booked("day", [11])),
+    funded_hours: [Grant { ..grant("A", 6, 15), allowances }],
+  }
+
+  period = Period { first: january(11), last: january(17) }
+  bill(oak_street(), Family { ..family_of([child]), period })
+}
+
+test "an allowance needs minutes_used if it starts before the period and reaches into it" {
+  last = each(11, 17, 31)
+  expect bill_with_allowances([allowance(10, last, 60)]) fails :allowance_needs_minutes_used(
+    "Ada",
+    "A",
+    _,
+  )
+  expect bill_with_allowances([allowance(10, last, 60, 0)]).claims["Council"].amount == 6
+}
+
+test "an allowance that's over before the period may have any minutes_used" {
+  over = allowance(1, 10, 60, each(none, 0, 999))
+  expect bill_with_allowances([over]).claims["Council"].amount == 36
+}
+
+test "an allowance that doesn't start before the period can't have been used" {
+  first = each(11, 12, 18)
+  expect bill_with_allowances([allowance(first, 31, 360, 1)]) fails :allowance_used_too_soon(
+    "Ada",
+    "A",
+    _,
+  )
+  unused = allowance(first, 31, 360, each(none, 0))
+  expect bill_with_allowances([unused]).claims["Council"].amount == 36
+}
+
+test "two allowances may share a first or a last day, but not both" {
+  allowances = [allowance(11, 20, 60), allowance(11, 21, 60), allowance(12, 20, 60)]
+  expect bill_with_allowances(allowances).claims["Council"].amount == 6
+  expect bill_with_allowances(allowances + [allowance(11, 20, 90)]) fails :repeated_allowance(
+    "Ada",
+    "A",
+    _,
+  )
 }
 
 fn center_charging(price: Amount) -> Center {

@@ -1,6 +1,7 @@
 // What a family has booked for the period of one bill.
 import json { Json }
 import time { Date }
+import ./allowances { Allowance }
 import ./calendar { Period, weekday_of }
 import ./contributions { Contribution, SubsidyKey, is_same_subsidy }
 import ./elsewhere { FundedElsewhere, are_apart, first_overlap }
@@ -30,7 +31,7 @@ pub data Booking { date: Date, session: Text }
 
 // Each name, however it's typed, picks out one child or one of a child's schemes, `minutes_used`
 // suits the day that the bill starts on, a top-up comes with a rate, the entries fit the child's
-// schemes and each other, and no subsidy is listed twice.
+// schemes and each other, and no allowance or subsidy is listed twice.
 pub spec fn Family.is_consistent(self) -> Bool {
   all_differ(@children.map(child => child.name))
     and (every child in @children { has_consistent_grants(child, @period) })
@@ -53,7 +54,19 @@ spec fn is_consistent_grant(grant: Grant, period: Period) -> Bool {
     grant.minutes_used is not none
   }
 
-  knows_its_week and (grant.top_up_rate is none or grant.hourly_rate is not none)
+  knows_its_week
+    and (grant.top_up_rate is none or grant.hourly_rate is not none)
+    and are_consistent_allowances(grant.allowances, period)
+}
+
+spec fn are_consistent_allowances(allowances: [Allowance], period: Period) -> Bool {
+  every j, allowance in allowances {
+    (if allowance.first < period.first <= allowance.last { allowance.minutes_used is not none })
+      and (if allowance.first >= period.first { allowance.minutes_used is none | some(0) })
+      and every i in 0..j {
+        allowances[i].first != allowance.first or allowances[i].last != allowance.last
+      }
+  }
 }
 
 spec fn has_consistent_entries(child: Child) -> Bool {
@@ -126,6 +139,26 @@ fn check_grant(child: Str, grant: Grant, period: Period) {
 
   if grant.top_up_rate is not none and grant.hourly_rate is none {
     fail Refusal.needs_hourly_rate(child, grant.scheme)
+  }
+
+  check_allowances(child, grant, period)
+}
+
+fn check_allowances(child: Str, grant: Grant, period: Period) {
+  claim succeeds == are_consistent_allowances(grant.allowances, period)
+
+  if first_repeat(grant.allowances.map(allowance => allowance.dates())) is some(at) {
+    fail Refusal.repeated_allowance(child, grant.scheme, grant.allowances[at].dates())
+  }
+
+  for allowance in grant.allowances {
+    if allowance.first >= period.first {
+      if (allowance.minutes_used else 0) > 0 {
+        fail Refusal.allowance_used_too_soon(child, grant.scheme, allowance.dates())
+      }
+    } else if allowance.has(period.first) and allowance.minutes_used is none {
+      fail Refusal.allowance_needs_minutes_used(child, grant.scheme, allowance.dates())
+    }
   }
 }
 

@@ -176,6 +176,33 @@ test "a wrong rate is named, and nothing is billed" with scenarios {
   })
 }
 
+fn run_with_allowances(allowances: [Str]) -> CommandResult {
+  run_with_fields(`"hourly_rate": 5, "allowances": [` + allowances.join(", ") + "]")
+}
+
+const year =
+  `{"first": "2026-09-01", "last": "2027-08-31", "minutes": 34200, "minutes_used": 33750}`
+
+test "a wrong allowance is named, and nothing is billed" with scenarios {
+  with_demo(() => {
+    name = `Ada's "Preschool" allowance for 2026-09-01 to 2027-08-31`
+    expect run_with_allowances([year.replace(`, "minutes_used": 33750`, "")])
+      == refused("{name} starts before the bill, so it needs minutes_used")
+    expect run_with_allowances([year, year]) == refused("{name} is listed twice")
+
+    swapped =
+      `{"first": "2027-08-31", "last": "2026-09-01", "minutes": 34200, "minutes_used": 33750}`
+    expect run_with_allowances([swapped])
+      == refused(`family: "children[0].funded_hours[0].allowances[0]": ends before it starts`)
+
+    spring = `{"first": "2027-01-06", "last": "2027-03-31", "minutes": 240, "minutes_used": 1}`
+    expect run_with_allowances([year, spring]) == refused(
+      `Ada's "Preschool" allowance for 2027-01-06 to 2027-03-31 doesn't start before the bill, `
+        + "so it can't have minutes_used"
+    )
+  })
+}
+
 test "a name can't send control characters to the terminal" with scenarios {
   with_demo(() => {
     printed = run_edited(each("Okafor", "Ada", "Acme", "Preschool", "morning"), `x\u001by`)

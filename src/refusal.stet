@@ -1,5 +1,6 @@
 // Why a bill can't be made. Each of these would otherwise give a wrong bill.
 import time { Date }
+import ./calendar { Period }
 import ./family { Booking }
 
 pub type Refusal =
@@ -9,6 +10,9 @@ pub type Refusal =
   | needs_minutes_used(child: Text, scheme: Text)
   | stale_minutes_used(child: Text, scheme: Text)
   | needs_hourly_rate(child: Text, scheme: Text)
+  | allowance_needs_minutes_used(child: Text, scheme: Text, dates: Period)
+  | allowance_used_too_soon(child: Text, scheme: Text, dates: Period)
+  | repeated_allowance(child: Text, scheme: Text, dates: Period)
   | unknown_scheme(child: Text, scheme: Text, date: Date)
   | overlapping_entries(child: Text, date: Date)
   | unknown_child(funder: Text, child: Text)
@@ -36,6 +40,13 @@ pub Refusal is Shown {
         "the bill starts on a Monday, so {child}'s \"{scheme}\" can't have minutes_used"
       :needs_hourly_rate(child, scheme) =>
         "{child}'s \"{scheme}\" has a top_up_rate, so it needs an hourly_rate"
+      :allowance_needs_minutes_used(child, scheme, dates) =>
+        "{allowance_name(child, scheme, dates)} starts before the bill, so it needs minutes_used"
+      :allowance_used_too_soon(child, scheme, dates) =>
+        "{allowance_name(child, scheme, dates)} doesn't start before the bill, "
+          + "so it can't have minutes_used"
+      :repeated_allowance(child, scheme, dates) =>
+        "{allowance_name(child, scheme, dates)} is listed twice"
       :unknown_scheme(child, scheme, date) =>
         "{child} has no scheme \"{scheme}\" for the funded_elsewhere entry on {date}"
       :overlapping_entries(child, date) =>
@@ -45,4 +56,8 @@ pub Refusal is Shown {
       :too_large => "the bill is too large to add up"
     }
   }
+}
+
+fn allowance_name(child: Str, scheme: Str, dates: Period) -> Text {
+  "{child}'s \"{scheme}\" allowance for {dates.first} to {dates.last}"
 }
