@@ -53,6 +53,7 @@ pub type Payment = account.Payment
 pub type Source = contributions.Source
 pub type Costs = account.Costs
 pub type Carryover = carryover.Carryover
+pub type AllowanceCarryover = carryover.AllowanceCarryover
 
 // What to claim from each funder.
 pub type Claims = claims.Claims

@@ -2,7 +2,7 @@
 import json { Json }
 import ./account { Account, Payment, fee_for }
 import ./calendar { Period, week_of }
-import ./carryover { Carryover, carries_last_week }
+import ./carryover { AllowanceCarryover, Carryover, carries_allowances, carries_last_week }
 import ./center { Center }
 import ./claims { Claims, claimed_from, lines_match_accounts, total_claimed }
 import ./contributions { Contribution, Source }
@@ -31,6 +31,7 @@ pub data Statement is Json {
   parents_owe: Amount,
   claims: Claims,
   carryover: List<Carryover>,
+  allowance_carryover: List<AllowanceCarryover> = [],
 }
 
 // The payers' parts make up the bill, and each is what the accounts say that its payer owes.
@@ -64,6 +65,11 @@ pub spec fn hours_keep_the_rules(accounts: [Account], family: Family) -> Bool {
         children[i].funded_hours,
         children[i].funded_elsewhere,
         week_of(family.period.first),
+      )
+      and funded_hours.within_allowances(
+        account.funded,
+        children[i].funded_hours,
+        children[i].funded_elsewhere,
       )
       and funded_hours.all_eligible(account.funded, children[i].funded_hours, account.visits)
       and funded_hours.all_cost_their_share(account.funded, account.visits)
@@ -114,6 +120,10 @@ pub fn bill(center: Center, family: Family) -> Statement fails Refusal {
   claim if succeeds { hours_keep_the_rules(result.accounts, family) }
   claim if succeeds { shows_time_funded_elsewhere(result.accounts, family) }
   claim if succeeds { carries_last_week(result.carryover, family, result.accounts) }
+  claim if succeeds {
+    carries_allowances(result.allowance_carryover, family, result.accounts)
+  }
+
   claim if succeeds { highest_fee_is_undiscounted(result.accounts) }
   claim if succeeds { meals_are_only_paid_where_allowed(result.accounts, family) }
   claim if succeeds { subsidies_then_employers_paid(result.accounts, family) }
@@ -139,6 +149,7 @@ fn add_up(center: Center, family: Family, take accounts: List<Account>) -> State
   claim is_balanced(result)
   claim lines_match_accounts(result.claims, result.accounts)
   claim carries_last_week(result.carryover, family, result.accounts)
+  claim carries_allowances(result.allowance_carryover, family, result.accounts)
 
   prove every account in accounts {
     account.due.care + account.due.meals + account.paid_by_funders() == account.billed()
@@ -154,6 +165,7 @@ fn add_up(center: Center, family: Family, take accounts: List<Account>) -> State
     parents_owe: accounts.sum(account => account.due.total()),
     claims: claims.gather(accounts),
     carryover: carryover.for_next_bill(family, accounts),
+    allowance_carryover: carryover.unfinished_allowances(family, accounts),
     accounts,
   }
 }

@@ -320,6 +320,17 @@ test "two allowances may share a first or a last day, but not both" {
   )
 }
 
+test "an allowance is carried over if it's under way after the last day, in the order given" {
+  statement = bill_with_allowances([
+    allowance(17, 18, 60),
+    allowance(11, 17, 60),
+    allowance(18, 31, 60),
+    allowance(1, 31, 60, 1 << 56),
+  ])
+  expect statement.allowance_carryover.map(item => "{item.first.day} {item.minutes_used}")
+    == ["17 0", "1 {1 << 56}"]
+}
+
 fn center_charging(price: Amount) -> Center {
   day = Session { time: span("08:00-18:00"), prices: [AgePrice { from_months: 0, price }] }
   Center { name: "Gold Street", sessions: Map.of_pairs([("day", day)]) }

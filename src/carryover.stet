@@ -1,12 +1,23 @@
-// What the next bill has to be told, when this one ends partway through a week.
+// What the next bill has to be told, when this one ends partway through a week or an allowance.
+import time { Date }
 import ./account { Account }
+import ./allowances { Allowance }
 import ./calendar { week_of, weekday_of }
 import ./family { Family }
-import ./funded_hours { minutes_in_week }
+import ./funded_hours { FundedTime, minutes_during, minutes_in_week }
 import ./grants { used_earlier }
 
 // `minutes_used` goes in the field of that name on the child's grant.
 pub data Carryover { child: Text, scheme: Text, minutes_used: Size }
+
+// `minutes_used` goes in the field of that name on the grant's allowance that has these dates.
+pub data AllowanceCarryover {
+  child: Text,
+  scheme: Text,
+  first: Date,
+  last: Date,
+  minutes_used: Size,
+}
 
 // Every entry is right, and each grant has one, unless the bill ends on a Sunday.
 pub spec fn carries_last_week(carryover: [Carryover], family: Family, accounts: [Account]) -> Bool {
@@ -66,4 +77,89 @@ pub fn for_next_bill(family: Family, accounts: [Account]) -> List<Carryover> {
   }
 
   carryover
+}
+
+// Each allowance that has started by the bill's last day and ends after it has an item, and there
+// are no others.
+pub spec fn carries_allowances(
+  items: [AllowanceCarryover],
+  family: Family,
+  accounts: [Account],
+) -> Bool {
+  (every item in items { is_for_some_allowance(item, family, accounts) })
+    and every i, child in family.children {
+      every index, grant in child.funded_hours {
+        every allowance in grant.allowances {
+          if allowance.first <= family.period.last < allowance.last {
+            any item in items { is_item_for(item, family, accounts, i, index, allowance) }
+          }
+        }
+      }
+    }
+}
+
+spec fn is_for_some_allowance(
+  item: AllowanceCarryover,
+  family: Family,
+  accounts: [Account],
+) -> Bool {
+  item.first <= family.period.last < item.last and any i, child in family.children {
+    any index, grant in child.funded_hours {
+      any allowance in grant.allowances { is_item_for(item, family, accounts, i, index, allowance) }
+    }
+  }
+}
+
+// The item names this allowance of child `i`'s grant at `index`. It has all that this bill and
+// earlier ones have used of it.
+spec fn is_item_for(
+  item: AllowanceCarryover,
+  family: Family,
+  accounts: [Account],
+  i: Int,
+  index: Int,
+  allowance: Allowance,
+) -> Bool {
+  child = family.children.get(i) else return false
+  account = accounts.get(i) else return false
+  grant = child.funded_hours.get(index) else return false
+  item.child == child.name
+    and item.scheme == grant.scheme
+    and item.first == allowance.first
+    and item.last == allowance.last
+    and item.minutes_used
+      == (allowance.minutes_used else 0) + minutes_during(account.funded, index, allowance)
+}
+
+// Lists the allowances that are under way when the bill ends, in the family's order.
+pub fn unfinished_allowances(family: Family, accounts: [Account]) -> List<AllowanceCarryover> {
+  claim carries_allowances(result, family, accounts)
+
+  var items = List<AllowanceCarryover>()
+  for i, child in family.children {
+    for index, grant in child.funded_hours {
+      for allowance in grant.allowances {
+        if not allowance.first <= family.period.last < allowance.last { continue }
+        items.push(AllowanceCarryover {
+          child: child.name,
+          scheme: grant.scheme,
+          first: allowance.first,
+          last: allowance.last,
+          minutes_used: used_so_far(allowance, index, accounts[i].funded),
+        })
+      }
+    }
+  }
+
+  items
+}
+
+fn used_so_far(allowance: Allowance, grant: Int, funded: [FundedTime]) -> Size {
+  claim result == (allowance.minutes_used else 0) + minutes_during(funded, grant, allowance)
+
+  on_this_bill = funded.sum(part => {
+    if part.grant == grant and allowance.has(part.date) { part.time.minutes() } else { 0 }
+  })
+
+  (allowance.minutes_used else 0) + on_this_bill
 }

@@ -1,14 +1,16 @@
 // Bills that the owner worked out by hand, at the demo's center.
 import json
+import ./allowances { Allowance }
 import ./billing { Statement, bill }
 import ./calendar { Period }
 import ./center { AgePrice, Center, Session }
 import ./contributions { Contribution }
 import ./elsewhere { FundedElsewhere }
 import ./family { Booking, Child, Family }
+import ./grants { Grant }
 import ./money { Amount }
 import ./printing { statement_text }
-import ./samples { booked, entry, january, span }
+import ./samples { booked, date, entry, january, span }
 
 const center_json: [u8] = embed "../demo/center.json"
 const family_json: [u8] = embed "../demo/family.json"
@@ -214,4 +216,60 @@ test "the page leaves out a top-up or a waived amount of 0, but not a rate of 0"
   topped_up = statement_text(bill(demo_center(), at_rates(ada_for_three_days(), 5, 2)))
   expect topped_up.lines().has("  Top-up included in your fee: 22.50")
   expect not topped_up.contains("Waived")
+}
+
+fn school_year(minutes_used: Size) -> Allowance {
+  Allowance { first: date("2026-09-01"), last: date("2027-08-31"), minutes: 34200, minutes_used }
+}
+
+fn carried_allowances(statement: Statement) -> List<Text> {
+  statement.allowance_carryover.map(item => "{item.first} {item.last} {item.minutes_used}")
+}
+
+test "a second scheme takes over at the minute that an allowance runs out" {
+  var family = at_rates(ada_for_three_days(), 5)
+  family.children[0].funded_hours[0].allowances = [school_year(33750)]
+  family.children[0].funded_hours.push(Grant {
+    scheme: "Extra",
+    funder: "County",
+    daily_minutes: 120,
+    weekly_minutes: 600,
+    time: span("09:00-12:00"),
+  })
+
+  statement = bill(demo_center(), family)
+  expect funded(statement) == ["4 09:00-15:00", "5 09:00-10:30", "5 10:30-12:00", "7 09:00-11:00"]
+  expect statement.accounts[0].funded.map(part => part.scheme)
+    == ["Preschool", "Preschool", "Extra", "Extra"]
+  expect amounts(statement)
+    == ["bill 209.25", "City Council 37.50", "County 22.75", "parents 149.00"]
+  expect carried_allowances(statement) == ["2026-09-01 2027-08-31 34200"]
+}
+
+test "a bill that spans two terms carries over the year and the new term, without entries" {
+  var family = at_rates(ada_for_three_days(), 5)
+  family.period = Period { first: january(4), last: january(7) }
+  family.children[0].funded_elsewhere = [entry("Preschool", 8, "09:00-10:00")]
+  family.children[0].funded_hours[0].allowances = [
+    school_year(12000),
+    Allowance { ..school_year(12000), last: january(4), minutes: 12120 },
+    Allowance { first: january(6), last: date("2027-03-31"), minutes: 240 },
+  ]
+
+  statement = bill(demo_center(), family)
+  expect funded(statement) == ["4 09:00-11:00", "5 09:00-15:00", "7 09:00-12:00"]
+  expect amounts(statement) == ["bill 204.00", "City Council 55.00", "parents 149.00"]
+  expect carried_allowances(statement)
+    == ["2026-09-01 2027-08-31 12660", "2027-01-06 2027-03-31 180"]
+  expect statement.carryover.map(each => each.minutes_used) == [660]
+  expect statement_text(statement).lines().last_items(5) == [
+    "  Ada, Preschool: 11 h",
+    "",
+    "Allowances used so far",
+    "  Ada, Preschool, 2026-09-01 to 2027-08-31: 12660 minutes",
+    "  Ada, Preschool, 2027-01-06 to 2027-03-31: 180 minutes",
+  ]
+
+  family.children[0].funded_hours[0].allowances[2].minutes_used = 1
+  expect bill(demo_center(), family) fails :allowance_used_too_soon("Ada", "Preschool", _)
 }

@@ -159,10 +159,12 @@ test "--json has each funded item's rate, top-up and what's waived" with scenari
   })
 }
 
-test "a statement's JSON from before it had rates still opens" {
+test "a statement's JSON from before it had rates and allowances still opens" {
   statement = daycare_fees.bill(json.decode<Center>(demo_center), json.decode<Family>(demo_family))
-  older = json.encode(statement).replace(`,"top_up":0.00,"waived":0.00`, "")
-  expect not older.contains(each("hourly_rate", "top_up", "waived"))
+  older = json.encode(statement)
+    .replace(`,"top_up":0.00,"waived":0.00`, "")
+    .replace(`,"allowance_carryover":[]`, "")
+  expect not older.contains(each("hourly_rate", "top_up", "waived", "allowance"))
   expect printing.statement_text(json.decode<daycare_fees.Statement>(older))
     == text_of(demo_statement)
 }
@@ -182,6 +184,17 @@ fn run_with_allowances(allowances: [Str]) -> CommandResult {
 
 const year =
   `{"first": "2026-09-01", "last": "2027-08-31", "minutes": 34200, "minutes_used": 33750}`
+
+test "--json gives the next bill what's been used of an allowance" with scenarios {
+  with_demo(() => {
+    _ = run_with_allowances([year])
+    printed = run_command("center family --json").stdout.words().list().join("")
+    expect printed.contains(
+      `"allowance_carryover":[{"child":"Ada","scheme":"Preschool",`
+        + `"first":"2026-09-01","last":"2027-08-31","minutes_used":34200}]`
+    )
+  })
+}
 
 test "a wrong allowance is named, and nothing is billed" with scenarios {
   with_demo(() => {

@@ -1,6 +1,7 @@
 // Lays a statement out for a parent to read, so that each figure follows from the lines above it.
 import daycare_fees {
-  Account, Carryover, Costs, Discount, FundedTime, Money, Payment, Percent, Statement,
+  Account, AllowanceCarryover, Carryover, Costs, Discount, FundedTime, Money, Payment, Percent,
+  Statement,
 }
 import printf
 import unicode
@@ -26,6 +27,9 @@ pub fn statement_text(statement: Statement) -> Text {
 
   rows.push(total_row("You owe", statement.parents_owe))
   if not statement.carryover.is_empty() { rows.append(carryover_rows(statement.carryover)) }
+  if not statement.allowance_carryover.is_empty() {
+    rows.append(allowance_rows(statement.allowance_carryover))
+  }
 
   title = "{statement.center}: statement for {statement.family}"
   dates = "{statement.period.first} to {statement.period.last}"
@@ -103,6 +107,16 @@ fn carryover_rows(carryover: [Carryover]) -> List<Row> {
   var rows: List<Row> = [[], ["Funded hours used so far in this bill's last week"]]
   for each in carryover {
     rows.push(["  {each.child}, {each.scheme}: {duration(each.minutes_used)}"])
+  }
+
+  rows
+}
+
+fn allowance_rows(carryover: [AllowanceCarryover]) -> List<Row> {
+  var rows: List<Row> = [[], ["Allowances used so far"]]
+  for each in carryover {
+    dates = "{each.first} to {each.last}"
+    rows.push(["  {each.child}, {each.scheme}, {dates}: {each.minutes_used} minutes"])
   }
 
   rows
