@@ -1,20 +1,27 @@
 import random
 import time { Date }
-import ./carryover { Carryover }
 import ./elsewhere { FundedElsewhere }
 import ./family { Child }
 import ./random_families { any_center, any_family }
 
-// The family as it would be given for one part of its period, after a bill with this carryover.
-fn part_of(family: Family, period: Period, carryover: [Carryover]) -> Family {
+// The family as it would be given for one part of its period, with the previous bill's carryovers.
+fn part_of(family: Family, period: Period, previous: Statement?) -> Family {
   var children = family.children
   for edit child in children {
     child.bookings.retain(booking => period.has(booking.date))
-    if period.first == family.period.first { continue }
+    statement = previous else continue
     for edit grant in child.funded_hours {
-      grant.minutes_used = carryover.first_where(
+      grant.minutes_used = statement.carryover.first_where(
         entry => entry.child == child.name and entry.scheme == grant.scheme
       )?.minutes_used
+      items = statement.allowance_carryover.filter(
+        item => item.child == child.name and item.scheme == grant.scheme
+      )
+      for edit allowance in grant.allowances {
+        allowance.minutes_used = items.first_where(
+          item => item.first == allowance.first and item.last == allowance.last
+        )?.minutes_used
+      }
     }
   }
 
@@ -26,19 +33,20 @@ test "however a period is cut into bills, the same time is funded at the same pr
   center = any_center(edit rng)
   family = any_family(edit rng)
 
-  var funded = family.children.map(_ => List<FundedTime>()), carryover = List<Carryover>()
+  var funded = family.children.map(_ => List<FundedTime>()), previous: Statement? = none
   var first = family.period.first
   for last in family.period.first.through(family.period.last) {
     if last < family.period.last and rng.chance(0.6) { continue }
-    statement = bill(center, part_of(family, Period { first, last }, carryover))
+    statement = bill(center, part_of(family, Period { first, last }, previous))
     for i, account in statement.accounts { funded[i].extend(account.funded) }
-    carryover = statement.carryover
+    previous = statement
     first = last.plus_days(1) else panic("the period is in January")
   }
 
   whole = bill(center, family)
   expect funded == whole.accounts.map(account => account.funded)
-  expect carryover == whole.carryover
+  expect previous?.carryover == whole.carryover
+  expect previous?.allowance_carryover == whole.allowance_carryover
 }
 
 // A center that bills a period piece by piece. `funded` has each child's time on its bills so far.
@@ -46,12 +54,12 @@ data Branch {
   center: Center,
   first_unbilled: Date,
   funded: List<List<FundedElsewhere>>,
-  carryover: List<Carryover> = [],
+  latest: Statement? = none,
 }
 
-// Bills up to `last` as README.md says: with its own carryover, and the other center's time.
+// Bills up to `last` as README.md says: with its own carryovers, and the other center's time.
 fn Branch.bill_until(edit self, last: Date, family: Family, other: Branch) {
-  var part = part_of(family, Period { first: @first_unbilled, last }, @carryover)
+  var part = part_of(family, Period { first: @first_unbilled, last }, @latest)
   for i in 0..part.children.size { part.children[i].funded_elsewhere.extend(other.funded[i]) }
 
   statement = bill(@center, part)
@@ -61,7 +69,7 @@ fn Branch.bill_until(edit self, last: Date, family: Family, other: Branch) {
     }
   }
 
-  @carryover = statement.carryover
+  @latest = statement
   @first_unbilled = last.plus_days(1) else panic("the period is in January")
 }
 
@@ -82,6 +90,12 @@ fn expect_no_harm(funded: [FundedElsewhere], child: Child, period: Period) {
     expect earlier + same_week.sum(each => each.time.minutes()) <= grant.weekly_minutes
     expect same_week.filter(each => each.date == part.date).sum(each => each.time.minutes())
       <= grant.daily_minutes
+
+    for allowance in grant.allowances.filter(each => each.has(part.date)) {
+      counted = all.filter(each => each.scheme == part.scheme and allowance.has(each.date))
+      expect (allowance.minutes_used else 0) + counted.sum(each => each.time.minutes())
+        <= allowance.minutes
+    }
   }
 }
 

@@ -59,6 +59,16 @@ fn minutes_elsewhere(child: Child) -> List<FundedMinute> {
 
 fn monday_of(date: Date) -> Int { date.day_number() - date.weekday() + 1 }
 
+// `funded` has every minute that's been funded so far, on this bill or elsewhere.
+fn is_allowed(grant: Grant, date: Date, funded: [FundedMinute]) -> Bool {
+  grant.allowances.filter(allowance => allowance.first <= date <= allowance.last).all(allowance => {
+    used = funded.count(
+      each => allowance.first <= each.date <= allowance.last and each.scheme == grant.scheme
+    )
+    (allowance.minutes_used else 0) + used < allowance.minutes
+  })
+}
+
 fn add_minute(edit runs: List<Run>, grant: Int, minute: Int, cents: Int) {
   if runs.last() is some(last) and last.grant == grant and last.end == minute {
     runs[runs.size - 1] = Run { ..last, end: minute + 1, price: last.price + cents }
@@ -85,6 +95,7 @@ fn pay_for(edit outcome: Outcome, edit tab: Tab, child: Child, run: Run) {
 fn attend(edit outcome: Outcome, center: Center, family: Family, child: Child) -> Tab {
   var tab = Tab {}
   elsewhere = minutes_elsewhere(child)
+  var funded_anywhere = copy elsewhere
   var used_this_week = child.funded_hours.map(grant => Int(grant.minutes_used else 0))
   for date in family.period.first.through(family.period.last) {
     if date.weekday() == 1 { used_this_week = child.funded_hours.map(_ => 0) }
@@ -122,11 +133,13 @@ fn attend(edit outcome: Outcome, center: Center, family: Family, child: Child) -
           has_time =
             used_today[i] < grant.daily_minutes and used_this_week[i] < grant.weekly_minutes
           if not (has_time and covers(grant, age, date, minute)) { continue }
+          if not is_allowed(grant, date, funded_anywhere) { continue }
           used_today[i] += 1
           used_this_week[i] += 1
           cents = rounded(price, passed + 1, length) - rounded(price, passed, length)
           add_minute(edit runs, i, minute, cents)
           tab.minutes.push(FundedMinute { scheme: grant.scheme, date, minute })
+          funded_anywhere.push(FundedMinute { scheme: grant.scheme, date, minute })
           break
         }
       }

@@ -10,7 +10,7 @@ fn any_statement(seed: u64) -> Statement {
   bill(center, any_family(edit rng))
 }
 
-// The parts of the page below its title: one for each child, then the totals, then any carryover.
+// The parts of the page below its title: one for each child, then the totals, then any carryovers.
 fn sections_of(statement: Statement) -> List<Text> {
   var sections = statement_text(statement).split_text("\n\n").map(section => "{section}")
   _ = sections.remove(0)
@@ -76,11 +76,36 @@ test "a child's printed hours and percentages are those on the account" (seed: u
 test "the printed carryover gives back each scheme's minutes" (seed: u64) {
   statement = any_statement(seed)
   sections = sections_of(statement)
-  lines = sections[statement.accounts.size + 1..].join("").lines()
+  end = sections.size - (if statement.allowance_carryover.is_empty() { 0 } else { 1 })
+  lines = sections[statement.accounts.size + 1..end].join("").lines()
   expect lines.is_empty() == statement.carryover.is_empty()
   for i, entry in statement.carryover {
     time = try lines[i + 1].strip_prefix("  {entry.child}, {entry.scheme}: ")
     expect minutes_in(time) == entry.minutes_used
+  }
+}
+
+test "the page ends with each carried allowance's minutes" (seed: u64) {
+  statement = any_statement(seed)
+  (_, section) = statement_text(statement).cut_text("\n\nAllowances used so far\n")
+  expect (section is none) == statement.allowance_carryover.is_empty()
+
+  lines = (section else "").lines()
+  expect lines.size == statement.allowance_carryover.size
+  for i, item in statement.allowance_carryover {
+    used = try lines[i].strip_prefix("  {item.child}, {item.scheme}, {item.first} to {item.last}: ")
+    expect used.strip_suffix(" minutes")?.to_int() == item.minutes_used
+  }
+}
+
+test "a child's section gives back the top-ups" (seed: u64) {
+  statement = any_statement(seed)
+  sections = sections_of(statement)
+  for i, account in statement.accounts {
+    figures =
+      sections[i].lines().filter_map(line => line.strip_prefix("  Top-up included in your fee: "))
+    expect figures.filter_map(each => Money.read(each)).sum()
+      == account.funded.sum(part => part.top_up)
   }
 }
 

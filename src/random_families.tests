@@ -2,6 +2,7 @@
 // together, so that schemes compete for the same minutes and limits are often reached.
 import random { Rng }
 import time { Date }
+import ./allowances { Allowance }
 import ./calendar { Period, Span, Weekday }
 import ./center { AgePrice, Center, Session }
 import ./contributions { Contribution, Coverage }
@@ -92,8 +93,20 @@ fn any_grant(edit rng: Rng, scheme: Str, period: Period) -> Grant {
     } else {
       none
     },
+    allowances: any_allowances(edit rng, period),
     minutes_used: if period.first.weekday() == 1 { none } else { rng.below(150) },
   }
+}
+
+// These fall before, in, around and after the period. Many overlap, and some are overspent.
+fn any_allowances(edit rng: Rng, period: Period) -> List<Allowance> {
+  count = pick(edit rng, [0, 0, 1, 2, 4])
+  Set.of(List.filled_by(count, _ => any_period(edit rng))).map(dates => Allowance {
+    first: dates.first,
+    last: dates.last,
+    minutes: rng.below(250),
+    minutes_used: if dates.first < period.first { rng.below(100) } else { none },
+  })
 }
 
 // A subsidy that's listed twice is refused, so a repeat is dropped. There are two at most.
