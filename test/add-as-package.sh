@@ -10,8 +10,8 @@ stet add "$library" chain/daycare_fees
 cat > src/main.stet <<'STET'
 import time { Date }
 import chain/daycare_fees {
-  AgePrice, Booking, Center, Child, Contribution, Family, FundedElsewhere, Grant, Period, Session,
-  Span, bill,
+  AgePrice, Allowance, Booking, Center, Child, Contribution, Family, FundedElsewhere, Grant, Period,
+  Session, Span, bill,
 }
 
 fn main() {
@@ -46,6 +46,12 @@ fn main() {
   entry = FundedElsewhere { scheme: "Preschool", date: monday, time: Span { start: 0, end: 60 } }
   told = bill(center, Family { ..family, children: [Child { ..ada, funded_elsewhere: [entry] }] })
   Console.print("After {told.accounts[0].funded_elsewhere[0].minutes} minutes, {told.parents_owe}")
+
+  year = Allowance { first: monday, last: Date { year: 2027, month: 8, day: 31 }, minutes: 120 }
+  grant = Grant { ..ada.funded_hours[0], hourly_rate: 5, allowances: [year] }
+  rated = bill(center, Family { ..family, children: [Child { ..ada, funded_hours: [grant] }] })
+  used = rated.allowance_carryover[0].minutes_used
+  Console.print("For {used} minutes, {rated.accounts[0].waived()} is waived")
 }
 STET
 
@@ -56,4 +62,5 @@ Council owes 36.00
 State owes 12.00
 two children are named Ada
 After 60 minutes, 23.00
+For 120 minutes, 2.00 is waived
 EXPECTED

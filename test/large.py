@@ -68,3 +68,19 @@ statement = json.loads(run("--json"), parse_float=Decimal)
 assert statement["claims"]["Council"]["amount"] == 4 * 48 * WEEKS
 for account in statement["accounts"]:
     assert account["funded_elsewhere"] == [{"scheme": "Preschool", "minutes": 7 * 60 * WEEKS}]
+
+# The council now pays 4.00 an hour, with a top-up of 1.50, for 117 hours in every 13 weeks. Other
+# bills have 91 of those, which leaves 26. An allowance for all the years is never reached.
+terms = [
+    {"first": days[n], "last": days[n + 90], "minutes": 117 * 60} for n in range(0, len(days), 91)
+]
+lifetime = {"first": "2026-01-01", "last": "9999-12-31", "minutes": 10**9, "minutes_used": 7}
+grant.update(hourly_rate=4, top_up_rate=1.5, allowances=terms + [lifetime])
+
+hours = 26 * len(terms)
+statement = json.loads(run("--json"), parse_float=Decimal)
+assert statement["claims"]["Council"]["amount"] == 4 * 4 * hours
+assert [item["minutes_used"] for item in statement["allowance_carryover"]] == [7 + 60 * hours] * 4
+for account in statement["accounts"]:
+    assert sum(part["top_up"] for part in account["funded"]) == Decimal("1.50") * hours
+    assert sum(part["waived"] for part in account["funded"]) == Decimal("0.50") * hours
