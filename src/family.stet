@@ -107,12 +107,7 @@ internal fn Family.check(self) {
   }
 
   for child in @children {
-    // A scheme that's listed twice would get twice its limits.
-    if first_repeat(child.funded_hours.map(grant => key_of(grant.scheme))) is some(at) {
-      fail Refusal.repeated_scheme(child.name, child.funded_hours[at].scheme)
-    }
-
-    for grant in child.funded_hours { check_grant(child.name, grant, @period) }
+    child.check_grants(@period)
     child.check_entries()
   }
 
@@ -123,9 +118,21 @@ internal fn Family.check(self) {
   }
 
   // An employer's contribution may be repeated, since both parents may have the same benefit.
-  if first_repeated_subsidy(@subsidies) is some(at) {
+  listings = @subsidies.map(terms => (terms.subsidy_key(), terms.child))
+  if first_repeated_listing(listings) is some(at) {
     fail Refusal.repeated_subsidy(@subsidies[at].funder)
   }
+}
+
+fn Child.check_grants(self, period: Period) {
+  claim succeeds == has_consistent_grants(self, period)
+
+  // A scheme that's listed twice would get twice its limits.
+  if first_repeat(@funded_hours.map(grant => key_of(grant.scheme))) is some(at) {
+    fail Refusal.repeated_scheme(@name, @funded_hours[at].scheme)
+  }
+
+  for grant in @funded_hours { check_grant(@name, grant, period) }
 }
 
 fn check_grant(child: Str, grant: Grant, period: Period) {
@@ -177,21 +184,32 @@ fn Child.check_entries(self) {
   }
 }
 
-// Returns the position of the first subsidy that has an earlier one's terms, for any of the same
-// children.
-fn first_repeated_subsidy(subsidies: [Contribution]) -> Size? {
-  claim (result is none) == each_listed_once(subsidies)
+// Returns the position of the first listing that has an earlier one's key, for any of the same
+// children. A listing with no child is for all of them.
+fn first_repeated_listing(listings: [(SubsidyKey, Name?)]) -> Size? {
+  claim (result is none) == every j, listing in listings {
+    every i in 0..j { not clash(listings[i], listing) }
+  }
 
-  var keys = Set<SubsidyKey>(), listings = Set<(SubsidyKey, Name?)>()
-  for at, terms in subsidies {
-    key = terms.subsidy_key()
-    if terms.child is none and keys.has(key) { return at }
-    if listings.has((key, none)) or listings.has((key, terms.child)) { return at }
+  var keys = Set<SubsidyKey>(), seen = Set<(SubsidyKey, Name?)>()
+  for at, (key, child) in listings {
+    invariant every other: SubsidyKey {
+      keys.has(other) == any i in 0..at { listings[i].0 == other }
+    }
+
+    invariant every other: (SubsidyKey, Name?) { seen.has(other) == listings[..at].has(other) }
+
+    if child is none and keys.has(key) { return at }
+    if seen.has((key, none)) or seen.has((key, child)) { return at }
     keys.add(key)
-    listings.add((key, terms.child))
+    seen.add((key, child))
   }
 
   none
+}
+
+spec fn clash(a: (SubsidyKey, Name?), b: (SubsidyKey, Name?)) -> Bool {
+  a.0 == b.0 and (a.1 == b.1 or a.1 is none or b.1 is none)
 }
 
 // Returns the position of the first key that equals an earlier one.

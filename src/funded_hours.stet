@@ -346,7 +346,16 @@ fn Placement.minutes_left(self, index: Int, date: Date) -> Int {
     + @other_bills.used_in_week(grant.scheme, week)
     + (@minutes_by_week.get((index, week)) else 0)
   var left = min(grant.daily_minutes - today, grant.weekly_minutes - this_week)
+  spec within_week = left
   for at, allowance in grant.allowances {
+    invariant left <= within_week and every i in 0..at {
+      if grant.allowances[i].has(date) { left <= @allowances_left[index][i] }
+    }
+
+    invariant left == within_week or any i in 0..at {
+      grant.allowances[i].has(date) and left == @allowances_left[index][i]
+    }
+
     if allowance.has(date) { left = min(left, @allowances_left[index][at]) }
   }
 
@@ -363,11 +372,21 @@ fn Placement.add(edit self, take funded: FundedTime) {
   proof fits_the_limits(@funded, funded, @grants, @other_bills.entries, @first_week)
   @minutes_by_day.get_or_insert((funded.grant, funded.date), 0) += funded.time.minutes()
   @minutes_by_week.get_or_insert((funded.grant, week_of(funded.date)), 0) += funded.time.minutes()
-  for at, allowance in @grants[funded.grant].allowances {
-    if allowance.has(funded.date) { @allowances_left[funded.grant][at] -= funded.time.minutes() }
+  use_allowances(edit @allowances_left[funded.grant], @grants[funded.grant].allowances, funded)
+  @funded.push(funded)
+}
+
+// Takes funded time from what's left of each allowance that holds its date.
+fn use_allowances(edit left: [Int], allowances: [Allowance], funded: FundedTime) {
+  require left.size == allowances.size
+  claim every at, allowance in allowances {
+    left[at]
+      == (old left)[at] - (if allowance.has(funded.date) { funded.time.minutes() } else { 0 })
   }
 
-  @funded.push(funded)
+  for at, allowance in allowances {
+    if allowance.has(funded.date) { left[at] -= funded.time.minutes() }
+  }
 }
 
 fn funded_time(index: Size, grant: Grant, visit: Visit, time: Span) -> FundedTime {
