@@ -19,6 +19,7 @@ import ./payment_rules {
 }
 import ./rates { follows_rates }
 import ./refusal { Refusal }
+import ./scheme_terms { funded_time_only_costs_top_ups, rates_and_allowances_are_kept }
 import ./siblings { Sibling }
 import ./visits { Visit, booked_price, can_be_priced, match_bookings, price_bookings, price_of }
 
@@ -131,6 +132,8 @@ pub fn bill(center: Center, family: Family) -> Statement fails Refusal {
   claim if succeeds { no_minute_is_paid_twice(result.accounts, family) }
   claim if succeeds { no_subsidy_pays_twice(result.accounts) }
   claim if succeeds { subsidies_come_first(result.accounts) }
+  claim if succeeds { rates_and_allowances_are_kept(result.accounts, family) }
+  claim if succeeds { funded_time_only_costs_top_ups(result.accounts) }
 
   family.check()
   var accounts = open_accounts(center, family)
@@ -141,6 +144,7 @@ pub fn bill(center: Center, family: Family) -> Statement fails Refusal {
   proof overpaying.turns_never_overpay(opened, subsidized, accounts, family)
   proof overpaying.subsidies_pay_once(accounts, family)
   proof overpaying.minutes_are_paid_once(accounts, family)
+  proof scheme_terms.rules_keep_the_terms(accounts, family)
   add_up(center, family, accounts)
 }
 
