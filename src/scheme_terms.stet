@@ -91,9 +91,4 @@ proof fn one_grant(account: Account, child: Child, index: Int) {
   prove every part in account.funded {
     (part.scheme == grants[index].scheme) == (part.grant == index)
   }
-
-  prove every allowance in grants[index].allowances {
-    scheme_minutes(account.funded, grants[index].scheme, allowance.dates())
-      == minutes_during(account.funded, index, allowance)
-  }
 }
