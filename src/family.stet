@@ -118,9 +118,15 @@ internal fn Family.check(self) {
   }
 
   // An employer's contribution may be repeated, since both parents may have the same benefit.
-  listings = @subsidies.map(terms => (terms.subsidy_key(), terms.child))
+  check_subsidies(@subsidies)
+}
+
+fn check_subsidies(subsidies: [Contribution]) {
+  claim succeeds == each_listed_once(subsidies)
+
+  listings = subsidies.map(terms => (terms.subsidy_key(), terms.child))
   if first_repeated_listing(listings) is some(at) {
-    fail Refusal.repeated_subsidy(@subsidies[at].funder)
+    fail Refusal.repeated_subsidy(subsidies[at].funder)
   }
 }
 
