@@ -1,7 +1,9 @@
 # Notes
 
 ## Open questions
-None.
+1. **Should the page show the entries that used up an allowance?** Today it doesn't. "Funded on other
+   bills" only totals the weeks that the period touches, and "Allowances used so far" leaves entries
+   out. So entries from other weeks can stop a child's hours while the page seems to show some left.
 
 ## Rules that always hold
 1. What we and our funders pay adds up to the bill, to the cent, and nobody's part is negative.

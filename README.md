@@ -4,10 +4,12 @@ A library that builds a family's daycare bill, and a small command that drives i
 statement, which shows how each figure was reached, and a matching claim for each funder.
 
 1. Each booked session is priced by the child's age on the day.
-2. Funded hours go on the earliest time that a scheme covers, up to its daily and weekly limits. They
-   skip sessions whose care is free, and time that another bill has funded.
-3. The child with the highest remaining fee pays it in full, and the others get sibling discounts.
-4. Subsidies pay toward what's left, and then employers do. The parents owe the rest.
+2. Funded hours go on the earliest time that a scheme covers, up to its daily and weekly limits and its
+   allowances. They skip sessions whose care is free, and time that another bill has funded.
+3. The funder pays the center's price for that time, or its own rate if that's less. Any top-up stays in
+   the child's fee, and the center waives the rest.
+4. The child with the highest remaining fee pays it in full, and the others get sibling discounts.
+5. Subsidies pay toward what's left, and then employers do. The parents owe the rest.
 
 NOTES.md has the open questions, and the rules for ties and rounding.
 
@@ -32,17 +34,48 @@ library's records have the same fields. Those in italics can be left out.
 | Session | time (`"08:00-13:00"`), prices (each has from_months and price), *meals* (their price) |
 | Family | name, period (first and last date), children, *subsidies*, *employer_contributions* |
 | Child | name, born, *bookings* (each has date and session), *funded_hours* (a list of grants), *funded_elsewhere* (a list of entries) |
-| Grant | scheme, funder, daily_minutes, weekly_minutes, *time*, *weekdays* (`["monday"]`), *terms* (a list of periods), *from_months*, *under_months*, *minutes_used* |
+| Grant | scheme, funder, daily_minutes, weekly_minutes, *time*, *weekdays* (`["monday"]`), *terms* (a list of periods), *from_months*, *under_months*, *minutes_used*, *hourly_rate*, *top_up_rate* (only with hourly_rate), *allowances* (a list) |
+| Allowance | first, last, minutes, *minutes_used* |
 | Entry (`FundedElsewhere`) | scheme, date, time |
 | Contribution | funder, percent or up_to or both, *covers* (`care`, the default, `meals` or `care_and_meals`), *child* |
 
 A subsidy or an employer's contribution pays `percent` of what's still owed, but at most `up_to` on
-one bill. For a fixed amount, give just `up_to`. A subsidy that's listed twice is refused.
+one bill. For a fixed amount, give just `up_to`. A subsidy that's listed twice is refused, even if it's
+once for the family and once for a child.
 
 If a bill starts on any day but Monday, each grant needs `minutes_used`: what earlier bills used of
 that week. Copy it from the `carryover` of the latest statement that ended in that week and listed the
 grant, or give 0 if there was none. A carryover from an earlier week doesn't count. The printed page
 shows it in hours, so its "15 h" is 900.
+
+### A rate, and an allowance that's passed between bills
+
+Say that Ada's scheme pays 5.00 an hour for 570 hours a year, and lets the center charge her parents up
+to 1.00 an hour on top. Earlier bills have used 550 of those hours.
+
+1. Add this to her grant in the demo:
+
+   ```json
+   "hourly_rate": 5,
+   "top_up_rate": 1,
+   "allowances": [
+     { "first": "2026-09-01", "last": "2027-08-31", "minutes": 34200, "minutes_used": 33000 }
+   ]
+   ```
+
+2. The bill for January 4 to 10 funds 15 hours, whose price is 97.50. The council pays 75.00, the top-up
+   is 15.00 and the center waives 7.50. Each item in the account's `funded` list has its part of those,
+   as `amount`, `top_up` and `waived`, and its `hourly_rate` if it has one. The page ends with this,
+   which is the statement's `allowance_carryover` in the library and the JSON:
+
+       Allowances used so far
+         Ada, Preschool, 2026-09-01 to 2027-08-31: 33900 minutes
+
+3. On the bill for January 11 to 17, give that allowance `"minutes_used": 33900`. That bill funds the 5
+   hours that are left, and carries over 34200.
+
+An allowance needs `minutes_used` if it starts before the bill and reaches into it, even on a Monday.
+Give 0 if no bill has used it. If it starts on or after the bill's first day, leave that out.
 
 ### A week at two centers
 
@@ -72,6 +105,9 @@ in both `minutes_used` and an entry uses up the weekly limit twice.
 
 A late bill for the start of a week works the same way: list what the rest of the week has already
 had. Its time isn't in the carryover of those bills, so list it on any later one for that week.
+
+Entries count against allowances too, and aren't carried over there either. So if the scheme has an
+allowance, keep listing an entry on every bill until the allowances that hold its date have ended.
 
 ### Moving from one scheme to another
 
@@ -124,12 +160,22 @@ that it returns.
   weekdays, terms and ages.
 - A scheme's hours stay within what its entries leave of its daily limit, and within what they and
   `minutes_used` leave of its weekly limit.
+- A scheme's hours stay within what its entries and the allowance's `minutes_used` leave of each
+  allowance.
 - A child's account has the total of each scheme's entries in the weeks that the period touches, and
   no total for a scheme that has none there.
 - Unless the bill ends on a Sunday, its carryover has what each scheme funded on this bill in its last
   week, plus `minutes_used` if the bill started in that week. It has no entry's time.
-- Funded time costs its funder that time's share of the session's care, to within a cent.
-- A child with the highest fee, after funded hours and without meals, gets no sibling discount.
+- Its allowance carryover has each allowance that has started by the last day and ends after it, and no
+  others. Each has its `minutes_used` plus what this bill funded on its dates, and no entry's time.
+- On each funded line, the funder's part, the top-up and what's waived make up the price, which is that
+  time's share of the session's care, to within a cent.
+- A funder pays its rate for the line, to the nearest cent, or the price if that's less or it has no
+  rate. The top-up is the top-up rate for the line, to the nearest cent, or the rest of the price if
+  that's less.
+- A child's fee is the price of their unfunded care plus the top-ups, and the parents never owe more
+  than that for care. What's waived comes off the bill.
+- A child with the highest fee, with top-ups and without meals, gets no sibling discount.
 - Each listed contribution has one turn to pay, in the order listed, with subsidies before employers.
   It pays its percent of what's then owed toward the costs that it covers, to the nearest cent, or its
   `up_to` if that's less. One that names a child only pays for that child.
@@ -137,19 +183,20 @@ that it returns.
   way. NOTES.md says which listings count as the same subsidy.
 - Meals are only paid for by the parents, or by one of the family's contributions that covers meals.
 
-The claims are at the top of `bill` in src/billing.stet. One more, in src/bills_in_a_row.stet, is about
-several bills:
+The claims are at the top of `bill` in src/billing.stet. Two more, in src/bills_in_a_row.stet and
+src/allowance_across_bills.stet, are about several bills:
 
 - However many bills in a row share a week, they keep a scheme's weekly limit between them. If the limit
   changes from one to the next, that's the highest of their limits.
+- In the same way, bills in a row keep an allowance between them.
 
 ## Where the proofs stop
 
-- The library remembers nothing between bills. So the proof about several bills supposes that each
-  starts after the one before ends, lists the scheme under the same child's and scheme's names, and
-  is given the carryover. Nothing checks that a caller does so.
+- The library remembers nothing between bills. So the proofs about several bills suppose that each
+  starts after the one before ends, lists the scheme under the same child's and scheme's names and the
+  allowance with the same dates, and is given the carryover. Nothing checks that a caller does so.
 - They only know of the time funded elsewhere that a bill is told about. That two centers keep the
-  limits between them, by listing each other's time, is only tested.
+  limits and allowances between them, by listing each other's time, is only tested.
 - They end at the `Statement`, and don't cover reading JSON, printing or the command.
 - They know a child, a scheme or a funder by its name alone. Which spellings count as one name is only
   tested.
@@ -160,15 +207,17 @@ several bills:
 
 - Whole statements are compared with a minute-by-minute model, on random families. That's what shows
   that a family gets all the funded hours and sibling discounts that it's due, that the earliest time
-  and the first scheme are used first, and that a contribution is spread in proportion over children,
-  care and meals.
+  and the first scheme are used first, that a scheme's unbroken time in a session is rounded as one
+  line, and that a contribution is spread in proportion over children, care and meals.
 - Random periods are cut into several bills, which have to fund the same time as one bill does.
 - Two centers bill a random family piece by piece, in any order, as described above. Between them, they
-  have to keep every limit and fund no minute twice.
+  have to keep every limit and allowance, and fund no minute twice.
 - Random statements are printed and read back, to see that the Total column adds up and that the
-  hours, percentages, totals on other bills and carryover are right.
-- The rest of the page, the JSON, the refusals' reasons and the exit codes are tested by examples. A
-  script bills four children for every day of fifty years, with and without two entries a day.
+  hours, percentages, top-ups, totals on other bills and carryovers are right.
+- The rest of the page, the JSON, the order of carried allowances, the refusals' reasons and the exit
+  codes are tested by examples.
+- A script bills four children for every day of fifty years, then adds two entries a day, and then rates
+  and 201 allowances.
 - A script adds the library to a new project, and calls it from there.
 - An amount can't be negative or overflow. Where the compiler doesn't prove that, it's checked at run
   time.
