@@ -1,9 +1,11 @@
 # Notes
 
 ## Open questions
-1. **Should the page show the entries that used up an allowance?** Today it doesn't. "Funded on other
-   bills" only totals the weeks that the period touches, and "Allowances used so far" leaves entries
-   out. So entries from other weeks can stop a child's hours while the page seems to show some left.
+1. **Should an agreed discount apply to the child with the highest fee?** Today it doesn't. The ticket
+   for `sibling_discount` makes no exception, but it doesn't lift SPEC.md's rule that this child pays
+   the undiscounted rate (rule 5). So the bill is made without that discount, and the page doesn't say
+   why. That includes an only child, and can change from bill to bill with the bookings. In the demo,
+   an agreed discount for Ben takes nothing off. If the promise covers those bills, rule 5 has to change.
 
 ## Rules that always hold
 1. What we and our funders pay adds up to the bill, to the cent, and nobody's part is negative.
@@ -14,7 +16,7 @@
    `funded_elsewhere`.
 4. Funded hours only go on time that we booked, and that the scheme covers, and never on a session
    whose care is free for that child on that day.
-5. Our child with the highest fee pays the undiscounted rate.
+5. Our child with the highest fee pays the undiscounted rate, even if they have an agreed discount.
 6. Nobody pays for meals unless their funding allows it.
 7. Each funder is asked for exactly what our statement says that it pays, line by line.
 8. A funder never pays more than its rate, or than its time's share of the session's price. Its part,
@@ -25,6 +27,9 @@
 11. We're never charged more for funded time than its top-up rate allows.
 12. A bill never takes a scheme over an allowance, counting the allowance's `minutes_used` and the time
     funded elsewhere on its dates.
+13. An agreed discount never changes another child's sibling discount, or what's claimed for funded
+    hours.
+14. An agreed discount never comes off meals.
 
 ## Other rules
 - A week runs from Monday to Sunday. Unused hours don't pass to the next week.
@@ -49,11 +54,13 @@
   already overspent, the bill is still made.
 - `allowance_carryover` has each allowance that has started by the period's last day and ends after it,
   in the input's order, even on a Sunday. Its `minutes_used` includes this bill's.
+- A carried allowance's `minutes_elsewhere` totals the child's entries for that scheme on its dates, even
+  those after the period. The page adds it to the allowance's line if it's above 0.
 - An entry in `funded_elsewhere` uses up its scheme's limits on its date and in its week, and each
   allowance that holds its date, before the bill places any hours. It counts even if it's outside the
   period, or the scheme wouldn't cover that time. If entries go over a limit, nothing is left of it,
   and the bill is still made.
-- Entries count on top of a grant's or an allowance's `minutes_used`, and never go into a carryover.
+- Entries count on top of a grant's or an allowance's `minutes_used`, and never go into a carryover's.
 - Nothing is charged or claimed for an entry. A session that's booked at its time is charged as usual.
 - A child's account totals each scheme's entries in the weeks that the period touches, in the order
   of the child's grants. A scheme with no entries in those weeks has no total.
@@ -61,6 +68,10 @@
 - Fees are compared over the whole bill. Of two equal fees, the older child's ranks higher, and of
   twins, the one who's listed first.
 - The last sibling discount in the list also goes to any further children.
+- A child's `sibling_discount` replaces their percentage from the center's list, even if it's 0 or there's
+  no list. The child keeps their place in the ranking. The one who ranks first gets no discount, even
+  if a sibling's fee is equal.
+- A `sibling_discount` that's outside 0 to 100, or has over two decimals, is refused when the JSON is read.
 - The center bears the sibling discounts, so they lower the bill and aren't claimed from anyone.
 - Amounts round to the nearest cent, and half a cent rounds up. A discount is rounded once for each
   child, a contribution once for the family, and each rate once for each funded line. So a line can be
