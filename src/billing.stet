@@ -201,6 +201,7 @@ fn open_accounts(center: Center, family: Family) -> List<Account> {
   fees = List.filled_by(children.size, i => Sibling {
     fee: fee_for(visits[i], funded[i]),
     born: children[i].born,
+    agreed: children[i].sibling_discount,
   })
 
   totals = children.map(

@@ -72,6 +72,14 @@ test "the discount goes by the fees after funded hours, and leaves meals alone" 
   expect funded.total == 371 and claimed(funded) == ["Council 90.00"] and funded.parents_owe == 281
 }
 
+test "the child with the highest fee pays it in full, even with an agreed discount" {
+  center = Center { ..oak_street(), sibling_discounts: [10] }
+  promised = Child { ..ben(booked("day", [4])), sibling_discount: 25 }
+  statement = bill(center, family_of([ada(booked("day", [4])), promised]))
+  expect statement.accounts.map(account => "{account.discount.amount}") == ["6.00", "0.00"]
+  expect bill(center, family_of([promised])).parents_owe == 88
+}
+
 test "discounts come before subsidies, and subsidies before employers" {
   center = Center { ..oak_street(), sibling_discounts: [10] }
   statement = bill(center, Family {

@@ -8,7 +8,7 @@ import ./contributions { Contribution }
 import ./elsewhere { FundedElsewhere }
 import ./family { Booking, Child, Family }
 import ./grants { Grant }
-import ./money { Amount }
+import ./money { Amount, Percent }
 import ./printing { statement_text }
 import ./samples { booked, date, entry, january, span }
 
@@ -272,4 +272,101 @@ test "a bill that spans two terms carries over the year and the new term, withou
 
   family.children[0].funded_hours[0].allowances[2].minutes_used = 1
   expect bill(demo_center(), family) fails :allowance_used_too_soon("Ada", "Preschool", _)
+}
+
+fn agreed_for_ada(percent: Percent) -> Family {
+  var family = demo_family()
+  family.children[0].sibling_discount = percent
+  family
+}
+
+fn discounts(statement: Statement) -> List<Amount> {
+  statement.accounts.map(account => account.discount.amount)
+}
+
+test "an agreed discount replaces the center's, and comes before the subsidy" {
+  statement = bill(demo_center(), agreed_for_ada(25))
+  expect discounts(statement) == [24.38, 0]
+  expect unpadded_page(statement).lines().has("Sibling discount: 25% of 97.50 -24.38 -24.38")
+  expect amounts(statement) == [
+    "bill 335.62",
+    "City Council 97.50",
+    "State Childcare Fund 79.65",
+    "Acme 50.00",
+    "parents 108.47",
+  ]
+}
+
+test "an agreed discount of 0 is no discount" {
+  statement = bill(demo_center(), agreed_for_ada(0))
+  expect not statement_text(statement).contains("Sibling discount")
+  expect amounts(statement) == [
+    "bill 360.00",
+    "City Council 97.50",
+    "State Childcare Fund 89.40",
+    "Acme 50.00",
+    "parents 123.10",
+  ]
+}
+
+test "an agreed discount of 100 leaves the meals" {
+  statement = bill(demo_center(), agreed_for_ada(100))
+  expect discounts(statement) == [97.50, 0]
+  expect statement.accounts[0].due.care == 0 and statement.accounts[0].due.meals == 25.50
+  expect amounts(statement) == [
+    "bill 262.50",
+    "City Council 97.50",
+    "State Childcare Fund 50.40",
+    "Acme 50.00",
+    "parents 64.60",
+  ]
+}
+
+fn agreed_for_ada_with_cal() -> Family {
+  var family = agreed_for_ada(25)
+  family.children.push(Child {
+    name: "Cal",
+    born: date("2024-08-01"),
+    bookings: booked("morning", [6]),
+  })
+
+  family
+}
+
+test "a child with an agreed discount still counts as a sibling" {
+  statement = bill(demo_center(), agreed_for_ada_with_cal())
+  expect discounts(statement) == [24.38, 0, 5.70]
+  expect statement_text(statement).contains("Sibling discount: 15% of 38.00")
+  expect amounts(statement) == [
+    "bill 372.92",
+    "City Council 97.50",
+    "State Childcare Fund 92.57",
+    "Acme 50.00",
+    "parents 132.85",
+  ]
+}
+
+test "an agreed discount applies at a center that has no list" {
+  statement = bill(Center { ..demo_center(), sibling_discounts: [] }, agreed_for_ada_with_cal())
+  expect discounts(statement) == [24.38, 0, 0]
+  expect amounts(statement) == [
+    "bill 378.62",
+    "City Council 97.50",
+    "State Childcare Fund 94.85",
+    "Acme 50.00",
+    "parents 136.27",
+  ]
+}
+
+test "an agreed discount applies to top-ups" {
+  statement = bill(demo_center(), at_rates(agreed_for_ada(12.5), 5, 1))
+  expect discounts(statement) == [14.06, 0]
+  expect statement_text(statement).contains("Sibling discount: 12.5% of 112.50")
+  expect amounts(statement) == [
+    "bill 338.44",
+    "City Council 75.00",
+    "State Childcare Fund 89.78",
+    "Acme 50.00",
+    "parents 123.66",
+  ]
 }

@@ -6,6 +6,7 @@ import ./calendar { Period, weekday_of }
 import ./contributions { Contribution, SubsidyKey, is_same_subsidy }
 import ./elsewhere { FundedElsewhere, are_apart, first_overlap }
 import ./grants { Grant }
+import ./money { Percent }
 import ./names { key_of }
 import ./refusal { Refusal }
 
@@ -25,6 +26,7 @@ pub data Child {
   bookings: List<Booking> = [],
   funded_hours: List<Grant> = [],                // in the order that they're used
   funded_elsewhere: List<FundedElsewhere> = [],  // in any order
+  sibling_discount: Percent? = none,             // agreed with the family, in place of the center's
 }
 
 pub data Booking { date: Date, session: Text }

@@ -216,6 +216,27 @@ test "a wrong allowance is named, and nothing is billed" with scenarios {
   })
 }
 
+fn run_with_agreed_discount(percent: Str) -> CommandResult {
+  run_edited(`"name": "Ada"`, `"name": "Ada", "sibling_discount": ` + percent)
+}
+
+test "--json has an agreed discount as it has any other" with scenarios {
+  with_demo(() => {
+    _ = run_with_agreed_discount("25")
+    printed = run_command("center family --json").stdout.words().list().join("")
+    expect printed.contains(`"discount":{"fee":97.50,"percent":25.00,"amount":24.38}`)
+  })
+}
+
+test "a wrong agreed discount is named, and nothing is billed" with scenarios {
+  with_demo(() => {
+    field = `family: "children[0].sibling_discount"`
+    expect run_with_agreed_discount(each("101", "-1")) == refused("{field}: must be 0 to 100")
+    expect run_with_agreed_discount("12.345")
+      == refused("{field}: must have at most 2 digits after the point")
+  })
+}
+
 test "a name can't send control characters to the terminal" with scenarios {
   with_demo(() => {
     printed = run_edited(each("Okafor", "Ada", "Acme", "Preschool", "morning"), `x\u001by`)

@@ -2,10 +2,10 @@
 import time { Date }
 import ./money { Amount, Percent }
 
-pub data Sibling { fee: Amount, born: Date }
+pub data Sibling { fee: Amount, born: Date, agreed: Percent? = none }
 
 // Returns each child's discount. The children are ranked by fee, highest first, then by age, oldest
-// first, and then by their order in the list.
+// first, and then by their order in the list. The first gets no discount, whatever was agreed.
 pub fn discounts(siblings: [Sibling], scale: [Percent]) -> List<Percent> {
   claim result.size == siblings.size
   claim siblings.is_empty() or any top, highest in siblings {
@@ -19,7 +19,7 @@ pub fn discounts(siblings: [Sibling], scale: [Percent]) -> List<Percent> {
   for rank in 1..ranked.size {
     invariant siblings.is_empty() or percents[ranked[0]] == 0
 
-    percents[ranked[rank]] = discount_at(rank, scale)
+    percents[ranked[rank]] = siblings[ranked[rank]].agreed else discount_at(rank, scale)
   }
 
   percents

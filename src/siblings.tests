@@ -16,3 +16,16 @@ test "there's no discount without a sibling or a scale" {
   expect discounts([sibling(100)], [10]) == [0]
   expect discounts([sibling(100), sibling(50)], []) == [0, 0]
 }
+
+test "an agreed discount replaces one step of the scale, and moves nobody along it" {
+  agreed: Percent = each(0, 5, 100)
+  expect discounts([sibling(50), sibling(200), Sibling { ..sibling(100), agreed }], [10, 25])
+    == [25, 0, agreed]
+}
+
+test "an agreed discount doesn't change which of two equal fees is undiscounted" {
+  twin = Sibling { ..sibling(100), agreed: 25 }
+  expect discounts([twin, sibling(100)], [10]) == [0, 10]
+  expect discounts([twin, sibling(100)], []) == [0, 0]
+  expect discounts([each(twin, sibling(100)), twin], []) == [0, 25]
+}
