@@ -1,9 +1,12 @@
+import random
 import time { Date }
 import ./allowances { Allowance }
 import ./center { AgePrice, Session }
 import ./elsewhere { FundedElsewhere }
 import ./family { Booking, Child }
 import ./grants { Grant }
+import ./money { Percent }
+import ./random_families { any_center, any_family }
 import ./samples {
   ada, allowance, ben, booked, date, entry, family_of, grant, january, oak_street, span,
 }
@@ -78,6 +81,23 @@ test "the child with the highest fee pays it in full, even with an agreed discou
   statement = bill(center, family_of([ada(booked("day", [4])), promised]))
   expect statement.accounts.map(account => "{account.discount.amount}") == ["6.00", "0.00"]
   expect bill(center, family_of([promised])).parents_owe == 88
+}
+
+test "an agreed discount leaves funded hours and other children's discounts alone" (
+  seed: u64,
+  agreed: Percent?,
+) {
+  var rng = random.new(seed)
+  center = any_center(edit rng)
+  var family = any_family(edit rng)
+  before = bill(center, family).accounts
+
+  changed = rng.below(family.children.size)
+  family.children[changed].sibling_discount = agreed
+  for i, account in bill(center, family).accounts {
+    expect account.funded == before[i].funded
+    if i != changed { expect account.discount == before[i].discount }
+  }
 }
 
 test "discounts come before subsidies, and subsidies before employers" {

@@ -155,7 +155,9 @@ fn discount(edit outcome: Outcome, center: Center, children: [Child]) {
   keys = List.filled_by(children.size, i => (-outcome.tabs[i].care, children[i].born, i))
   for i, key in keys {
     ahead = keys.count(other => other < key)
-    percent = center.sibling_discounts.first_items(ahead).last() else continue
+    if ahead == 0 { continue }
+    listed = center.sibling_discounts.first_items(ahead).last()
+    percent = children[i].sibling_discount else listed else continue
     cents = rounded(outcome.tabs[i].care, percent.units, 10_000)
     outcome.tabs[i].care -= cents
     outcome.total -= cents

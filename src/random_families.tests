@@ -52,6 +52,7 @@ fn any_child(edit rng: Rng, name: Str, period: Period) -> Child {
     bookings,
     funded_elsewhere: any_entries(edit rng, funded_hours),
     funded_hours,
+    sibling_discount: if rng.chance(0.3) { any_percent(edit rng) } else { none },
   }
 }
 
