@@ -359,6 +359,28 @@ test "an allowance is carried over if it's under way after the last day, in the 
     == ["17 0", "1 {1 << 56}"]
 }
 
+test "a carried allowance totals just that child's entries for its scheme, on its dates" {
+  funded_hours = [
+    Grant { ..grant("A", 6, 15), allowances: [allowance(2, 30, 1, 0)] },
+    grant("B", 6, 15),
+  ]
+  funded_elsewhere = [
+    entry("A", 31, "09:00-09:01"),
+    entry("A", 30, "09:00-09:02"),
+    entry("A", 1, "09:00-09:04"),
+    entry("A", 2, "09:00-09:08"),
+    entry("B", 12, "09:00-09:16"),
+  ]
+  family = family_of([
+    Child { ..ada([]), funded_hours, funded_elsewhere },
+    Child { ..ben([]), funded_hours },
+  ])
+  period = Period { first: january(11), last: january(17) }
+  items = bill(oak_street(), Family { ..family, period }).allowance_carryover
+  expect items.map(item => "{item.child} {item.minutes_used} {item.minutes_elsewhere}")
+    == ["Ada 0 10", "Ben 0 0"]
+}
+
 fn center_charging(price: Amount) -> Center {
   day = Session { time: span("08:00-18:00"), prices: [AgePrice { from_months: 0, price }] }
   Center { name: "Gold Street", sessions: Map.of_pairs([("day", day)]) }

@@ -3,6 +3,7 @@ import time { Date }
 import ./account { Account }
 import ./allowances { Allowance }
 import ./calendar { week_of, weekday_of }
+import ./elsewhere { elsewhere_during }
 import ./family { Family }
 import ./funded_hours { FundedTime, minutes_during, minutes_in_week }
 import ./grants { used_earlier }
@@ -17,6 +18,7 @@ pub data AllowanceCarryover {
   first: Date,
   last: Date,
   minutes_used: Size,
+  minutes_elsewhere: Size = 0,  // the entries' time on these dates, which isn't passed on
 }
 
 // Every entry is right, and each grant has one, unless the bill ends on a Sunday.
@@ -111,7 +113,7 @@ spec fn is_for_some_allowance(
 }
 
 // The item names this allowance of child `i`'s grant at `index`. It has all that this bill and
-// earlier ones have used of it.
+// earlier ones have used of it, and apart from that, what the child's entries have.
 spec fn is_item_for(
   item: AllowanceCarryover,
   family: Family,
@@ -129,6 +131,7 @@ spec fn is_item_for(
     and item.last == allowance.last
     and item.minutes_used
       == (allowance.minutes_used else 0) + minutes_during(account.funded, index, allowance)
+    and item.minutes_elsewhere == elsewhere_during(child.funded_elsewhere, grant.scheme, allowance)
 }
 
 // Lists the allowances that are under way when the bill ends, in the family's order.
@@ -146,6 +149,7 @@ pub fn unfinished_allowances(family: Family, accounts: [Account]) -> List<Allowa
           first: allowance.first,
           last: allowance.last,
           minutes_used: used_so_far(allowance, index, accounts[i].funded),
+          minutes_elsewhere: elsewhere.used_during(child.funded_elsewhere, grant.scheme, allowance),
         })
       }
     }

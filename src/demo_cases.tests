@@ -266,12 +266,32 @@ test "a bill that spans two terms carries over the year and the new term, withou
     "  Ada, Preschool: 11 h",
     "",
     "Allowances used so far",
-    "  Ada, Preschool, 2026-09-01 to 2027-08-31: 12660 minutes",
-    "  Ada, Preschool, 2027-01-06 to 2027-03-31: 180 minutes",
+    "  Ada, Preschool, 2026-09-01 to 2027-08-31: 12660 minutes, plus 60 on other bills",
+    "  Ada, Preschool, 2027-01-06 to 2027-03-31: 180 minutes, plus 60 on other bills",
   ]
 
   family.children[0].funded_hours[0].allowances[2].minutes_used = 1
   expect bill(demo_center(), family) fails :allowance_used_too_soon("Ada", "Preschool", _)
+}
+
+test "a carried allowance shows the entries that count against it, from any week" {
+  var family = ada_for_three_days()
+  family.children[0].funded_hours[0].allowances = [school_year(33720)]
+  without_entry = bill(demo_center(), family)
+  expect without_entry.parents_owe == 168.50
+  expect without_entry.allowance_carryover[0].minutes_elsewhere == 0
+  expect statement_text(without_entry).lines().last()
+    == "  Ada, Preschool, 2026-09-01 to 2027-08-31: 34200 minutes"
+
+  family.children[0].funded_elsewhere = [
+    FundedElsewhere { scheme: "Preschool", date: date("2026-10-01"), time: span("09:00-15:00") },
+  ]
+  statement = bill(demo_center(), family)
+  expect funded(statement) == ["4 09:00-11:00"] and statement.parents_owe == 207.50
+  expect carried_allowances(statement) == ["2026-09-01 2027-08-31 33840"]
+  expect statement.allowance_carryover[0].minutes_elsewhere == 360
+  expect statement_text(statement).lines().last()
+    == "  Ada, Preschool, 2026-09-01 to 2027-08-31: 33840 minutes, plus 360 on other bills"
 }
 
 fn agreed_for_ada(percent: Percent) -> Family {

@@ -110,6 +110,15 @@ pub fn totals(entries: [FundedElsewhere], grants: [Grant], period: Period) -> Li
   })
 }
 
+// What a scheme's entries come to on an allowance's dates.
+pub fn used_during(entries: [FundedElsewhere], scheme: Text, allowance: Allowance) -> Int {
+  claim result == elsewhere_during(entries, scheme, allowance)
+
+  entries.sum(entry => {
+    if allowance.has(entry.date) and entry.scheme == scheme { entry.time.minutes() } else { 0 }
+  })
+}
+
 // A child's entries, arranged so that a long bill doesn't search them all for each visit.
 pub type OtherBills {
   pub readonly entries: List<FundedElsewhere> = [],
@@ -154,14 +163,6 @@ pub fn OtherBills.used_in_week(self, scheme: Text, week: Int) -> Int {
   claim result == elsewhere_in_week(@entries, scheme, week)
 
   @minutes_by_week.get((scheme, week)) else 0
-}
-
-pub fn OtherBills.used_during(self, scheme: Text, allowance: Allowance) -> Int {
-  claim result == elsewhere_during(@entries, scheme, allowance)
-
-  @entries.sum(entry => {
-    if allowance.has(entry.date) and entry.scheme == scheme { entry.time.minutes() } else { 0 }
-  })
 }
 
 // Returns the earliest of a day's entries that isn't over by this minute.

@@ -191,7 +191,7 @@ fn Placement.new(grants: [Grant], entries: [FundedElsewhere], first_week: Int) -
   allowances_left = grants.map(grant => grant.allowances.map(allowance => {
     allowance.minutes
       - (allowance.minutes_used else 0)
-      - other_bills.used_during(grant.scheme, allowance)
+      - elsewhere.used_during(entries, grant.scheme, allowance)
   }))
 
   Placement { grants, first_week, other_bills, allowances_left }

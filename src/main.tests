@@ -191,8 +191,18 @@ test "--json gives the next bill what's been used of an allowance" with scenario
     printed = run_command("center family --json").stdout.words().list().join("")
     expect printed.contains(
       `"allowance_carryover":[{"child":"Ada","scheme":"Preschool",`
-        + `"first":"2026-09-01","last":"2027-08-31","minutes_used":34200}]`
+        + `"first":"2026-09-01","last":"2027-08-31","minutes_used":34200,"minutes_elsewhere":0}]`
     )
+  })
+}
+
+test "a statement's JSON from before it had minutes_elsewhere still opens" with scenarios {
+  with_demo(() => {
+    page = run_with_allowances([year]).stdout
+    statement = json.decode<daycare_fees.Statement>(run_command("center family --json").stdout)
+    older = json.encode(statement).replace(`,"minutes_elsewhere":0`, "")
+    expect not older.contains("minutes_elsewhere")
+    expect printing.statement_text(json.decode<daycare_fees.Statement>(older)) == page
   })
 }
 

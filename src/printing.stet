@@ -116,7 +116,9 @@ fn allowance_rows(carryover: [AllowanceCarryover]) -> List<Row> {
   var rows: List<Row> = [[], ["Allowances used so far"]]
   for each in carryover {
     dates = "{each.first} to {each.last}"
-    rows.push(["  {each.child}, {each.scheme}, {dates}: {each.minutes_used} minutes"])
+    var line = "  {each.child}, {each.scheme}, {dates}: {each.minutes_used} minutes"
+    if each.minutes_elsewhere > 0 { line.add(", plus {each.minutes_elsewhere} on other bills") }
+    rows.push([line])
   }
 
   rows

@@ -94,7 +94,12 @@ test "the page ends with each carried allowance's minutes" (seed: u64) {
   expect lines.size == statement.allowance_carryover.size
   for i, item in statement.allowance_carryover {
     used = try lines[i].strip_prefix("  {item.child}, {item.scheme}, {item.first} to {item.last}: ")
-    expect used.strip_suffix(" minutes")?.to_int() == item.minutes_used
+    (here, others) = used.cut_text(", plus ")
+    expect here.strip_suffix(" minutes")?.to_int() == item.minutes_used
+    expect (others is none) == (item.minutes_elsewhere == 0)
+    if others is some(text) {
+      expect text.strip_suffix(" on other bills")?.to_int() == item.minutes_elsewhere
+    }
   }
 }
 
