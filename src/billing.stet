@@ -20,6 +20,7 @@ import ./payment_rules {
 import ./rates { follows_rates }
 import ./refusal { Refusal }
 import ./scheme_terms { funded_time_only_costs_top_ups, rates_and_allowances_are_kept }
+import ./sibling_rules { discounts_only_come_off_care, have_their_percents }
 import ./siblings { Sibling }
 import ./visits { Visit, booked_price, can_be_priced, match_bookings, price_bookings, price_of }
 
@@ -126,6 +127,8 @@ pub fn bill(center: Center, family: Family) -> Statement fails Refusal {
   }
 
   claim if succeeds { highest_fee_is_undiscounted(result.accounts) }
+  claim if succeeds { have_their_percents(result.accounts, center, family) }
+  claim if succeeds { discounts_only_come_off_care(result.accounts) }
   claim if succeeds { meals_are_only_paid_where_allowed(result.accounts, family) }
   claim if succeeds { subsidies_then_employers_paid(result.accounts, family) }
   claim if succeeds { nobody_overpays(result.accounts, family) }
@@ -178,6 +181,7 @@ fn add_up(center: Center, family: Family, take accounts: List<Account>) -> State
 fn open_accounts(center: Center, family: Family) -> List<Account> {
   claim succeeds == has_billable_bookings(center, family)
   claim if succeeds { highest_fee_is_undiscounted(result) }
+  claim if succeeds { have_their_percents(result, center, family) }
   claim if succeeds { charges_match_bookings(result, center, family) }
   claim if succeeds { hours_keep_the_rules(result, family) }
   claim if succeeds { shows_time_funded_elsewhere(result, family) }
@@ -208,10 +212,14 @@ fn open_accounts(center: Center, family: Family) -> List<Account> {
     child => elsewhere.totals(child.funded_elsewhere, child.funded_hours, family.period)
   )
   percents = siblings.discounts(fees, center.sibling_discounts)
-  List.filled_by(
+  accounts = List.filled_by(
     children.size,
     i => Account.new(children[i].name, visits[i], funded[i], totals[i], percents[i]),
   )
+
+  prove accounts.map(account => account.discount.fee) == fees.map(sibling => sibling.fee)
+  prove children.map(child => child.born) == fees.map(sibling => sibling.born)
+  accounts
 }
 
 // The accounts are as they were, apart from new payments from this source, on these terms.
