@@ -22,7 +22,9 @@ import ./refusal { Refusal }
 import ./scheme_terms { funded_time_only_costs_top_ups, rates_and_allowances_are_kept }
 import ./sibling_rules { discounts_only_come_off_care, have_their_percents }
 import ./siblings { Sibling }
-import ./visits { Visit, booked_price, can_be_priced, match_bookings, price_bookings, price_of }
+import ./visits {
+  Visit, booked_price, can_be_priced, in_order, match_bookings, price_bookings, price_of,
+}
 
 pub data Statement is Json {
   center: Text,
@@ -79,6 +81,18 @@ pub spec fn hours_keep_the_rules(accounts: [Account], family: Family) -> Bool {
   }
 }
 
+// A child's funded hours depend on nothing but their grants, entries and visits, and the period.
+pub spec fn hours_are_as_placed(accounts: [Account], family: Family) -> Bool {
+  accounts.size == family.children.size and every i, child in family.children {
+    grants = child.funded_hours
+    visits = accounts[i].visits
+    week = family.period.first_week()
+    in_order(visits)
+      and funded_hours.place(grants, child.funded_elsewhere, visits, week) returns _
+      and funded_hours.place(grants, child.funded_elsewhere, visits, week) == accounts[i].funded
+  }
+}
+
 spec fn shows_time_funded_elsewhere(accounts: [Account], family: Family) -> Bool {
   accounts.size == family.children.size and every i, child in family.children {
     are_totals_of(
@@ -120,6 +134,7 @@ pub fn bill(center: Center, family: Family) -> Statement fails Refusal {
   claim if succeeds { lines_match_accounts(result.claims, result.accounts) }
   claim if succeeds { charges_match_bookings(result.accounts, center, family) }
   claim if succeeds { hours_keep_the_rules(result.accounts, family) }
+  claim if succeeds { hours_are_as_placed(result.accounts, family) }
   claim if succeeds { shows_time_funded_elsewhere(result.accounts, family) }
   claim if succeeds { carries_last_week(result.carryover, family, result.accounts) }
   claim if succeeds {
@@ -184,6 +199,7 @@ fn open_accounts(center: Center, family: Family) -> List<Account> {
   claim if succeeds { have_their_percents(result, center, family) }
   claim if succeeds { charges_match_bookings(result, center, family) }
   claim if succeeds { hours_keep_the_rules(result, family) }
+  claim if succeeds { hours_are_as_placed(result, family) }
   claim if succeeds { shows_time_funded_elsewhere(result, family) }
   claim if succeeds {
     every account in result { account.payments.is_empty() }

@@ -37,9 +37,16 @@ pub spec fn is_as_booked(visit: Visit, center: Center, child: Child) -> Bool {
 
 // Each booking has one visit, inside the period, and no two visits overlap.
 pub spec fn match_bookings(visits: [Visit], center: Center, child: Child, period: Period) -> Bool {
-  visits.size == child.bookings.size and in_order(visits) and every visit in visits {
-    is_as_booked(visit, center, child) and period.first <= visit.date <= period.last
-  }
+  visits.size == child.bookings.size
+    and in_order(visits)
+    and (every booking in child.bookings {
+      any visit in visits {
+        visit.date == booking.date and visit.session == booking.session
+      }
+    })
+    and every visit in visits {
+      is_as_booked(visit, center, child) and period.first <= visit.date <= period.last
+    }
 }
 
 // Each booking is in the period and has a price, and no two of them overlap.
