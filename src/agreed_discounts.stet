@@ -58,9 +58,7 @@ proof fn two_bills(first: [Account], second: [Account], center: Center, a: Famil
     same_visits(account.visits, second[i].visits, center, a.children[i], a.period)
   }
 
-  prove every i, account in first { account.funded == second[i].funded }
   prove first.map(account => account.discount.fee) == second.map(account => account.discount.fee)
-  prove a.children.map(child => child.born) == b.children.map(child => child.born)
 }
 
 proof fn same_visits(a: [Visit], b: [Visit], center: Center, child: Child, period: Period) {

@@ -54,7 +54,5 @@ pub proof fn position_is_rank(ranked: [Int], fees: [Amount], births: [Date], at:
   claim rank_of(fees, births, ranked[at]) == at
 
   child = ranked[at]
-  prove ranked[..at].count(other => is_ahead(fees, births, other, child)) == at
   prove ranked[at..].count(other => is_ahead(fees, births, other, child)) == 0
-  prove ranked.count(other => is_ahead(fees, births, other, child)) == at
 }

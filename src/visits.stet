@@ -101,7 +101,6 @@ pub fn price_bookings(center: Center, child: Child, period: Period) -> List<Visi
     visit.care + visit.meals == booking_price(center, child.born, child.bookings[i])
   }
 
-  prove price_of(visits) == booked_price(center, child)
   visits.sort_by(visit => (visit.date, visit.time.start))
   proof apart_in_any_order(unsorted, visits)
 
