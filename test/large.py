@@ -84,3 +84,15 @@ assert [item["minutes_used"] for item in statement["allowance_carryover"]] == [7
 for account in statement["accounts"]:
     assert sum(part["top_up"] for part in account["funded"]) == Decimal("1.50") * hours
     assert sum(part["waived"] for part in account["funded"]) == Decimal("0.50") * hours
+for item in statement["allowance_carryover"]:
+    assert item["minutes_elsewhere"] == 7 * 60 * WEEKS
+
+# Three of the children now have agreed discounts. The fees are equal, so Ada still pays in full.
+for child, percent in zip(family["children"], [50, 25, 0]):
+    child["sibling_discount"] = percent
+
+fee = 420 * WEEKS - Decimal("4.50") * hours
+statement = json.loads(run("--json"), parse_float=Decimal)
+discounts = [account["discount"]["amount"] for account in statement["accounts"]]
+assert discounts == [0, fee / 4, 0, fee / 10], discounts
+assert statement["claims"]["Council"]["amount"] == 4 * 4 * hours
