@@ -60,7 +60,8 @@
   allowance that holds its date, before the bill places any hours. It counts even if it's outside the
   period, or the scheme wouldn't cover that time. If entries go over a limit, nothing is left of it,
   and the bill is still made.
-- Entries count on top of a grant's or an allowance's `minutes_used`, and never go into a carryover's.
+- Entries count on top of a grant's or an allowance's `minutes_used`, and never go into the `minutes_used`
+  that's carried over.
 - Nothing is charged or claimed for an entry. A session that's booked at its time is charged as usual.
 - A child's account totals each scheme's entries in the weeks that the period touches, in the order
   of the child's grants. A scheme with no entries in those weeks has no total.

@@ -8,7 +8,8 @@ statement, which shows how each figure was reached, and a matching claim for eac
    allowances. They skip sessions whose care is free, and time that another bill has funded.
 3. The funder pays the center's price for that time, or its own rate if that's less. Any top-up stays in
    the child's fee, and the center waives the rest.
-4. The child with the highest remaining fee pays it in full, and the others get sibling discounts.
+4. The child with the highest remaining fee pays it in full, and the others get sibling discounts:
+   the one that was agreed for that child, or else the center's.
 5. Subsidies pay toward what's left, and then employers do. The parents owe the rest.
 
 NOTES.md has the open questions, and the rules for ties and rounding.
@@ -33,11 +34,16 @@ library's records have the same fields. Those in italics can be left out.
 | Center | name, sessions by name, *sibling_discounts* (percentages for the second child, the third, and so on) |
 | Session | time (`"08:00-13:00"`), prices (each has from_months and price), *meals* (their price) |
 | Family | name, period (first and last date), children, *subsidies*, *employer_contributions* |
-| Child | name, born, *bookings* (each has date and session), *funded_hours* (a list of grants), *funded_elsewhere* (a list of entries) |
+| Child | name, born, *bookings* (each has date and session), *funded_hours* (a list of grants), *funded_elsewhere* (a list of entries), *sibling_discount* (an agreed percentage) |
 | Grant | scheme, funder, daily_minutes, weekly_minutes, *time*, *weekdays* (`["monday"]`), *terms* (a list of periods), *from_months*, *under_months*, *minutes_used*, *hourly_rate*, *top_up_rate* (only with hourly_rate), *allowances* (a list) |
 | Allowance | first, last, minutes, *minutes_used* |
 | Entry (`FundedElsewhere`) | scheme, date, time |
 | Contribution | funder, percent or up_to or both, *covers* (`care`, the default, `meals` or `care_and_meals`), *child* |
+
+A child's `sibling_discount` is from 0 to 100, with at most two decimals. It replaces their percentage
+from the center's list, even if it's 0 or there's no list, and the other children keep theirs. **It
+doesn't apply on a bill where that child has the highest fee,** as an only child always does. Of equal
+fees, the older child's counts as the highest.
 
 A subsidy or an employer's contribution pays `percent` of what's still owed, but at most `up_to` on
 one bill. For a fixed amount, give just `up_to`. A subsidy that's listed twice is refused, even if it's
@@ -109,6 +115,10 @@ had. Its time isn't in the carryover of those bills, so list it on any later one
 Entries count against allowances too, and aren't carried over there either. So if the scheme has an
 allowance, keep listing an entry on every bill until the allowances that hold its date have ended.
 
+Each item of `allowance_carryover` has `minutes_elsewhere`, the total of the child's entries for that
+scheme on the allowance's dates. If that's above 0, the item's line ends as in
+`33840 minutes, plus 360 on other bills`. Pass only `minutes_used`, here 33840, to the next bill.
+
 ### Moving from one scheme to another
 
 Each scheme has its own limits, so a child who changes schemes by age, on a midweek birthday, gets both
@@ -168,6 +178,7 @@ that it returns.
   week, plus `minutes_used` if the bill started in that week. It has no entry's time.
 - Its allowance carryover has each allowance that has started by the last day and ends after it, and no
   others. Each has its `minutes_used` plus what this bill funded on its dates, and no entry's time.
+  Its `minutes_elsewhere` is the total of that child's entries for the scheme on those dates.
 - On each funded line, the funder's part, the top-up and what's waived make up the price, which is that
   time's share of the session's care, to within a cent.
 - A funder pays its rate for the line, to the nearest cent, or the price if that's less or it has no
@@ -175,7 +186,9 @@ that it returns.
   that's less.
 - A child's fee is the price of their unfunded care plus the top-ups, and the parents never owe more
   than that for care. What's waived comes off the bill.
-- A child with the highest fee, with top-ups and without meals, gets no sibling discount.
+- A child with the highest fee, with top-ups and without meals, gets no sibling discount, even if one
+  was agreed. Every other child gets their agreed percentage, or else the center's for their rank.
+- A discount is that percentage of the child's fee, to the nearest cent, and never comes off meals.
 - Each listed contribution has one turn to pay, in the order listed, with subsidies before employers.
   It pays its percent of what's then owed toward the costs that it covers, to the nearest cent, or its
   `up_to` if that's less. One that names a child only pays for that child.
@@ -183,12 +196,14 @@ that it returns.
   way. NOTES.md says which listings count as the same subsidy.
 - Meals are only paid for by the parents, or by one of the family's contributions that covers meals.
 
-The claims are at the top of `bill` in src/billing.stet. Two more, in src/bills_in_a_row.stet and
-src/allowance_across_bills.stet, are about several bills:
+The claims are at the top of `bill` in src/billing.stet. Three more, in src/bills_in_a_row.stet,
+src/allowance_across_bills.stet and src/agreed_discounts.stet, are about several bills:
 
 - However many bills in a row share a week, they keep a scheme's weekly limit between them. If the limit
   changes from one to the next, that's the highest of their limits.
 - In the same way, bills in a row keep an allowance between them.
+- Adding, changing or dropping an agreed discount changes no other child's sibling discount, and no
+  funded line, so nothing that's claimed for funded hours.
 
 ## Where the proofs stop
 
@@ -206,9 +221,9 @@ src/allowance_across_bills.stet, are about several bills:
 ## What's only tested or checked
 
 - Whole statements are compared with a minute-by-minute model, on random families. That's what shows
-  that a family gets all the funded hours and sibling discounts that it's due, that the earliest time
-  and the first scheme are used first, that a scheme's unbroken time in a session is rounded as one
-  line, and that a contribution is spread in proportion over children, care and meals.
+  that a family gets all the funded hours that it's due, that the earliest time and the first scheme
+  are used first, that a scheme's unbroken time in a session is rounded as one line, and that a
+  contribution is spread in proportion over children, care and meals.
 - Random periods are cut into several bills, which have to fund the same time as one bill does.
 - Two centers bill a random family piece by piece, in any order, as described above. Between them, they
   have to keep every limit and allowance, and fund no minute twice.
@@ -216,8 +231,8 @@ src/allowance_across_bills.stet, are about several bills:
   hours, percentages, top-ups, totals on other bills and carryovers are right.
 - The rest of the page, the JSON, the order of carried allowances, the refusals' reasons and the exit
   codes are tested by examples.
-- A script bills four children for every day of fifty years, then adds two entries a day, and then rates
-  and 201 allowances.
+- A script bills four children for every day of fifty years, then adds two entries a day, then rates
+  and 201 allowances, and then agreed discounts.
 - A script adds the library to a new project, and calls it from there.
 - An amount can't be negative or overflow. Where the compiler doesn't prove that, it's checked at run
   time.
