@@ -33,7 +33,8 @@ pub fn statement_text(statement: Statement) -> Text {
 
   title = "{statement.center}: statement for {statement.family}"
   dates = "{statement.period.first} to {statement.period.last}"
-  "{printf.replace_control_chars(title)}\n{dates}\n\n{columns(rows)}"
+  body = with_minutes_elsewhere(columns(rows), statement.allowance_carryover)
+  "{printf.replace_control_chars(title)}\n{dates}\n\n{body}"
 }
 
 fn account_rows(account: Account) -> List<Row> {
@@ -116,12 +117,28 @@ fn allowance_rows(carryover: [AllowanceCarryover]) -> List<Row> {
   var rows: List<Row> = [[], ["Allowances used so far"]]
   for each in carryover {
     dates = "{each.first} to {each.last}"
-    var line = "  {each.child}, {each.scheme}, {dates}: {each.minutes_used} minutes"
-    if each.minutes_elsewhere > 0 { line.add(", plus {each.minutes_elsewhere} on other bills") }
-    rows.push([line])
+    rows.push(["  {each.child}, {each.scheme}, {dates}: {each.minutes_used} minutes"])
   }
 
   rows
+}
+
+// Finishes the allowances' lines, which are the page's last. If these endings were in the rows,
+// they'd widen the first column, and move every figure on the page.
+fn with_minutes_elsewhere(page: Str, carryover: [AllowanceCarryover]) -> Text {
+  lines = page.lines()
+  first = lines.size - carryover.size
+  var text = ""
+  for at, line in lines {
+    text.add(line)
+    if carryover.get(at - first) is some(item) and item.minutes_elsewhere > 0 {
+      text.add(", plus {item.minutes_elsewhere} on other bills")
+    }
+
+    text.add("\n")
+  }
+
+  text
 }
 
 fn duration(minutes: Int) -> Text {
