@@ -156,67 +156,75 @@ pub fn print_shares(center: Center, family: Family) {
 
 ## What's proved
 
-`bill` refuses a family for the reasons in NOTES.md, and for no others. These hold for every statement
-that it returns.
+`bill` refuses a family for the reasons in NOTES.md, and for no others. The rules below hold for every
+statement that it returns. An *entry* is time that another bill funded, listed in `funded_elsewhere`.
 
-- The parents' part and the claims add up to the bill exactly, and the parents' part is what's left on
-  the children's accounts.
-- A funder's claim has just the lines that the accounts show it paying, each with the same child,
-  scheme, date, time, care and meals. Its amount is their total.
+**The bill**
+- The parents' part and the funders' claims add up to the bill exactly. The parents' part is what's left
+  on the children's accounts.
+- A funder's claim has just the lines that the accounts show it paying, and its amount is their total.
 - A child is charged once for each session that they booked, at the center's price for their age, and
   for nothing else.
-- No minute of a child's day is funded twice, whether on this bill or in `funded_elsewhere`.
-- Funded hours lie inside a booked session whose care isn't free, and inside the scheme's time of day,
-  weekdays, terms and ages.
-- A scheme's hours stay within what its entries leave of its daily limit, and within what they and
-  `minutes_used` leave of its weekly limit.
-- A scheme's hours stay within what its entries and the allowance's `minutes_used` leave of each
-  allowance.
-- A child's account has the total of each scheme's entries in the weeks that the period touches, and
-  no total for a scheme that has none there.
-- Unless the bill ends on a Sunday, its carryover has what each scheme funded on this bill in its last
-  week, plus `minutes_used` if the bill started in that week. It has no entry's time.
-- Its allowance carryover has each allowance that has started by the last day and ends after it, and no
-  others. Each has its `minutes_used` plus what this bill funded on its dates, and no entry's time.
-  Its `minutes_elsewhere` is the total of that child's entries for the scheme on those dates.
-- On each funded line, the funder's part, the top-up and what's waived make up the price, which is that
-  time's share of the session's care, to within a cent.
-- A funder pays its rate for the line, to the nearest cent, or the price if that's less or it has no
-  rate. The top-up is the top-up rate for the line, to the nearest cent, or the rest of the price if
-  that's less.
-- A child's fee is the price of their unfunded care plus the top-ups, and the parents never owe more
-  than that for care. What's waived comes off the bill.
-- A child with the highest fee, with top-ups and without meals, gets no sibling discount, even if one
-  was agreed. Every other child gets their agreed percentage, or else the center's for their rank.
-- A discount is that percentage of the child's fee, to the nearest cent, and never comes off meals.
-- Each listed contribution has one turn to pay, in the order listed, with subsidies before employers.
-  It pays its percent of what's then owed toward the costs that it covers, to the nearest cent, or its
-  `up_to` if that's less. One that names a child only pays for that child.
-- A subsidy pays for a child once at most, and never again with its name or its terms written another
-  way. NOTES.md says which listings count as the same subsidy.
 - Meals are only paid for by the parents, or by one of the family's contributions that covers meals.
 
-The claims are at the top of `bill` in src/billing.stet. Three more, in src/bills_in_a_row.stet,
-src/allowance_across_bills.stet and src/agreed_discounts.stet, are about several bills:
+**Funded hours**
+- No minute of a child's day is funded twice, whether on this bill or in an entry.
+- Funded hours lie inside a booked session whose care isn't free, and inside the scheme's time of day,
+  weekdays, terms and ages.
+- A scheme funds no more than is left of its daily limit, its weekly limit and each of its allowances,
+  after counting its entries and any `minutes_used`.
+- The price of a funded line is that time's share of the session's care, to within a cent. The funder's
+  part, the top-up and what's waived add up to that price.
+- A funder pays its rate for the line, or the price if that's less or it has no rate. The top-up is the
+  top-up rate for the line, or the rest of the price if that's less. Each is to the nearest cent.
+- A child's fee is the price of their unfunded care plus the top-ups, and the parents never owe more
+  than that for care. What's waived comes off the bill.
 
-- However many bills in a row share a week, they keep a scheme's weekly limit between them. If the limit
-  changes from one to the next, that's the highest of their limits.
-- In the same way, bills in a row keep an allowance between them.
-- Adding, changing or dropping an agreed discount changes no other child's sibling discount, and no
-  funded line, so nothing that's claimed for funded hours.
+**Sibling discounts**
+- The child with the highest fee gets no discount, even if one was agreed. Of equal fees, the older
+  child's counts as the highest.
+- Every other child gets their agreed percentage, or else the center's for the second highest fee, the
+  third, and so on.
+- A discount is that percentage of the child's fee, to the nearest cent, and never comes off meals.
+- Adding, changing or dropping an agreed discount changes no other child's discount, and nothing that's
+  claimed for funded hours.
+
+**Subsidies and employers' contributions**
+- Each has one turn to pay, in the order listed, with subsidies first.
+- Each pays its percent of what's then owed toward the costs that it covers, to the nearest cent, or its
+  `up_to` if that's less. One that names a child only pays for that child.
+- The same subsidy never pays for a child twice on one bill. "The same" means the same funder, `covers`,
+  `percent` and `up_to`. **If any of those differ, or it's also listed as an employer's contribution,
+  both listings pay.**
+
+**From one bill to the next**
+- Unless the bill ends on a Sunday, `carryover` has the minutes that each scheme has used in the bill's
+  last week. Those are this bill's, plus the grant's `minutes_used` if the bill started in that week.
+- `allowance_carryover` has just the allowances that have started by the bill's last day and end after
+  it. Each has its `minutes_used`, plus what this bill funded on its dates.
+- Entries are left out of both figures, and totaled separately. A child's account has each scheme's
+  total for the weeks that the bill touches, and `minutes_elsewhere` has it for an allowance's dates.
+- Any number of bills in a row keep a scheme's weekly limit between them, and each of its allowances.
+  If a limit changes along the way, they keep the highest one.
+
+The claims are at the top of `bill` in src/billing.stet, and on `Account` in src/account.stet. Those
+about several bills are in src/bills_in_a_row.stet, src/allowance_across_bills.stet and
+src/agreed_discounts.stet.
 
 ## Where the proofs stop
 
-- The library remembers nothing between bills. So the proofs about several bills suppose that each
-  starts after the one before ends, lists the scheme under the same child's and scheme's names and the
-  allowance with the same dates, and is given the carryover. Nothing checks that a caller does so.
-- They only know of the time funded elsewhere that a bill is told about. That two centers keep the
-  limits and allowances between them, by listing each other's time, is only tested.
-- They end at the `Statement`, and don't cover reading JSON, printing or the command.
+- **Funded hours are proved never to be too many. That a family gets all that it's due is only tested.**
+- The library remembers nothing between bills, and can't check what you pass on. Bills are only "in a
+  row" if each starts after the one before ends, and is given its carryover. They also have to keep the
+  child's name, the scheme's name and the allowance's dates.
+- Otherwise a bill only knows of the entries that you list. So a bill that's made late can overspend an
+  allowance, unless it lists all that later bills have funded from it, even in other weeks. That two
+  centers keep the limits and allowances by listing each other's time is only tested.
+- The proofs end at the `Statement`, and don't cover reading JSON, printing or the command.
 - They know a child, a scheme or a funder by its name alone. Which spellings count as one name is only
   tested.
 - They say when a bill is refused, but not that the refusal names the right reason.
-- They're about calls that return or refuse, and don't rule out a panic.
+- They don't rule out a crash (a panic), in which case there's no statement.
 
 ## What's only tested or checked
 
