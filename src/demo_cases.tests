@@ -399,3 +399,41 @@ test "an agreed discount applies to top-ups" {
     "parents 123.66",
   ]
 }
+
+test "a scheme that's repeated in Turkish capitals or with a curly apostrophe is refused" {
+  (first, again) = each(("Okul Öncesi", "OKUL ÖNCESİ"), ("Children's Hours", "Children’s Hours"))
+  var family = demo_family()
+  grant = family.children[0].funded_hours[0]
+  family.children[0].funded_hours = [first, again].map(scheme => Grant { ..grant, scheme })
+  expect bill(demo_center(), family) fails :repeated_scheme("Ada", _)
+}
+
+test "a subsidy that's repeated in Turkish capitals or with a curly apostrophe is refused" {
+  (first, again) =
+    each(("Kadıköy Belediyesi", "KADIKÖY BELEDİYESİ"), ("Children's Fund", "Children’s Fund"))
+  demo = demo_family()
+  subsidies = [first, again].map(funder => Contribution { ..demo.subsidies[0], funder })
+  expect bill(demo_center(), Family { ..demo, subsidies }) fails :repeated_subsidy(_)
+}
+
+// The demo with its children renamed. Acme still pays for the second.
+fn with_names(first: Str, second: Str) -> Family {
+  var family = demo_family()
+  family.children[0].name = first
+  family.children[1].name = second
+  family.employer_contributions[0].child = second
+  family
+}
+
+const demo_amounts: List<Text> = [
+  "bill 350.25",
+  "City Council 97.50",
+  "State Childcare Fund 85.50",
+  "Acme 50.00",
+  "parents 117.25",
+]
+
+test "a child's name in Turkish capitals is the same name, but with an accent it's another" {
+  expect amounts(bill(demo_center(), with_names("Zoe", "Zoë"))) == demo_amounts
+  expect bill(demo_center(), with_names("Işık", "IŞIK")) fails :repeated_child("IŞIK")
+}
