@@ -1,10 +1,17 @@
 import random { Rng }
 import ./billing { bill }
-import ./family { Child }
+import ./contributions { Contribution }
+import ./family { Child, Family }
 import ./samples { ada, ben, family_of, grant, oak_street }
 
 // Each is a different name, though some are close.
-const names: List<Text> = ["Zoë", "Zoe", "Ann Marie", "Anne Marie", "Αθηνάς", "Age 2", "Age 3"]
+const names: List<Text> = [
+  "Zoë", "Zoe", "Ann Marie", "Anne Marie", "Ann-Marie", "Αθηνάς", "ΑΘΗΝΑΣ", "Age 2", "Age 3",
+  "Işık", "Isik", "Thi", "Thị", "Thí", "Thiż", "Thiz", "D'Arcy", "D`Arcy", "DArcy",
+]
+
+// The characters in each of these count as one.
+const alike: List<Text> = ["iIİı", "'‘’"]
 
 fn one_of(edit rng: Rng, choices: [Str]) -> Text {
   rng.choice(choices) else panic("there are choices")
@@ -18,6 +25,8 @@ fn respelled(edit rng: Rng, name: Str) -> Text {
   for char in (if rng.chance(0.5) { unicode.nfd(name) } else { name }).chars {
     if char == ' ' {
       typed.add(one_of(edit rng, spaces))
+    } else if alike.first_where(group => group.char_list().has(char)) is some(group) {
+      typed.push_char(rng.choice(group.char_list()) else panic("no group is empty"))
     } else {
       typed.push_char(if rng.chance(0.3) { unicode.upper_char(char) } else { char })
     }
@@ -26,10 +35,10 @@ fn respelled(edit rng: Rng, name: Str) -> Text {
   }
 
   if rng.chance(0.3) { typed.add(one_of(edit rng, spaces)) }
-  typed
+  rng.choice([typed, unicode.nfc(typed), unicode.nfd(typed)]) else panic("there are choices")
 }
 
-test "two children or schemes are refused just if they have one name, however typed" (seed: u64) {
+test "two children, schemes or subsidies are refused just if they have one name" (seed: u64) {
   var rng = random.new(seed)
   for a in names {
     for b in names {
@@ -38,13 +47,29 @@ test "two children or schemes are refused just if they have one name, however ty
       siblings = family_of([Child { ..ada([]), name: first }, Child { ..ben([]), name: second }])
       schemes =
         family_of([Child { ..ada([]), funded_hours: [grant(first, 6, 15), grant(second, 6, 15)] }])
+      subsidies = Family {
+        ..family_of([]),
+        subsidies: [first, second].map(funder => Contribution { funder, up_to: 20 }),
+      }
+
       if a == b {
         expect bill(oak_street(), siblings) fails :repeated_child(_)
         expect bill(oak_street(), schemes) fails :repeated_scheme("Ada", _)
+        expect bill(oak_street(), subsidies) fails :repeated_subsidy(_)
       } else {
         expect bill(oak_street(), siblings).accounts.map(each => each.child) == [first, second]
         expect bill(oak_street(), schemes).total == 0
+        expect bill(oak_street(), subsidies).total == 0
       }
+    }
+  }
+}
+
+test "every letter in Unicode is the same name as its capital and its small letter" {
+  for code in 0..0x20000 {
+    letter = Char.of(u32(code)) else continue
+    for other in [unicode.upper_char(letter), unicode.lower_char(letter)] {
+      if other != letter { expect key_of("{letter}") == key_of("{other}") }
     }
   }
 }
