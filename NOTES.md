@@ -23,7 +23,8 @@
    the top-up and what's waived make up that share exactly.
 9. Each listed contribution pays at most once, within its percent and its `up_to`, and subsidies pay
    before employers.
-10. The same subsidy never pays twice on one bill.
+10. The same scheme or subsidy never pays twice on one bill, in any of the spellings that count as one
+    name.
 11. We're never charged more for funded time than its top-up rate allows.
 12. A bill never takes a scheme over an allowance, counting the allowance's `minutes_used` and the time
     funded elsewhere on its dates.
@@ -102,7 +103,4 @@
   `up_to` are all the same, and the listings name the same child or either is for the whole family. A
   missing `covers` counts as `care`, and a missing `percent` as 100. The refusal names the funder, as
   the later listing spells it.
-- Two children, schemes or repeated subsidies' funders share a name even if it differs in case, in
-  extra or unusual spaces, in invisible characters, or in how an accent was typed. "Zoe" and "Zoë" are
-  different names.
 - The command also refuses JSON that has an unknown field.

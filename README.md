@@ -49,6 +49,12 @@ A subsidy or an employer's contribution pays `percent` of what's still owed, but
 one bill. For a fixed amount, give just `up_to`. A subsidy that's listed twice is refused, even if it's
 once for the family and once for a child.
 
+So are two children with one name, and a scheme that's listed twice for a child. In looking for those
+three repeats, case, extra or unusual spaces, invisible characters and how an accent was typed don't
+count. i, I, İ and ı are one letter, and ', ‘ and ’ are one apostrophe. **Accents and other punctuation
+still make another name.** Greek capitals drop their accents, so a subsidy that's listed for both
+`Δήμος Αθηναίων` and `ΔΗΜΟΣ ΑΘΗΝΑΙΩΝ` pays twice. Everywhere else, names have to match exactly.
+
 If a bill starts on any day but Monday, each grant needs `minutes_used`: what earlier bills used of
 that week. Copy it from the `carryover` of the latest statement that ended in that week and listed the
 grant, or give 0 if there was none. A carryover from an earlier week doesn't count. The printed page
