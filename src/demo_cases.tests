@@ -10,7 +10,7 @@ import ./family { Booking, Child, Family }
 import ./grants { Grant }
 import ./money { Amount, Percent }
 import ./printing { statement_text }
-import ./samples { booked, date, entry, january, span }
+import ./samples { allowance, booked, date, entry, january, span }
 
 const center_json: [u8] = embed "../demo/center.json"
 const family_json: [u8] = embed "../demo/family.json"
@@ -436,4 +436,38 @@ const demo_amounts: List<Text> = [
 test "a child's name in Turkish capitals is the same name, but with an accent it's another" {
   expect amounts(bill(demo_center(), with_names("Zoe", "Zoë"))) == demo_amounts
   expect bill(demo_center(), with_names("Işık", "IŞIK")) fails :repeated_child("IŞIK")
+}
+
+fn with_allowances(take allowances: List<Allowance>) -> Family {
+  var family = demo_family()
+  family.children[0].funded_hours[0].allowances = allowances
+  family
+}
+
+test "a new year's allowance takes over from one that's spent" {
+  statement = bill(
+    demo_center(),
+    with_allowances([
+      Allowance { ..school_year(34200), first: date("2026-01-01"), last: date("2026-12-31") },
+      Allowance { ..school_year(0), first: january(1), last: date("2027-12-31") },
+    ]),
+  )
+  expect amounts(statement) == demo_amounts
+  expect carried_allowances(statement) == ["2027-01-01 2027-12-31 900"]
+}
+
+test "a date that's outside the grant's terms needs no allowance" {
+  ending = Allowance { ..school_year(33900), last: january(5) }
+  var family = with_allowances([ending])
+  family.children[0].funded_hours[0].terms = [ending.dates()]
+  statement = bill(demo_center(), family)
+  expect funded(statement) == ["4 09:00-14:00"]
+  expect statement.total == 347.40 and statement.parents_owe == 164.90
+  expect statement.claims["City Council"].amount == 32.50
+}
+
+test "a date that isn't booked needs no allowance" {
+  statement = bill(demo_center(), with_allowances([allowance(4, 5, 600), allowance(7, 7, 120)]))
+  expect statement.total == 348.30 and statement.parents_owe == 127.78
+  expect statement.claims["City Council"].amount == 78
 }

@@ -226,6 +226,24 @@ test "a wrong allowance is named, and nothing is billed" with scenarios {
   })
 }
 
+test "a booked date that no allowance holds is named, and nothing is billed" with scenarios {
+  with_demo(() => {
+    (allowance, date) = each(
+      (
+        `{"first": "2026-01-01", "last": "2026-12-31", "minutes": 34200, "minutes_used": 34200}`,
+        "2027-01-04",
+      ),
+      (
+        `{"first": "2026-09-01", "last": "2027-01-05", "minutes": 34200, "minutes_used": 33900}`,
+        "2027-01-07",
+      ),
+      (`{"first": "2027-01-07", "last": "2027-01-07", "minutes": 120}`, "2027-01-04"),
+    )
+    expect run_with_fields(`"allowances": [` + allowance + "]")
+      == refused(`Ada's "Preschool" has allowances, but none for the booking on ` + date)
+  })
+}
+
 fn run_with_agreed_discount(percent: Str) -> CommandResult {
   run_edited(`"name": "Ada"`, `"name": "Ada", "sibling_discount": ` + percent)
 }
