@@ -19,7 +19,9 @@ import ./payment_rules {
 }
 import ./rates { follows_rates }
 import ./refusal { Refusal }
-import ./scheme_terms { funded_time_only_costs_top_ups, rates_and_allowances_are_kept }
+import ./scheme_terms {
+  funded_time_only_costs_top_ups, no_minute_escapes_allowances, rates_and_allowances_are_kept,
+}
 import ./sibling_rules { discounts_only_come_off_care, have_their_percents }
 import ./siblings { Sibling }
 import ./visits {
@@ -151,6 +153,7 @@ pub fn bill(center: Center, family: Family) -> Statement fails Refusal {
   claim if succeeds { no_subsidy_pays_twice(result.accounts) }
   claim if succeeds { subsidies_come_first(result.accounts) }
   claim if succeeds { rates_and_allowances_are_kept(result.accounts, family) }
+  claim if succeeds { no_minute_escapes_allowances(result.accounts, family) }
   claim if succeeds { funded_time_only_costs_top_ups(result.accounts) }
 
   family.check()

@@ -18,6 +18,13 @@ pub spec fn rates_and_allowances_are_kept(accounts: [Account], family: Family) -
   }
 }
 
+// A scheme that has allowances never funds a minute that counts against none of them.
+pub spec fn no_minute_escapes_allowances(accounts: [Account], family: Family) -> Bool {
+  accounts.size == family.children.size and every i, child in family.children {
+    every grant in child.funded_hours { stays_in_allowances(accounts[i].funded, grant) }
+  }
+}
+
 // A child's fee is the price of their unfunded time, and the top-ups.
 pub spec fn funded_time_only_costs_top_ups(accounts: [Account]) -> Bool {
   every account in accounts {
@@ -47,6 +54,14 @@ pub spec fn keeps_allowances(funded: [FundedTime], grant: Grant, child: Child) -
     here = scheme_minutes(funded, grant.scheme, allowance.dates())
     elsewhere = elsewhere_during(child.funded_elsewhere, grant.scheme, allowance)
     here == 0 or here + elsewhere + (allowance.minutes_used else 0) <= allowance.minutes
+  }
+}
+
+spec fn stays_in_allowances(funded: [FundedTime], grant: Grant) -> Bool {
+  every part in funded {
+    if part.scheme == grant.scheme and grant.allowances.size > 0 {
+      any allowance in grant.allowances { allowance.first <= part.date <= allowance.last }
+    }
   }
 }
 
