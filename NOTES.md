@@ -31,6 +31,7 @@
 13. An agreed discount never changes another child's sibling discount, or what's claimed for funded
     hours.
 14. An agreed discount never comes off meals.
+15. If a grant has allowances, every minute that it funds counts against at least one of them.
 
 ## Other rules
 - A week runs from Monday to Sunday. Unused hours don't pass to the next week.
@@ -50,7 +51,9 @@
   save the parents more.
 - Limits are per scheme, and not per child, since some schemes are meant to add up.
 - An allowance limits a scheme's minutes from its `first` date to its `last`, inclusive, on top of the
-  daily and weekly limits. Where allowances overlap, all apply. Other dates have no allowance to keep.
+  daily and weekly limits. Where allowances overlap, all apply.
+- If several grants lack an allowance for a booked date, the refusal names the first in the input, with
+  its own earliest date. Any other reason to refuse the bill comes before that.
 - Hours stop at the minute that an allowance runs out, and a later scheme may take over. If it's
   already overspent, the bill is still made.
 - `allowance_carryover` has each allowance that has started by the period's last day and ends after it,

@@ -89,6 +89,12 @@ to 1.00 an hour on top. Earlier bills have used 550 of those hours.
 An allowance needs `minutes_used` if it starts before the bill and reaches into it, even on a Monday.
 Give 0 if no bill has used it. If it starts on or after the bill's first day, leave that out.
 
+**Add the next allowance before the last one ends.** If a grant has any, each date that the child has
+booked and the grant covers, by its weekdays, terms and ages, has to be in at least one. That's so even
+if the session would get no hours. Otherwise the bill is refused, naming the child, the scheme and the
+earliest such date. If the scheme itself has ended, end its `terms` too. A grant with no allowances, or
+an empty list of them, has just its daily and weekly limits.
+
 ### A week at two centers
 
 The library remembers nothing between bills, so **the caller has to supply the entries** in

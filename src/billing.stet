@@ -130,7 +130,10 @@ spec fn has_billable_bookings(center: Center, family: Family) -> Bool {
 spec fn fits(amount: Money) -> Bool { amount.units <= Int.max_value() }
 
 pub fn bill(center: Center, family: Family) -> Statement fails Refusal {
-  claim succeeds == (family.is_consistent() and has_billable_bookings(center, family))
+  claim succeeds
+    == (family.is_consistent()
+      and has_billable_bookings(center, family)
+      and family.has_allowances_for_bookings())
   claim if succeeds { result.period == family.period }
   claim if succeeds { is_balanced(result) }
   claim if succeeds { lines_match_accounts(result.claims, result.accounts) }
@@ -158,6 +161,10 @@ pub fn bill(center: Center, family: Family) -> Statement fails Refusal {
 
   family.check()
   var accounts = open_accounts(center, family)
+
+  // This comes after pricing, so that a booking with a wrong date is refused as that.
+  family.check_booked_dates()
+
   spec opened = accounts
   contribute_all(edit accounts, :subsidy, family.subsidies)
   spec subsidized = accounts

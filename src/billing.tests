@@ -324,7 +324,7 @@ test "an allowance needs minutes_used if it starts before the period and reaches
 
 test "an allowance that's over before the period may have any minutes_used" {
   over = allowance(1, 10, 60, each(none, 0, 999))
-  expect bill_with_allowances([over]).claims["Council"].amount == 36
+  expect bill_with_allowances([over, allowance(11, 11, 360)]).claims["Council"].amount == 36
 }
 
 test "an allowance that doesn't start before the period can't have been used" {
@@ -335,7 +335,33 @@ test "an allowance that doesn't start before the period can't have been used" {
     _,
   )
   unused = allowance(first, 31, 360, each(none, 0))
-  expect bill_with_allowances([unused]).claims["Council"].amount == 36
+  expect bill_with_allowances([unused, allowance(11, 11, 360)]).claims["Council"].amount == 36
+}
+
+test "a booking before, between or after the allowances is refused, even if it would get no hours" {
+  var center = oak_street()
+  prices = [AgePrice { from_months: 0, price: 0 }]
+  center.sessions["trial"] = Session { time: span("08:00-18:00"), prices }
+  base = Grant { ..grant("A", 6, 15), allowances: [allowance(8, 9, 60), allowance(5, 6, 60)] }
+  (session, limited) = each(
+    ("day", base),
+    ("trial", base),
+    ("day", Grant { ..base, time: span("19:00-20:00") }),
+    ("day", Grant { ..base, weekly_minutes: 0 }),
+  )
+  day = each(4, 7, 10)
+  child = Child { ..ada(booked(session, [20, 9, day, 5])), funded_hours: [limited] }
+  expect bill(center, family_of([child])) fails :needs_allowance("Ada", "A", missed)
+    and missed == january(day)
+}
+
+test "a booking outside the period is refused as that, and not for its allowance" {
+  child = Child {
+    ..ada([Booking { date: date("2026-01-04"), session: "day" }]),
+    funded_hours: [Grant { ..grant("A", 6, 15), allowances: [allowance(1, 31, 60)] }],
+  }
+
+  expect bill(oak_street(), family_of([child])) fails :bad_booking("Ada", _, :outside_period)
 }
 
 test "two allowances may share a first or a last day, but not both" {

@@ -5,7 +5,7 @@ import ./allowances { Allowance }
 import ./calendar { Period, weekday_of }
 import ./contributions { Contribution, SubsidyKey, is_same_subsidy }
 import ./elsewhere { FundedElsewhere, are_apart, first_overlap }
-import ./grants { Grant }
+import ./grants { Grant, is_day_covered }
 import ./money { Percent }
 import ./names { key_of }
 import ./refusal { Refusal }
@@ -86,6 +86,21 @@ spec fn all_differ(names: [Name]) -> Bool {
 pub spec fn each_listed_once(subsidies: [Contribution]) -> Bool {
   every j, terms in subsidies {
     every i in 0..j { not is_same_subsidy(subsidies[i], terms) }
+  }
+}
+
+// If a grant has any allowances, each booked date that it covers is in one of them.
+pub spec fn Family.has_allowances_for_bookings(self) -> Bool {
+  every child in @children {
+    every grant in child.funded_hours { allowances_hold_bookings(grant, child) }
+  }
+}
+
+pub spec fn allowances_hold_bookings(grant: Grant, child: Child) -> Bool {
+  grant.allowances.size == 0 or every booking in child.bookings {
+    if is_day_covered(grant, booking.date, child.born.months_until(booking.date)) {
+      any allowance in grant.allowances { allowance.first <= booking.date <= allowance.last }
+    }
   }
 }
 
@@ -190,6 +205,31 @@ fn Child.check_entries(self) {
   if first_overlap(@funded_elsewhere) is some(date) {
     fail Refusal.overlapping_entries(@name, date)
   }
+}
+
+// Refuses a booking that a grant could fund outside its allowances, where nothing would limit it.
+internal fn Family.check_booked_dates(self) {
+  claim succeeds == @has_allowances_for_bookings()
+
+  for child in @children {
+    for grant in child.funded_hours {
+      if child.first_date_without_allowance(grant) is some(date) {
+        fail Refusal.needs_allowance(child.name, grant.scheme, date)
+      }
+    }
+  }
+}
+
+fn Child.first_date_without_allowance(self, grant: Grant) -> Date? {
+  claim (result is none) == allowances_hold_bookings(grant, self)
+
+  if grant.allowances.is_empty() { return none }
+  missed = @bookings.filter(booking => {
+    grant.covers_day(booking.date, @born.months_until(booking.date))
+      and not grant.allowances.any(allowance => allowance.has(booking.date))
+  })
+
+  missed.min_by(booking => booking.date)?.date
 }
 
 // Returns the position of the first listing that has an earlier one's key, for any of the same

@@ -126,7 +126,7 @@ test "a child who changes schemes on a birthday gets both that week, but not on 
 }
 
 test "an allowance holds on its first and last days, and not outside them" {
-  limited = Grant { ..grant("A", 1, 15), allowances: [allowance(5, 7, 61)] }
+  limited = Grant { ..grant("A", 1, 15), allowances: [allowance(5, 7, 61), allowance(1, 31, 999)] }
   expect placed([limited], booked("day", [4, 5, 6, 7, 8])) == [
     "A 4 08:00-09:00 6.00",
     "A 5 08:00-09:00 6.00",

@@ -7,7 +7,8 @@ import ./center { Center }
 import ./contributions { Contribution }
 import ./family { Child, Family }
 import ./grants { Grant }
-import ./random_families { any_center, any_family }
+import ./random_families { any_center, any_family, any_family_with_gaps }
+import ./refusal { Refusal }
 
 data FundedMinute { scheme: Text, date: Date, minute: Int }
 
@@ -40,8 +41,11 @@ fn age_on(born: Date, date: Date) -> Int {
 }
 
 fn covers(grant: Grant, age: Int, date: Date, minute: Int) -> Bool {
-  grant.time.start <= minute < grant.time.end
-    and grant.from_months <= age < (grant.under_months else 9999)
+  grant.time.start <= minute < grant.time.end and covers_date(grant, age, date)
+}
+
+fn covers_date(grant: Grant, age: Int, date: Date) -> Bool {
+  grant.from_months <= age < (grant.under_months else 9999)
     and (grant.weekdays?.any(day => Int(day) + 1 == date.weekday()) else true)
     and (grant.terms?.any(term => term.first <= date <= term.last) else true)
 }
@@ -241,4 +245,33 @@ test "a statement agrees with the model" (seed: u64) {
   center = any_center(edit rng)
   family = any_family(edit rng)
   expect outcome_of(bill(center, family)) == model(center, family)
+}
+
+fn missing_allowance(family: Family) -> Refusal? {
+  for child in family.children {
+    for grant in child.funded_hours.filter(each => each.allowances.size > 0) {
+      for date in family.period.first.through(family.period.last) {
+        if child.bookings.any(booking => booking.date == date)
+            and covers_date(grant, age_on(child.born, date), date)
+            and grant.allowances.all(allowance => date < allowance.first or allowance.last < date) {
+          return Refusal.needs_allowance(child.name, grant.scheme, date)
+        }
+      }
+    }
+  }
+
+  none
+}
+
+test "a gap in the allowances is refused just where the model finds one" (seed: u64) {
+  var rng = random.new(seed)
+  center = any_center(edit rng)
+  family = any_family_with_gaps(edit rng)
+  statement = bill(center, family) catch refusal {
+    expect missing_allowance(family) == refusal
+    return
+  }
+
+  expect missing_allowance(family) is none
+  expect outcome_of(statement) == model(center, family)
 }

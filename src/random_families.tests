@@ -24,6 +24,26 @@ pub fn any_center(edit rng: Rng) -> Center {
 }
 
 pub fn any_family(edit rng: Rng) -> Family {
+  var family = any_family_with_gaps(edit rng)
+  for edit child in family.children {
+    for edit grant in child.funded_hours { fill_gaps(edit rng, edit grant, child.bookings) }
+  }
+
+  family
+}
+
+// If the grant has allowances, starts another on each booked date that they miss.
+fn fill_gaps(edit rng: Rng, edit grant: Grant, bookings: [Booking]) {
+  if grant.allowances.is_empty() { return }
+  for booking in bookings {
+    if grant.allowances.any(allowance => allowance.has(booking.date)) { continue }
+    last = january(booking.date.day + pick(edit rng, [0, 1, 6]))
+    grant.allowances.push(Allowance { first: booking.date, last, minutes: rng.below(250) })
+  }
+}
+
+// Its allowances may miss a booked date, and then it can't be billed.
+pub fn any_family_with_gaps(edit rng: Rng) -> Family {
   period = any_period(edit rng)
   children = List.filled_by(rng.between(1, 4), i => any_child(edit rng, "child {i}", period))
   Family {

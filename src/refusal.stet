@@ -13,6 +13,7 @@ pub type Refusal =
   | allowance_needs_minutes_used(child: Text, scheme: Text, dates: Period)
   | allowance_used_too_soon(child: Text, scheme: Text, dates: Period)
   | repeated_allowance(child: Text, scheme: Text, dates: Period)
+  | needs_allowance(child: Text, scheme: Text, date: Date)
   | unknown_scheme(child: Text, scheme: Text, date: Date)
   | overlapping_entries(child: Text, date: Date)
   | unknown_child(funder: Text, child: Text)
@@ -47,6 +48,8 @@ pub Refusal is Shown {
           + "so it can't have minutes_used"
       :repeated_allowance(child, scheme, dates) =>
         "{allowance_name(child, scheme, dates)} is listed twice"
+      :needs_allowance(child, scheme, date) =>
+        "{child}'s \"{scheme}\" has allowances, but none for the booking on {date}"
       :unknown_scheme(child, scheme, date) =>
         "{child} has no scheme \"{scheme}\" for the funded_elsewhere entry on {date}"
       :overlapping_entries(child, date) =>
