@@ -1,8 +1,10 @@
 import random
 import time { Date }
+import ./allowances { Allowance }
 import ./elsewhere { FundedElsewhere }
 import ./family { Child }
 import ./random_families { any_center, any_family }
+import ./samples { ada, allowance, booked, family_of, grant, january, oak_street }
 
 // The family as it would be given for one part of its period, with the previous bill's carryovers.
 fn part_of(family: Family, period: Period, previous: Statement?) -> Family {
@@ -49,6 +51,14 @@ test "however a period is cut into bills, the same time is funded at the same pr
   expect previous?.allowance_carryover == whole.allowance_carryover
 }
 
+fn as_entries(account: Account) -> List<FundedElsewhere> {
+  account.funded.map(each => FundedElsewhere {
+    scheme: each.scheme,
+    date: each.date,
+    time: each.time,
+  })
+}
+
 // A center that bills a period piece by piece. `funded` has each child's time on its bills so far.
 data Branch {
   center: Center,
@@ -63,17 +73,13 @@ fn Branch.bill_until(edit self, last: Date, family: Family, other: Branch) {
   for i in 0..part.children.size { part.children[i].funded_elsewhere.extend(other.funded[i]) }
 
   statement = bill(@center, part)
-  for i, account in statement.accounts {
-    for each in account.funded {
-      @funded[i].push(FundedElsewhere { scheme: each.scheme, date: each.date, time: each.time })
-    }
-  }
+  for i, account in statement.accounts { @funded[i].extend(as_entries(account)) }
 
   @latest = statement
   @first_unbilled = last.plus_days(1) else panic("the period is in January")
 }
 
-// Checks all that the two centers funded for a child, beside what had been funded before.
+// Checks all that several bills funded for a child, beside what had been funded before.
 fn expect_no_harm(funded: [FundedElsewhere], child: Child, period: Period) {
   all = funded + child.funded_elsewhere
   for part in funded {
@@ -119,4 +125,64 @@ test "two centers that bill in any order keep the limits, and fund no minute twi
   for i, child in family.children {
     expect_no_harm(branches[0].funded[i] + branches[1].funded[i], child, period)
   }
+}
+
+// `counted` has the periods of the bills whose time is in the statement's carryovers.
+data Made { statement: Statement, counted: List<Period> }
+
+// Like `part_of`, but the dates since the previous statement may not have been billed yet.
+fn part_after_gap(family: Family, period: Period, previous: Statement?) -> Family {
+  var part = part_of(family, period, previous)
+  is_same_week = week_of(previous?.period.last else family.period.first) == period.first_week()
+  for edit child in part.children {
+    for edit each in child.funded_hours {
+      each.minutes_used = if is_same_week { each.minutes_used else 0 } else { 0 }
+      for edit limit in each.allowances { limit.minutes_used = limit.minutes_used else 0 }
+    }
+  }
+
+  part
+}
+
+// Says whether README.md has a late bill list this time from another bill.
+fn is_to_be_listed(entry: FundedElsewhere, period: Period) -> Bool {
+  period.touches_week_of(entry.date)
+}
+
+// Bills the parts of a period in the order given, as README.md says. Returns each child's time.
+fn bill_in_order(center: Center, family: Family, periods: [Period]) -> List<List<FundedElsewhere>> {
+  var made = List<Made>()
+  for period in periods {
+    earlier = made.filter(each => each.statement.period.last < period.first)
+    previous = earlier.max_by(each => each.statement.period.last)
+    counted = previous?.counted else []
+    var part = part_after_gap(family, period, previous?.statement)
+    for other in made.filter(each => not counted.has(each.statement.period)) {
+      for i, account in other.statement.accounts {
+        entries = as_entries(account).filter(entry => is_to_be_listed(entry, period))
+        part.children[i].funded_elsewhere.extend(entries)
+      }
+    }
+
+    made.push(Made { statement: bill(center, part), counted: counted + [period] })
+  }
+
+  List.filled_by(
+    family.children.size,
+    i => made.flat_map(each => as_entries(each.statement.accounts[i])),
+  )
+}
+
+fn days(first: Int, last: Int) -> Period { Period { first: january(first), last: january(last) } }
+
+test "a late bill funds nothing from an allowance that a later week has used up" {
+  child = Child {
+    ..ada(booked("day", [4, 5, 7, 11, 12, 14])),
+    funded_hours: [Grant { ..grant("A", 6, 15), allowances: [allowance(1, 31, 34200, 33000)] }],
+  }
+
+  family = Family { ..family_of([child]), period: days(4, 17) }
+  funded = bill_in_order(oak_street(), family, [days(6, 10), days(11, 17), days(4, 5)])
+  expect funded[0].map(part => "{part.date.day} {part.time.minutes()}")
+    == ["7 360", "11 360", "12 360", "14 120"]
 }
