@@ -186,3 +186,20 @@ test "a late bill funds nothing from an allowance that a later week has used up"
   expect funded[0].map(part => "{part.date.day} {part.time.minutes()}")
     == ["7 360", "11 360", "12 360", "14 120"]
 }
+
+test "bills that are made in any order keep the limits and the allowances" (seed: u64) {
+  var rng = random.new(seed)
+  center = any_center(edit rng)
+  family = any_family(edit rng)
+
+  var periods = List<Period>(), first = family.period.first.day
+  for last in family.period.first.day..=family.period.last.day {
+    if last < family.period.last.day and rng.chance(0.6) { continue }
+    periods.push(days(first, last))
+    first = last + 1
+  }
+
+  rng.shuffle(edit periods)
+  funded = bill_in_order(center, family, periods)
+  for i, child in family.children { expect_no_harm(funded[i], child, family.period) }
+}
