@@ -121,15 +121,60 @@ Entries count on top of `minutes_used`, and never go into the carryover. So if t
 bills, each center passes on its own carryover, and lists all of the other's time again. Time that's
 in both `minutes_used` and an entry uses up the weekly limit twice.
 
-A late bill for the start of a week works the same way: list what the rest of the week has already
-had. Its time isn't in the carryover of those bills, so list it on any later one for that week.
-
 Entries count against allowances too, and aren't carried over there either. So if the scheme has an
 allowance, keep listing an entry on every bill until the allowances that hold its date have ended.
 
 Each item of `allowance_carryover` has `minutes_elsewhere`, the total of the child's entries for that
 scheme on the allowance's dates. If that's above 0, the item's line ends as in
 `33840 minutes, plus 360 on other bills`. Pass only `minutes_used`, here 33840, to the next bill.
+
+### A late bill
+
+A bill is late if bills for later dates have already been made.
+
+1. Give each allowance the `minutes_used` **from before the late bill's period**: that of the statement
+   that comes just before it by date, and not of the one that was made last. Do the same for the
+   grant's own `minutes_used`, if the bill starts after a Monday.
+2. In `funded_elsewhere`, list all that the later bills have funded in the late bill's weeks, **and all
+   that they've funded on the dates of the scheme's allowances,** in any week. List any other time that
+   isn't in those `minutes_used` too, such as another center's or another late bill's.
+3. The late bill's time isn't in the later bills' carryovers. So go on from theirs, and list its time on
+   each further bill, until its weeks and the allowances that hold its dates have ended.
+
+Say that Ada had used 33000 of her 34200 minutes before January 4. The bill for January 6 to 10 took
+that to 33360, and the one for January 11 to 17 to 34200. The late bill for the 4th and 5th takes 33000,
+and lists the time on both of those bills. Save this as late.json:
+
+```json
+{
+  "name": "the Okafor family",
+  "period": { "first": "2027-01-04", "last": "2027-01-05" },
+  "children": [{
+    "name": "Ada",
+    "born": "2023-06-15",
+    "bookings": [
+      { "date": "2027-01-04", "session": "full day" },
+      { "date": "2027-01-05", "session": "full day" }
+    ],
+    "funded_hours": [{
+      "scheme": "Preschool", "funder": "City Council", "daily_minutes": 360, "weekly_minutes": 900,
+      "time": "09:00-16:00", "from_months": 36,
+      "allowances": [
+        { "first": "2026-09-01", "last": "2027-08-31", "minutes": 34200, "minutes_used": 33000 }
+      ]
+    }],
+    "funded_elsewhere": [
+      { "scheme": "Preschool", "date": "2027-01-07", "time": "09:00-15:00" },
+      { "scheme": "Preschool", "date": "2027-01-11", "time": "09:00-15:00" },
+      { "scheme": "Preschool", "date": "2027-01-12", "time": "09:00-15:00" },
+      { "scheme": "Preschool", "date": "2027-01-14", "time": "09:00-11:00" }
+    ]
+  }]
+}
+```
+
+`tmp/main demo/center.json late.json` funds nothing, since the allowance is used up, and the parents owe
+147.00. With just the 7th listed, it would claim 58.50 too much.
 
 ### Moving from one scheme to another
 

@@ -145,8 +145,10 @@ fn part_after_gap(family: Family, period: Period, previous: Statement?) -> Famil
 }
 
 // Says whether README.md has a late bill list this time from another bill.
-fn is_to_be_listed(entry: FundedElsewhere, period: Period) -> Bool {
-  period.touches_week_of(entry.date)
+fn is_to_be_listed(entry: FundedElsewhere, period: Period, child: Child) -> Bool {
+  period.touches_week_of(entry.date) or child.funded_hours.any(each => {
+    each.scheme == entry.scheme and each.allowances.any(limit => limit.has(entry.date))
+  })
 }
 
 // Bills the parts of a period in the order given, as README.md says. Returns each child's time.
@@ -159,7 +161,8 @@ fn bill_in_order(center: Center, family: Family, periods: [Period]) -> List<List
     var part = part_after_gap(family, period, previous?.statement)
     for other in made.filter(each => not counted.has(each.statement.period)) {
       for i, account in other.statement.accounts {
-        entries = as_entries(account).filter(entry => is_to_be_listed(entry, period))
+        child = family.children[i]
+        entries = as_entries(account).filter(entry => is_to_be_listed(entry, period, child))
         part.children[i].funded_elsewhere.extend(entries)
       }
     }

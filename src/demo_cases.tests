@@ -14,6 +14,7 @@ import ./samples { allowance, booked, date, entry, january, span }
 
 const center_json: [u8] = embed "../demo/center.json"
 const family_json: [u8] = embed "../demo/family.json"
+const readme: [u8] = embed "../README.md"
 
 fn demo_center() -> Center { json.decode<Center>(center_json) }
 
@@ -470,4 +471,15 @@ test "a date that isn't booked needs no allowance" {
   statement = bill(demo_center(), with_allowances([allowance(4, 5, 600), allowance(7, 7, 120)]))
   expect statement.total == 348.30 and statement.parents_owe == 127.78
   expect statement.claims["City Council"].amount == 78
+}
+
+test "README.md's late bill works as written, and needs the later week's entries" {
+  section = try (try readme.utf8()).cut_text("### A late bill").1
+  example = (try section.cut_text("```json").1).cut_text("```").0
+  var family = json.decode_strict<Family>(example)
+  expect amounts(bill(demo_center(), family)) == ["bill 147.00", "parents 147.00"]
+
+  family.children[0].funded_elsewhere.retain(each => each.date == january(7))
+  expect amounts(bill(demo_center(), family))
+    == ["bill 147.00", "City Council 58.50", "parents 88.50"]
 }
