@@ -178,6 +178,20 @@ test "a wrong rate is named, and nothing is billed" with scenarios {
   })
 }
 
+test "an empty terms or weekdays is named, and nothing is billed" with scenarios {
+  with_demo(() => {
+    field = each("terms", "weekdays")
+    expect run_with_fields("\"{field}\": []")
+      == refused("Ada's \"Preschool\" has an empty list of {field}: leave it out to mean always")
+  })
+}
+
+test "an empty list of allowances is the same as none" with scenarios {
+  with_demo(() => {
+    expect run_with_fields(`"allowances": []`) == CommandResult { stdout: text_of(demo_statement) }
+  })
+}
+
 fn run_with_allowances(allowances: [Str]) -> CommandResult {
   run_with_fields(`"hourly_rate": 5, "allowances": [` + allowances.join(", ") + "]")
 }
