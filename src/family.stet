@@ -32,8 +32,9 @@ pub data Child {
 pub data Booking { date: Date, session: Text }
 
 // Each name, however it's typed, picks out one child or one of a child's schemes, `minutes_used`
-// suits the day that the bill starts on, a top-up comes with a rate, the entries fit the child's
-// schemes and each other, and no allowance or subsidy is listed twice.
+// suits the day that the bill starts on, no list of weekdays or terms is empty, a top-up comes with
+// a rate, the entries fit the child's schemes and each other, and no allowance or subsidy is listed
+// twice.
 pub spec fn Family.is_consistent(self) -> Bool {
   all_differ(@children.map(child => child.name))
     and (every child in @children { has_consistent_grants(child, @period) })
@@ -57,6 +58,8 @@ spec fn is_consistent_grant(grant: Grant, period: Period) -> Bool {
   }
 
   knows_its_week
+    and (if grant.weekdays is some(weekdays) { weekdays.size > 0 })
+    and (if grant.terms is some(terms) { terms.size > 0 })
     and (grant.top_up_rate is none or grant.hourly_rate is not none)
     and are_consistent_allowances(grant.allowances, period)
 }
