@@ -40,6 +40,9 @@ library's records have the same fields. Those in italics can be left out.
 | Entry (`FundedElsewhere`) | scheme, date, time |
 | Contribution | funder, percent or up_to or both, *covers* (`care`, the default, `meals` or `care_and_meals`), *child* |
 
+A grant with no `weekdays` covers every day, and one with no `terms` all year. An empty list in either
+field is refused.
+
 A child's `sibling_discount` is from 0 to 100, with at most two decimals. It replaces their percentage
 from the center's list, even if it's 0 or there's no list, and the other children keep theirs. **It
 doesn't apply on a bill where that child has the highest fee,** as an only child always does. Of equal

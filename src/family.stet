@@ -170,6 +170,10 @@ fn check_grant(child: Str, grant: Grant, period: Period) {
     fail Refusal.needs_minutes_used(child, grant.scheme)
   }
 
+  // A blank form sends an empty list, which would cover no date.
+  if grant.weekdays is some([]) { fail Refusal.empty_list(child, grant.scheme, "weekdays") }
+  if grant.terms is some([]) { fail Refusal.empty_list(child, grant.scheme, "terms") }
+
   if grant.top_up_rate is not none and grant.hourly_rate is none {
     fail Refusal.needs_hourly_rate(child, grant.scheme)
   }

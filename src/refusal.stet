@@ -9,6 +9,7 @@ pub type Refusal =
   | repeated_scheme(child: Text, scheme: Text)
   | needs_minutes_used(child: Text, scheme: Text)
   | stale_minutes_used(child: Text, scheme: Text)
+  | empty_list(child: Text, scheme: Text, field: Text)
   | needs_hourly_rate(child: Text, scheme: Text)
   | allowance_needs_minutes_used(child: Text, scheme: Text, dates: Period)
   | allowance_used_too_soon(child: Text, scheme: Text, dates: Period)
@@ -39,6 +40,8 @@ pub Refusal is Shown {
         "the bill starts after a Monday, so {child}'s \"{scheme}\" needs minutes_used"
       :stale_minutes_used(child, scheme) =>
         "the bill starts on a Monday, so {child}'s \"{scheme}\" can't have minutes_used"
+      :empty_list(child, scheme, field) =>
+        "{child}'s \"{scheme}\" has an empty list of {field}: leave it out to mean always"
       :needs_hourly_rate(child, scheme) =>
         "{child}'s \"{scheme}\" has a top_up_rate, so it needs an hourly_rate"
       :allowance_needs_minutes_used(child, scheme, dates) =>
