@@ -352,6 +352,27 @@ test "an agreed discount of 100 leaves the meals" {
   ]
 }
 
+// The extra morning gives Ada the highest fee.
+fn agreed_for_ada_with_morning(percent: Percent) -> Family {
+  var family = agreed_for_ada(percent)
+  family.children[0].bookings.extend(booked("morning", [8]))
+  family
+}
+
+test "the page says why the child with the highest fee has no agreed discount" {
+  statement = bill(demo_center(), agreed_for_ada_with_morning(25))
+  expect discounts(statement) == [0, 12.60]
+  expect statement.total == 390.40 and statement.parents_owe == 143.34
+  expect statement_text(statement).count("not applied") == 1
+  expect statement_text(statement)
+    .contains("-19.50\n  Agreed discount of 25% not applied: highest fee\n  Subsidy: ")
+}
+
+test "an agreed discount that's 0, or that's given, isn't shown as not applied" {
+  statement = bill(demo_center(), each(agreed_for_ada_with_morning(0), agreed_for_ada(25)))
+  expect not statement_text(statement).contains("not applied")
+}
+
 fn agreed_for_ada_with_cal() -> Family {
   var family = agreed_for_ada(25)
   family.children.push(Child {
