@@ -12,7 +12,12 @@ pub fn Costs.total(self) -> Amount { @care + @meals }
 
 // `fee` is what the child's care costs after funded hours, with any top-ups. `amount` is `percent`
 // of that.
-pub data Discount { fee: Amount, percent: Percent, amount: Amount }
+pub data Discount {
+  fee: Amount,
+  percent: Percent,
+  amount: Amount,
+  not_applied: Percent = 0,  // what was agreed for the child who ranks first, and so isn't given
+}
 
 // A child's part of a contribution. `eligible` is what the whole family owed toward the costs that
 // it covers.

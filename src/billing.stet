@@ -22,7 +22,9 @@ import ./refusal { Refusal }
 import ./scheme_terms {
   funded_time_only_costs_top_ups, no_minute_escapes_allowances, rates_and_allowances_are_kept,
 }
-import ./sibling_rules { discounts_only_come_off_care, have_their_percents }
+import ./sibling_rules {
+  discounts_only_come_off_care, have_their_percents, no_agreed_discount_vanishes,
+}
 import ./siblings { Sibling }
 import ./visits {
   Visit, booked_price, can_be_priced, in_order, match_bookings, price_bookings, price_of,
@@ -148,6 +150,7 @@ pub fn bill(center: Center, family: Family) -> Statement fails Refusal {
 
   claim if succeeds { highest_fee_is_undiscounted(result.accounts) }
   claim if succeeds { have_their_percents(result.accounts, center, family) }
+  claim if succeeds { no_agreed_discount_vanishes(result.accounts, family) }
   claim if succeeds { discounts_only_come_off_care(result.accounts) }
   claim if succeeds { meals_are_only_paid_where_allowed(result.accounts, family) }
   claim if succeeds { subsidies_then_employers_paid(result.accounts, family) }

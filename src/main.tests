@@ -266,7 +266,9 @@ test "--json has an agreed discount as it has any other" with scenarios {
   with_demo(() => {
     _ = run_with_agreed_discount("25")
     printed = run_command("center family --json").stdout.words().list().join("")
-    expect printed.contains(`"discount":{"fee":97.50,"percent":25.00,"amount":24.38}`)
+    expect printed.contains(
+      `"discount":{"fee":97.50,"percent":25.00,"amount":24.38,"not_applied":0.00}`
+    )
   })
 }
 

@@ -68,6 +68,7 @@ test "a child's printed hours and percentages are those on the account" (seed: u
 
     var percents = account.payments.map(payment => payment.terms.percent else 100)
     if account.discount.amount > 0 { percents.insert(0, account.discount.percent) }
+    if account.discount.not_applied > 0 { percents.insert(0, account.discount.not_applied) }
     expect sections[i].words().filter_map(word => Percentage.read(try word.strip_suffix("%")))
       == percents
   }
