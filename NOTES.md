@@ -1,11 +1,9 @@
 # Notes
 
 ## Open questions
-1. **Should an agreed discount apply to the child with the highest fee?** Today it doesn't. The ticket
-   for `sibling_discount` makes no exception, but it doesn't lift SPEC.md's rule that this child pays
-   the undiscounted rate (rule 5). So the bill is made without that discount, and the page doesn't say
-   why. That includes an only child, and can change from bill to bill with the bookings. In the demo,
-   an agreed discount for Ben takes nothing off. If the promise covers those bills, rule 5 has to change.
+1. **Should the page show an agreed discount that comes to 0.00?** A child who doesn't rank first may have
+   a fee of 0, as when it's all funded. Today their discount counts as given: the statement has its
+   `percent`, and `not_applied` is 0. But the page has no line for it, as for any discount of 0.00.
 
 ## Rules that always hold
 1. What we and our funders pay adds up to the bill, to the cent, and nobody's part is negative.
@@ -32,6 +30,7 @@
     hours.
 14. An agreed discount never comes off meals.
 15. If a grant has allowances, every minute that it funds counts against at least one of them.
+16. An agreed discount above 0 is always either given or shown as not applied, and never both.
 
 ## Other rules
 - A week runs from Monday to Sunday. Unused hours don't pass to the next week.

@@ -46,7 +46,9 @@ field is refused.
 A child's `sibling_discount` is from 0 to 100, with at most two decimals. It replaces their percentage
 from the center's list, even if it's 0 or there's no list, and the other children keep theirs. **It
 doesn't apply on a bill where that child has the highest fee,** as an only child always does. Of equal
-fees, the older child's counts as the highest.
+fees, the older child's counts as the highest. If that child's percentage is above 0, the page says
+`Agreed discount of 25% not applied: highest fee`. In the library and the JSON, each account's `discount`
+has `not_applied`, which is that percentage, or else 0.
 
 A subsidy or an employer's contribution pays `percent` of what's still owed, but at most `up_to` on
 one bill. For a fixed amount, give just `up_to`. A subsidy that's listed twice is refused, even if it's

@@ -60,11 +60,13 @@ internal fn Account.new(
   take funded: List<FundedTime>,
   take funded_elsewhere: List<SchemeTotal>,
   percent: Percent,
+  agreed: Percent?,
 ) -> Account {
   proved require funded.sum(part => part.price()) <= visits.sum(visit => visit.care)
 
   fee = fee_for(visits, funded)
-  discount = Discount { fee, percent, amount: percent_of(fee, percent) }
+  not_applied: Percent = if agreed == percent { 0 } else { agreed else 0 }
+  discount = Discount { fee, percent, amount: percent_of(fee, percent), not_applied }
   due = Costs { care: fee - discount.amount, meals: visits.sum(visit => visit.meals) }
   Account { child, visits, funded, funded_elsewhere, discount, due }
 }

@@ -246,7 +246,14 @@ fn open_accounts(center: Center, family: Family) -> List<Account> {
   percents = siblings.discounts(fees, center.sibling_discounts)
   accounts = List.filled_by(
     children.size,
-    i => Account.new(children[i].name, visits[i], funded[i], totals[i], percents[i]),
+    i => Account.new(
+      children[i].name,
+      visits[i],
+      funded[i],
+      totals[i],
+      percents[i],
+      fees[i].agreed,
+    ),
   )
 
   prove accounts.map(account => account.discount.fee) == fees.map(sibling => sibling.fee)

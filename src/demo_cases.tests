@@ -1,5 +1,6 @@
 // Bills that the owner worked out by hand, at the demo's center.
 import json
+import ./account { Discount }
 import ./allowances { Allowance }
 import ./billing { Statement, bill }
 import ./calendar { Period }
@@ -362,6 +363,7 @@ fn agreed_for_ada_with_morning(percent: Percent) -> Family {
 test "the page says why the child with the highest fee has no agreed discount" {
   statement = bill(demo_center(), agreed_for_ada_with_morning(25))
   expect discounts(statement) == [0, 12.60]
+  expect statement.accounts.map(account => account.discount.not_applied) == [25, 0]
   expect statement.total == 390.40 and statement.parents_owe == 143.34
   expect statement_text(statement).count("not applied") == 1
   expect statement_text(statement)
@@ -370,7 +372,23 @@ test "the page says why the child with the highest fee has no agreed discount" {
 
 test "an agreed discount that's 0, or that's given, isn't shown as not applied" {
   statement = bill(demo_center(), each(agreed_for_ada_with_morning(0), agreed_for_ada(25)))
+  expect statement.accounts.all(account => account.discount.not_applied == 0)
   expect not statement_text(statement).contains("not applied")
+}
+
+test "an only child's agreed discount is shown as not applied, even with nothing booked" {
+  var family = ada_alone(each([], booked("full day", [4])))
+  family.children[0].sibling_discount = 12.5
+  page = statement_text(bill(demo_center(), family))
+  expect page.lines().has("  Agreed discount of 12.5% not applied: highest fee")
+}
+
+test "an agreed discount on a second child's fee of 0 is given, and comes to nothing" {
+  var family = agreed_for_ada(25)
+  family.children[0].bookings = []
+  statement = bill(demo_center(), family)
+  expect statement.accounts[0].discount == Discount { fee: 0, percent: 25, amount: 0 }
+  expect not statement_text(statement).contains("discount")
 }
 
 fn agreed_for_ada_with_cal() -> Family {

@@ -272,6 +272,22 @@ test "--json has an agreed discount as it has any other" with scenarios {
   })
 }
 
+test "--json has an agreed discount that's not applied" with scenarios {
+  with_demo(() => {
+    _ = run_edited(`"name": "Ben"`, `"name": "Ben", "sibling_discount": 25`)
+    printed = run_command("center family --json").stdout.words().list().join("")
+    expect printed.contains(`{"fee":126.00,"percent":0.00,"amount":0.00,"not_applied":25.00}`)
+  })
+}
+
+test "a statement's JSON from before it had not_applied still opens" {
+  statement = daycare_fees.bill(json.decode<Center>(demo_center), json.decode<Family>(demo_family))
+  older = json.encode(statement).replace(`,"not_applied":0.00`, "")
+  expect not older.contains("not_applied")
+  expect printing.statement_text(json.decode<daycare_fees.Statement>(older))
+    == text_of(demo_statement)
+}
+
 test "a wrong agreed discount is named, and nothing is billed" with scenarios {
   with_demo(() => {
     field = `family: "children[0].sibling_discount"`

@@ -7,6 +7,7 @@ import ./center { Center }
 import ./contributions { Contribution }
 import ./family { Child, Family }
 import ./grants { Grant }
+import ./money { Percent }
 import ./random_families { any_center, any_family, any_family_with_gaps }
 import ./refusal { Refusal }
 
@@ -19,6 +20,7 @@ data Tab {
   meals: Int = 0,
   top_up: Int = 0,
   waived: Int = 0,
+  not_applied: Percent = 0,
 }
 
 // One grant's unbroken minutes in a session.
@@ -159,7 +161,11 @@ fn discount(edit outcome: Outcome, center: Center, children: [Child]) {
   keys = List.filled_by(children.size, i => (-outcome.tabs[i].care, children[i].born, i))
   for i, key in keys {
     ahead = keys.count(other => other < key)
-    if ahead == 0 { continue }
+    if ahead == 0 {
+      outcome.tabs[i].not_applied = children[i].sibling_discount else 0
+      continue
+    }
+
     listed = center.sibling_discounts.first_items(ahead).last()
     percent = children[i].sibling_discount else listed else continue
     cents = rounded(outcome.tabs[i].care, percent.units, 10_000)
@@ -219,6 +225,7 @@ fn outcome_of(statement: Statement) -> Outcome {
   var outcome = Outcome { total: statement.total.units }
   for account in statement.accounts {
     var tab = Tab { care: account.due.care.units, meals: account.due.meals.units }
+    tab.not_applied = account.discount.not_applied
     for part in account.funded {
       tab.top_up += part.top_up.units
       tab.waived += part.waived.units

@@ -51,6 +51,7 @@ fn account_rows(account: Account) -> List<Row> {
   }
 
   if account.discount.amount > 0 { rows.push(discount_row(account.discount)) }
+  if account.discount.not_applied > 0 { rows.push(not_applied_row(account.discount)) }
   for payment in account.payments { rows.append(payment_rows(payment)) }
   rows.push(costs_row("  Left for you", account.due))
   rows
@@ -80,6 +81,10 @@ fn funded_row(part: FundedTime) -> Row {
 fn discount_row(discount: Discount) -> Row {
   label = "  Sibling discount: {percentage(discount.percent)} of {figure(discount.fee)}"
   deduction_row(label, Costs { care: discount.amount, meals: 0 })
+}
+
+fn not_applied_row(discount: Discount) -> Row {
+  ["  Agreed discount of {percentage(discount.not_applied)} not applied: highest fee"]
 }
 
 fn payment_rows(payment: Payment) -> List<Row> {

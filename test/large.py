@@ -96,3 +96,4 @@ statement = json.loads(run("--json"), parse_float=Decimal)
 discounts = [account["discount"]["amount"] for account in statement["accounts"]]
 assert discounts == [0, fee / 4, 0, fee / 10], discounts
 assert statement["claims"]["Council"]["amount"] == 4 * 4 * hours
+assert [account["discount"]["not_applied"] for account in statement["accounts"]] == [50, 0, 0, 0]
