@@ -176,6 +176,7 @@ pub fn bill(center: Center, family: Family) -> Statement fails Refusal {
   proof overpaying.subsidies_pay_once(accounts, family)
   proof overpaying.minutes_are_paid_once(accounts, family)
   proof scheme_terms.rules_keep_the_terms(accounts, family)
+  proof scheme_terms.funded_dates_have_allowances(accounts, center, family)
 
   // Payments leave the fees alone, so each child keeps their rank.
   prove accounts.map(account => account.discount.fee) == opened.map(account => account.discount.fee)

@@ -99,7 +99,7 @@ pub spec fn Family.has_allowances_for_bookings(self) -> Bool {
   }
 }
 
-pub spec fn allowances_hold_bookings(grant: Grant, child: Child) -> Bool {
+spec fn allowances_hold_bookings(grant: Grant, child: Child) -> Bool {
   grant.allowances.size == 0 or every booking in child.bookings {
     if is_day_covered(grant, booking.date, child.born.months_until(booking.date)) {
       any allowance in grant.allowances { allowance.first <= booking.date <= allowance.last }

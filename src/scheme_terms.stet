@@ -1,8 +1,9 @@
 // The harm that a scheme's rates and allowances have to prevent, in terms of what a funder or a
 // parent could check on a finished statement. Nothing here runs.
 import ./account { Account }
-import ./billing { hours_keep_the_rules }
+import ./billing { charges_match_bookings, hours_keep_the_rules }
 import ./calendar { Period }
+import ./center { Center }
 import ./elsewhere { elsewhere_during }
 import ./family { Child, Family, names_pick_out }
 import ./funded_hours { FundedTime, all_eligible, minutes_during, within_allowances }
@@ -105,5 +106,17 @@ proof fn one_grant(account: Account, child: Child, index: Int) {
   // Going by names gives the same minutes as going by positions, which the rules do.
   prove every part in account.funded {
     (part.scheme == grants[index].scheme) == (part.grant == index)
+  }
+}
+
+pub proof fn funded_dates_have_allowances(accounts: [Account], center: Center, family: Family) {
+  require family.is_consistent(), family.has_allowances_for_bookings()
+  require charges_match_bookings(accounts, center, family), hours_keep_the_rules(accounts, family)
+  claim no_minute_escapes_allowances(accounts, family)
+
+  prove every i, child in family.children {
+    every index, grant in child.funded_hours { stays_in_allowances(accounts[i].funded, grant) }
+  } by {
+    names_pick_out(family, i, index)
   }
 }
