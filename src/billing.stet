@@ -11,7 +11,8 @@ import ./family { Family }
 import ./funded_hours
 import ./money { Amount, Money }
 import ./overpaying {
-  no_minute_is_paid_twice, no_subsidy_pays_twice, nobody_overpays, subsidies_come_first,
+  no_minute_is_paid_twice, no_scheme_pays_twice, no_subsidy_pays_twice, nobody_overpays,
+  subsidies_come_first,
 }
 import ./payment_rules {
   cents_paid, gains_one_at_most, is_one_turn, paid_in_turn, same_charges, still_owed,
@@ -156,6 +157,7 @@ pub fn bill(center: Center, family: Family) -> Statement fails Refusal {
   claim if succeeds { subsidies_then_employers_paid(result.accounts, family) }
   claim if succeeds { nobody_overpays(result.accounts, family) }
   claim if succeeds { no_minute_is_paid_twice(result.accounts, family) }
+  claim if succeeds { no_scheme_pays_twice(result.accounts) }
   claim if succeeds { no_subsidy_pays_twice(result.accounts) }
   claim if succeeds { subsidies_come_first(result.accounts) }
   claim if succeeds { rates_and_allowances_are_kept(result.accounts, family) }
@@ -173,6 +175,7 @@ pub fn bill(center: Center, family: Family) -> Statement fails Refusal {
   spec subsidized = accounts
   contribute_all(edit accounts, :employer, family.employer_contributions)
   proof overpaying.turns_never_overpay(opened, subsidized, accounts, family)
+  proof overpaying.schemes_pay_once(accounts, family)
   proof overpaying.subsidies_pay_once(accounts, family)
   proof overpaying.minutes_are_paid_once(accounts, family)
   proof scheme_terms.rules_keep_the_terms(accounts, family)

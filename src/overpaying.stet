@@ -2,11 +2,13 @@
 // statement. Nothing here runs.
 import time { Date }
 import ./account { Account, Payment }
+import ./billing { hours_keep_the_rules }
 import ./contributions { Contribution, Source, is_same_subsidy }
 import ./elsewhere { FundedElsewhere, are_apart }
 import ./family { Family, each_listed_once }
 import ./funded_hours { FundedTime, nothing_funded_again, nothing_funded_twice }
 import ./money { nearest }
+import ./names { key_of }
 import ./payment_rules {
   cents_of, cents_paid, covered, is_one_turn, paid_in_turn, same_charges, still_owed, entitlement,
 }
@@ -33,6 +35,17 @@ pub spec fn no_subsidy_pays_twice(accounts: [Account]) -> Bool {
 
 spec fn is_subsidized_by(accounts: [Account], terms: Contribution) -> Bool {
   any account in accounts { times_paid(account, :subsidy, terms) > 0 }
+}
+
+// However a scheme is spelled on a child's account, it's one grant, with one set of limits.
+pub spec fn no_scheme_pays_twice(accounts: [Account]) -> Bool {
+  every account in accounts {
+    every a in account.funded {
+      every b in account.funded {
+        if key_of(a.scheme) == key_of(b.scheme) { a.grant == b.grant }
+      }
+    }
+  }
 }
 
 // Between this bill and those that it's told about, one scheme at most pays for any minute.
@@ -245,6 +258,16 @@ pub proof fn subsidies_pay_once(accounts: [Account], family: Family) {
 proof fn listed_at_most_once(subsidies: [Contribution], terms: Contribution) {
   require each_listed_once(subsidies)
   claim subsidies.count_of(terms) <= 1
+}
+
+pub proof fn schemes_pay_once(accounts: [Account], family: Family) {
+  require family.is_consistent(), hours_keep_the_rules(accounts, family)
+  claim no_scheme_pays_twice(accounts)
+
+  // Each line names its own grant's scheme, and no two of those have one key.
+  prove every i, child in family.children {
+    every part in accounts[i].funded { child.funded_hours.get(part.grant)?.scheme == part.scheme }
+  }
 }
 
 pub proof fn minutes_are_paid_once(accounts: [Account], family: Family) {
