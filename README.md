@@ -12,7 +12,7 @@ statement, which shows how each figure was reached, and a matching claim for eac
    the one that was agreed for that child, or else the center's.
 5. Subsidies pay toward what's left, and then employers do. The parents owe the rest.
 
-NOTES.md has the open questions, and the rules for ties and rounding.
+NOTES.md has an open question, and the rules for ties and rounding.
 
 ## The command
 
@@ -218,8 +218,9 @@ pub fn print_shares(center: Center, family: Family) {
 
 ## What's proved
 
-`bill` refuses a family for the reasons in NOTES.md, and for no others. The rules below hold for every
-statement that it returns. An *entry* is time that another bill funded, listed in `funded_elsewhere`.
+`bill` refuses a family for the reasons above and in NOTES.md, and for no others. The rules below hold
+for every statement that it returns. An *entry* is time that another bill funded, listed in
+`funded_elsewhere`.
 
 **The bill**
 - The parents' part and the funders' claims add up to the bill exactly. The parents' part is what's left
@@ -235,6 +236,9 @@ statement that it returns. An *entry* is time that another bill funded, listed i
   weekdays, terms and ages.
 - A scheme funds no more than is left of its daily limit, its weekly limit and each of its allowances,
   after counting its entries and any `minutes_used`.
+- If a grant has allowances, every minute that it funds is on the dates of at least one, and counts
+  against it.
+- A scheme never funds a child from two grants on one bill, in any spellings that count as one name.
 - The price of a funded line is that time's share of the session's care, to within a cent. The funder's
   part, the top-up and what's waived add up to that price.
 - A funder pays its rate for the line, or the price if that's less or it has no rate. The top-up is the
@@ -247,6 +251,8 @@ statement that it returns. An *entry* is time that another bill funded, listed i
   child's counts as the highest.
 - Every other child gets their agreed percentage, or else the center's for the second highest fee, the
   third, and so on.
+- An agreed discount above 0 is either the child's percentage or their `not_applied`, and never both.
+  Only the child with the highest fee has a `not_applied`. Its line on the page is only tested.
 - A discount is that percentage of the child's fee, to the nearest cent, and never comes off meals.
 - Adding, changing or dropping an agreed discount changes no other child's discount, and nothing that's
   claimed for funded hours.
@@ -279,13 +285,12 @@ src/agreed_discounts.stet.
 - The library remembers nothing between bills, and can't check what you pass on. Bills are only "in a
   row" if each starts after the one before ends, and is given its carryover. They also have to keep the
   child's name, the scheme's name and the allowance's dates.
-- Otherwise a bill only knows of the entries that you list. So a bill that's made late can overspend an
-  allowance, unless it lists all that later bills have funded from it, even in other weeks. That two
-  centers keep the limits and allowances by listing each other's time is only tested.
+- Otherwise a bill only knows of the entries that you list. That a late bill, or two centers, keep the
+  limits and allowances by following the steps above is only tested.
 - The proofs end at the `Statement`, and don't cover reading JSON, printing or the command.
 - They know a child, a scheme or a funder by its name alone. Which spellings count as one name is only
   tested.
-- They say when a bill is refused, but not that the refusal names the right reason.
+- They say when a bill is refused, but not that the refusal names the right reason or date.
 - They don't rule out a crash (a panic), in which case there's no statement.
 
 ## What's only tested or checked
@@ -297,6 +302,11 @@ src/agreed_discounts.stet.
 - Random periods are cut into several bills, which have to fund the same time as one bill does.
 - Two centers bill a random family piece by piece, in any order, as described above. Between them, they
   have to keep every limit and allowance, and fund no minute twice.
+- So do the parts of a random period that are billed in any order, by the steps for a late bill. A test
+  also bills that section's example.
+- Random families with gaps in their allowances have to be refused for the child, scheme and date that
+  the model finds.
+- Names are respelled at random, and have to be refused as repeats just if they're the same name.
 - Random statements are printed and read back, to see that the Total column adds up and that the
   hours, percentages, top-ups, totals on other bills and carryovers are right.
 - The rest of the page, the JSON, the order of carried allowances, the refusals' reasons and the exit

@@ -109,3 +109,8 @@ and none gives a warning. Each starts from the demo.
     an empty list be refused?
 17. **Only the command refuses an unknown field.** A caller that uses `json.decode` on a family with
     `fundedHours` gets the same 197.40. Should README.md tell callers to use `json.decode_strict`?
+
+## 2027-01-08, the owner's answers
+
+The bug is fixed. So are 1 (the page says why the discount isn't applied), 2, 4, 16 and the apostrophes
+in 8. The other questions are settled as the program stands.
