@@ -39,6 +39,7 @@ fn respelled(edit rng: Rng, name: Str) -> Text {
 }
 
 test "two children, schemes or subsidies are refused just if they have one name" (seed: u64) {
+  set_time_limit(120s)  // Each run makes three bills for every pair of names.
   var rng = random.new(seed)
   for a in names {
     for b in names {
