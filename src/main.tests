@@ -17,15 +17,62 @@ fn with_demo(scene: fn()) {
   )
 }
 
-// Runs the demo with one piece of its text replaced.
-fn run_edited(from: Str, to: Str) -> CommandResult {
-  write_file("center", text_of(demo_center).replace(from, to))
-  write_file("family", text_of(demo_family).replace(from, to))
-  run_command("center family")
+// Replaces one piece of text, wherever it is in the demo's two files.
+data Change { from: Text, to: Text }
+
+fn replacing(from: Str, to: Str) -> Change { Change { from, to } }
+
+// Adds fields to Ada's grant.
+fn grant_fields(fields: Str) -> Change {
+  replacing(`"daily_minutes"`, fields + `, "daily_minutes"`)
 }
+
+// Adds fields to the child with this name.
+fn child_fields(name: Str, fields: Str) -> Change {
+  named = "\"name\": \"{name}\""
+  replacing(named, "{named}, {fields}")
+}
+
+// Gives Ada two entries on the 4th, the first of which is for 10:00-11:00.
+fn second_entry(scheme: Str, time: Str) -> Change {
+  first = `{"scheme": "Preschool", "date": "2027-01-04", "time": "10:00-11:00"}`
+  second = `{"scheme": "` + scheme + `", "date": "2027-01-04", "time": "` + time + `"}`
+  child_fields("Ada", `"funded_elsewhere": [` + first + ", " + second + "]")
+}
+
+fn rate_and_allowances(allowances: [Str]) -> Change {
+  grant_fields(`"hourly_rate": 5, "allowances": [` + allowances.join(", ") + "]")
+}
+
+fn agreed(child: Str, percent: Str) -> Change {
+  child_fields(child, `"sibling_discount": ` + percent)
+}
+
+const year_json =
+  `{"first": "2026-09-01", "last": "2027-08-31", "minutes": 34200, "minutes_used": 33750}`
+
+// Runs the command on a fresh copy of the demo, with one change.
+fn run_with(change: Change, options: Str = "") -> CommandResult {
+  write_file("center", text_of(demo_center).replace(change.from, change.to))
+  write_file("family", text_of(demo_family).replace(change.from, change.to))
+  run_command("center family {options}")
+}
+
+// What --json prints, with all of its spaces left out.
+fn json_with(change: Change) -> Text { run_with(change, "--json").stdout.words().list().join("") }
 
 fn refused(message: Str) -> CommandResult {
   CommandResult { exit_code: 1, stderr: "daycare-fees: {message}\n" }
+}
+
+// Cuts these pieces from a statement's JSON, which has to leave none of the fields. What's left has
+// to print the same page.
+fn expect_opens_without(change: Change, pieces: [Str], fields: [Str]) {
+  var older = json.encode(json.decode<daycare_fees.Statement>(run_with(change, "--json").stdout))
+  for piece in pieces { older = older.replace(piece, "") }
+  expect fields.all(field => not older.contains(field))
+  expect printing.statement_text(json.decode<daycare_fees.Statement>(older))
+    == run_with(change).stdout
 }
 
 test "the demo prints its statement" with scenarios {
@@ -43,8 +90,7 @@ test "--json prints the same statement" with scenarios {
 
 test "--json gives a funder each line of its claim, and the next bill its minutes" with scenarios {
   with_demo(() => {
-    write_file("family", text_of(demo_family).replace("2027-01-10", "2027-01-07"))
-    printed = run_command("center family --json").stdout.words().list().join("")
+    printed = json_with(replacing("2027-01-10", "2027-01-07"))
     expect printed.contains(
       each(
         `"CityCouncil":{"amount":97.50,"lines":[{"child":"Ada","basis":{"kind":"funded_hours",`
@@ -58,9 +104,27 @@ test "--json gives a funder each line of its claim, and the next bill its minute
   })
 }
 
+test "a statement's JSON from before it had a field still opens" with scenarios {
+  with_demo(() => {
+    unchanged = replacing("Ada", "Ada")
+    expect_opens_without(unchanged, [`"funded_elsewhere":[],`], ["funded_elsewhere"])
+    expect_opens_without(unchanged, [`,"not_applied":0.00`], ["not_applied"])
+    expect_opens_without(
+      unchanged,
+      [`,"top_up":0.00,"waived":0.00`, `,"allowance_carryover":[]`],
+      ["hourly_rate", "top_up", "waived", "allowance"],
+    )
+    expect_opens_without(
+      rate_and_allowances([year_json]),
+      [`,"minutes_elsewhere":0`],
+      ["minutes_elsewhere"],
+    )
+  })
+}
+
 test "a bill that ends midweek says what to carry over" with scenarios {
   with_demo(() => {
-    expect run_edited("2027-01-10", "2027-01-07").stdout
+    expect run_with(replacing("2027-01-10", "2027-01-07")).stdout
       == text_of(demo_statement).replace("2027-01-10", "2027-01-07")
         + "\nFunded hours used so far in this bill's last week\n  Ada, Preschool: 15 h\n"
   })
@@ -68,18 +132,18 @@ test "a bill that ends midweek says what to carry over" with scenarios {
 
 test "a mistake in the input is named, and nothing is billed" with scenarios {
   with_demo(() => {
-    expect run_edited(`"Ben"`, `"Ada"`) == refused("two children are named Ada")
-    expect run_edited("2027-01-07", "2027-01-05")
+    expect run_with(replacing(`"Ben"`, `"Ada"`)) == refused("two children are named Ada")
+    expect run_with(replacing("2027-01-07", "2027-01-05"))
       == refused(`can't bill Ada for "full day" on 2027-01-05: it overlaps another booking`)
-    expect run_edited("2027-01-10", "2027-01-01")
+    expect run_with(replacing("2027-01-10", "2027-01-01"))
       == refused(`family: "period": ends before it starts`)
-    expect run_edited("8.50", "-8.50")
+    expect run_with(replacing("8.50", "-8.50"))
       == refused(`center: "sessions.*.meals, line 8": must be at least 0`)
-    expect run_edited("8.50", "8.505")
+    expect run_with(replacing("8.50", "8.505"))
       == refused(`center: "sessions.*.meals, line 7": must have at most 2 digits after the point`)
-    expect run_edited(`"meals": 5`, `"meal": 5`)
+    expect run_with(replacing(`"meals": 5`, `"meal": 5`))
       == refused(`center: "sessions.*": line 12: meal isn't allowed here. Did you mean meals?`)
-    expect run_edited(`"from_months": 24`, `"from_months": 3`)
+    expect run_with(replacing(`"from_months": 24`, `"from_months": 3`))
       == refused(`center: "sessions.*.prices, line 6": has two prices for one age`)
   })
 }
@@ -87,53 +151,34 @@ test "a mistake in the input is named, and nothing is billed" with scenarios {
 test "funding that makes no sense is named, and nothing is billed" with scenarios {
   with_demo(() => {
     ages = `"from_months": 36`
-    expect run_edited(ages, ages + `, "under_months": 36`)
+    expect run_with(replacing(ages, ages + `, "under_months": 36`))
       == refused(`family: "children[0].funded_hours[0]": covers no age`)
-    expect run_edited(ages, ages + `, "minutes_used": 1`)
+    expect run_with(replacing(ages, ages + `, "minutes_used": 1`))
       == refused(`the bill starts on a Monday, so Ada's "Preschool" can't have minutes_used`)
-    expect run_edited(`"first": "2027-01-04"`, `"first": "2027-01-03"`)
+    expect run_with(replacing(`"first": "2027-01-04"`, `"first": "2027-01-03"`))
       == refused(`the bill starts after a Monday, so Ada's "Preschool" needs minutes_used`)
-    expect run_edited(`"up_to": 50, `, "")
+    expect run_with(replacing(`"up_to": 50, `, ""))
       == refused(`family: "employer_contributions[0]": needs a percent or an up_to`)
-    expect run_edited(`"percent": 40`, `"percent": 100.01`)
+    expect run_with(replacing(`"percent": 40`, `"percent": 100.01`))
       == refused(`family: "subsidies[0].percent": must be 0 to 100`)
-    expect run_edited(`"child": "Ben"`, `"child": "ben"`)
+    expect run_with(replacing(`"child": "Ben"`, `"child": "ben"`))
       == refused("Acme pays for ben, who isn't in the family")
   })
 }
 
-// Runs the demo with two entries for Ada on the 4th, the first of which is for 10:00-11:00.
-fn run_with_entry(scheme: Str, time: Str) -> CommandResult {
-  first = `{"scheme": "Preschool", "date": "2027-01-04", "time": "10:00-11:00"}`
-  second = `{"scheme": "` + scheme + `", "date": "2027-01-04", "time": "` + time + `"}`
-  run_edited(
-    `"funded_hours"`,
-    `"funded_elsewhere": [` + first + ", " + second + `], "funded_hours"`,
-  )
-}
-
 test "--json has the minutes that other bills funded" with scenarios {
   with_demo(() => {
-    _ = run_with_entry("Preschool", "11:00-12:30")
-    printed = run_command("center family --json").stdout.words().list().join("")
+    printed = json_with(second_entry("Preschool", "11:00-12:30"))
     expect printed.contains(`"funded_elsewhere":[{"scheme":"Preschool","minutes":150}]`)
   })
 }
 
-test "a statement's JSON from before it had those minutes still opens" {
-  statement = daycare_fees.bill(json.decode<Center>(demo_center), json.decode<Family>(demo_family))
-  older = json.encode(statement).replace(`"funded_elsewhere":[],`, "")
-  expect not older.contains("funded_elsewhere")
-  expect printing.statement_text(json.decode<daycare_fees.Statement>(older))
-    == text_of(demo_statement)
-}
-
 test "a wrong entry is named by its child and date, and nothing is billed" with scenarios {
   with_demo(() => {
-    expect run_with_entry("Preschool", "11:00-12:00").exit_code == 0
-    expect run_with_entry("Preschool", "10:59-12:00")
+    expect run_with(second_entry("Preschool", "11:00-12:00")).exit_code == 0
+    expect run_with(second_entry("Preschool", "10:59-12:00"))
       == refused("two of Ada's funded_elsewhere entries overlap on 2027-01-04")
-    expect run_with_entry("Pre-school", "11:00-12:00")
+    expect run_with(second_entry("Pre-school", "11:00-12:00"))
       == refused(`Ada has no scheme "Pre-school" for the funded_elsewhere entry on 2027-01-04`)
   })
 }
@@ -141,39 +186,23 @@ test "a wrong entry is named by its child and date, and nothing is billed" with 
 test "a subsidy that's listed twice is named, and nothing is billed" with scenarios {
   with_demo(() => {
     again = `{"funder": "state childcare fund ", "percent": 40, "up_to": 100, "covers": "care"}`
-    expect run_edited(`"up_to": 100 }`, `"up_to": 100 }, ` + again)
+    expect run_with(replacing(`"up_to": 100 }`, `"up_to": 100 }, ` + again))
       == refused(`the subsidy from "state childcare fund " is listed twice`)
   })
 }
 
-// Runs the demo with more fields on Ada's grant.
-fn run_with_fields(fields: Str) -> CommandResult {
-  run_edited(`"daily_minutes"`, fields + `, "daily_minutes"`)
-}
-
 test "--json has each funded item's rate, top-up and what's waived" with scenarios {
   with_demo(() => {
-    _ = run_with_fields(`"hourly_rate": 5, "top_up_rate": 1`)
-    printed = run_command("center family --json").stdout.words().list().join("")
+    printed = json_with(grant_fields(`"hourly_rate": 5, "top_up_rate": 1`))
     expect printed.contains(`"hourly_rate":5.00,"amount":30.00,"top_up":6.00,"waived":3.00}`)
   })
 }
 
-test "a statement's JSON from before it had rates and allowances still opens" {
-  statement = daycare_fees.bill(json.decode<Center>(demo_center), json.decode<Family>(demo_family))
-  older = json.encode(statement)
-    .replace(`,"top_up":0.00,"waived":0.00`, "")
-    .replace(`,"allowance_carryover":[]`, "")
-  expect not older.contains(each("hourly_rate", "top_up", "waived", "allowance"))
-  expect printing.statement_text(json.decode<daycare_fees.Statement>(older))
-    == text_of(demo_statement)
-}
-
 test "a wrong rate is named, and nothing is billed" with scenarios {
   with_demo(() => {
-    expect run_with_fields(`"top_up_rate": 1`)
+    expect run_with(grant_fields(`"top_up_rate": 1`))
       == refused(`Ada's "Preschool" has a top_up_rate, so it needs an hourly_rate`)
-    expect run_with_fields(`"hourly_rate": -5`)
+    expect run_with(grant_fields(`"hourly_rate": -5`))
       == refused(`family: "children[0].funded_hours[0].hourly_rate": must be at least 0`)
   })
 }
@@ -181,28 +210,21 @@ test "a wrong rate is named, and nothing is billed" with scenarios {
 test "an empty terms or weekdays is named, and nothing is billed" with scenarios {
   with_demo(() => {
     field = each("terms", "weekdays")
-    expect run_with_fields("\"{field}\": []")
+    expect run_with(grant_fields("\"{field}\": []"))
       == refused("Ada's \"Preschool\" has an empty list of {field}: leave it out to mean always")
   })
 }
 
 test "an empty list of allowances is the same as none" with scenarios {
   with_demo(() => {
-    expect run_with_fields(`"allowances": []`) == CommandResult { stdout: text_of(demo_statement) }
+    expect run_with(grant_fields(`"allowances": []`))
+      == CommandResult { stdout: text_of(demo_statement) }
   })
 }
 
-fn run_with_allowances(allowances: [Str]) -> CommandResult {
-  run_with_fields(`"hourly_rate": 5, "allowances": [` + allowances.join(", ") + "]")
-}
-
-const year =
-  `{"first": "2026-09-01", "last": "2027-08-31", "minutes": 34200, "minutes_used": 33750}`
-
 test "--json gives the next bill what's been used of an allowance" with scenarios {
   with_demo(() => {
-    _ = run_with_allowances([year])
-    printed = run_command("center family --json").stdout.words().list().join("")
+    printed = json_with(rate_and_allowances([year_json]))
     expect printed.contains(
       `"allowance_carryover":[{"child":"Ada","scheme":"Preschool",`
         + `"first":"2026-09-01","last":"2027-08-31","minutes_used":34200,"minutes_elsewhere":0}]`
@@ -210,30 +232,21 @@ test "--json gives the next bill what's been used of an allowance" with scenario
   })
 }
 
-test "a statement's JSON from before it had minutes_elsewhere still opens" with scenarios {
-  with_demo(() => {
-    page = run_with_allowances([year]).stdout
-    statement = json.decode<daycare_fees.Statement>(run_command("center family --json").stdout)
-    older = json.encode(statement).replace(`,"minutes_elsewhere":0`, "")
-    expect not older.contains("minutes_elsewhere")
-    expect printing.statement_text(json.decode<daycare_fees.Statement>(older)) == page
-  })
-}
-
 test "a wrong allowance is named, and nothing is billed" with scenarios {
   with_demo(() => {
     name = `Ada's "Preschool" allowance for 2026-09-01 to 2027-08-31`
-    expect run_with_allowances([year.replace(`, "minutes_used": 33750`, "")])
+    expect run_with(rate_and_allowances([year_json.replace(`, "minutes_used": 33750`, "")]))
       == refused("{name} starts before the bill, so it needs minutes_used")
-    expect run_with_allowances([year, year]) == refused("{name} is listed twice")
+    expect run_with(rate_and_allowances([year_json, year_json]))
+      == refused("{name} is listed twice")
 
     swapped =
       `{"first": "2027-08-31", "last": "2026-09-01", "minutes": 34200, "minutes_used": 33750}`
-    expect run_with_allowances([swapped])
+    expect run_with(rate_and_allowances([swapped]))
       == refused(`family: "children[0].funded_hours[0].allowances[0]": ends before it starts`)
 
     spring = `{"first": "2027-01-06", "last": "2027-03-31", "minutes": 240, "minutes_used": 1}`
-    expect run_with_allowances([year, spring]) == refused(
+    expect run_with(rate_and_allowances([year_json, spring])) == refused(
       `Ada's "Preschool" allowance for 2027-01-06 to 2027-03-31 doesn't start before the bill, `
         + "so it can't have minutes_used"
     )
@@ -253,19 +266,14 @@ test "a booked date that no allowance holds is named, and nothing is billed" wit
       ),
       (`{"first": "2027-01-07", "last": "2027-01-07", "minutes": 120}`, "2027-01-04"),
     )
-    expect run_with_fields(`"allowances": [` + allowance + "]")
+    expect run_with(grant_fields(`"allowances": [` + allowance + "]"))
       == refused(`Ada's "Preschool" has allowances, but none for the booking on ` + date)
   })
 }
 
-fn run_with_agreed_discount(percent: Str) -> CommandResult {
-  run_edited(`"name": "Ada"`, `"name": "Ada", "sibling_discount": ` + percent)
-}
-
 test "--json has an agreed discount as it has any other" with scenarios {
   with_demo(() => {
-    _ = run_with_agreed_discount("25")
-    printed = run_command("center family --json").stdout.words().list().join("")
+    printed = json_with(agreed("Ada", "25"))
     expect printed.contains(
       `"discount":{"fee":97.50,"percent":25.00,"amount":24.38,"not_applied":0.00}`
     )
@@ -274,32 +282,23 @@ test "--json has an agreed discount as it has any other" with scenarios {
 
 test "--json has an agreed discount that's not applied" with scenarios {
   with_demo(() => {
-    _ = run_edited(`"name": "Ben"`, `"name": "Ben", "sibling_discount": 25`)
-    printed = run_command("center family --json").stdout.words().list().join("")
+    printed = json_with(agreed("Ben", "25"))
     expect printed.contains(`{"fee":126.00,"percent":0.00,"amount":0.00,"not_applied":25.00}`)
   })
-}
-
-test "a statement's JSON from before it had not_applied still opens" {
-  statement = daycare_fees.bill(json.decode<Center>(demo_center), json.decode<Family>(demo_family))
-  older = json.encode(statement).replace(`,"not_applied":0.00`, "")
-  expect not older.contains("not_applied")
-  expect printing.statement_text(json.decode<daycare_fees.Statement>(older))
-    == text_of(demo_statement)
 }
 
 test "a wrong agreed discount is named, and nothing is billed" with scenarios {
   with_demo(() => {
     field = `family: "children[0].sibling_discount"`
-    expect run_with_agreed_discount(each("101", "-1")) == refused("{field}: must be 0 to 100")
-    expect run_with_agreed_discount("12.345")
+    expect run_with(agreed("Ada", each("101", "-1"))) == refused("{field}: must be 0 to 100")
+    expect run_with(agreed("Ada", "12.345"))
       == refused("{field}: must have at most 2 digits after the point")
   })
 }
 
 test "a name can't send control characters to the terminal" with scenarios {
   with_demo(() => {
-    printed = run_edited(each("Okafor", "Ada", "Acme", "Preschool", "morning"), `x\u001by`)
+    printed = run_with(replacing(each("Okafor", "Ada", "Acme", "Preschool", "morning"), `x\u001by`))
     expect printed.exit_code == 0 and not printed.stdout.bytes.has(27)
   })
 }
