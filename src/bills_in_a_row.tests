@@ -6,28 +6,50 @@ import ./family { Child }
 import ./random_families { any_center, any_family }
 import ./samples { ada, allowance, booked, family_of, grant, january, oak_street }
 
-// The family as it would be given for one part of its period, with the previous bill's carryovers.
+// The family as README.md has it given for one part of its period. `previous` is the statement that
+// comes last before that part, and the dates between the two may not have been billed yet.
 fn part_of(family: Family, period: Period, previous: Statement?) -> Family {
+  is_same_week = week_of(previous?.period.last else family.period.first) == period.first_week()
   var children = family.children
   for edit child in children {
     child.bookings.retain(booking => period.has(booking.date))
-    statement = previous else continue
     for edit grant in child.funded_hours {
-      grant.minutes_used = statement.carryover.first_where(
-        entry => entry.child == child.name and entry.scheme == grant.scheme
-      )?.minutes_used
-      items = statement.allowance_carryover.filter(
-        item => item.child == child.name and item.scheme == grant.scheme
-      )
+      grant.minutes_used = if period.first.weekday() == 1 {
+        none
+      } else if not is_same_week {
+        0
+      } else if previous is some(statement) {
+        carried_for_week(statement, child.name, grant.scheme)
+      } else {
+        grant.minutes_used else 0
+      }
+
       for edit allowance in grant.allowances {
-        allowance.minutes_used = items.first_where(
-          item => item.first == allowance.first and item.last == allowance.last
-        )?.minutes_used
+        if previous is some(statement) and allowance.first <= statement.period.last {
+          allowance.minutes_used = carried_for(allowance, statement, child.name, grant.scheme)
+        } else if family.period.first <= allowance.first < period.first {
+          allowance.minutes_used = 0  // It started on a date that hasn't been billed.
+        }
       }
     }
   }
 
   Family { ..family, period, children }
+}
+
+fn carried_for_week(statement: Statement, child: Str, scheme: Str) -> Size? {
+  statement.carryover.first_where(
+    carried => carried.child == child and carried.scheme == scheme
+  )?.minutes_used
+}
+
+fn carried_for(allowance: Allowance, statement: Statement, child: Str, scheme: Str) -> Size? {
+  statement.allowance_carryover.first_where(carried => {
+    carried.child == child
+      and carried.scheme == scheme
+      and carried.first == allowance.first
+      and carried.last == allowance.last
+  })?.minutes_used
 }
 
 test "however a period is cut into bills, the same time is funded at the same price" (seed: u64) {
@@ -130,20 +152,6 @@ test "two centers that bill in any order keep the limits, and fund no minute twi
 // `counted` has the periods of the bills whose time is in the statement's carryovers.
 data Made { statement: Statement, counted: List<Period> }
 
-// Like `part_of`, but the dates since the previous statement may not have been billed yet.
-fn part_after_gap(family: Family, period: Period, previous: Statement?) -> Family {
-  var part = part_of(family, period, previous)
-  is_same_week = week_of(previous?.period.last else family.period.first) == period.first_week()
-  for edit child in part.children {
-    for edit each in child.funded_hours {
-      each.minutes_used = if is_same_week { each.minutes_used else 0 } else { 0 }
-      for edit limit in each.allowances { limit.minutes_used = limit.minutes_used else 0 }
-    }
-  }
-
-  part
-}
-
 // Says whether README.md has a late bill list this time from another bill.
 fn is_to_be_listed(entry: FundedElsewhere, period: Period, child: Child) -> Bool {
   period.touches_week_of(entry.date) or child.funded_hours.any(each => {
@@ -158,7 +166,7 @@ fn bill_in_order(center: Center, family: Family, periods: [Period]) -> List<List
     earlier = made.filter(each => each.statement.period.last < period.first)
     previous = earlier.max_by(each => each.statement.period.last)
     counted = previous?.counted else []
-    var part = part_after_gap(family, period, previous?.statement)
+    var part = part_of(family, period, previous?.statement)
     for other in made.filter(each => not counted.has(each.statement.period)) {
       for i, account in other.statement.accounts {
         child = family.children[i]

@@ -2,6 +2,7 @@ import random { Rng }
 import ./billing { bill }
 import ./contributions { Contribution }
 import ./family { Child, Family }
+import ./random_families { pick }
 import ./samples { ada, ben, family_of, grant, oak_street }
 
 // Each is a different name, though some are close.
@@ -13,29 +14,25 @@ const names: List<Text> = [
 // The characters in each of these count as one.
 const alike: List<Text> = ["iIİı", "'‘’"]
 
-fn one_of(edit rng: Rng, choices: [Str]) -> Text {
-  rng.choice(choices) else panic("there are choices")
-}
-
 // The name as someone might type or paste it.
 fn respelled(edit rng: Rng, name: Str) -> Text {
-  spaces: List<Str> = [" ", "  ", "\t", "\u{a0}", "\u{3000}"]
-  invisible: List<Str> = ["\u{ad}", "\u{200b}", "\u{200e}", "\u{2060}", "\u{feff}"]
-  var typed = if rng.chance(0.3) { one_of(edit rng, spaces) } else { "" }
+  spaces: List<Text> = [" ", "  ", "\t", "\u{a0}", "\u{3000}"]
+  invisible: List<Text> = ["\u{ad}", "\u{200b}", "\u{200e}", "\u{2060}", "\u{feff}"]
+  var typed = if rng.chance(0.3) { pick(edit rng, spaces) } else { "" }
   for char in (if rng.chance(0.5) { unicode.nfd(name) } else { name }).chars {
     if char == ' ' {
-      typed.add(one_of(edit rng, spaces))
+      typed.add(pick(edit rng, spaces))
     } else if alike.first_where(group => group.char_list().has(char)) is some(group) {
-      typed.push_char(rng.choice(group.char_list()) else panic("no group is empty"))
+      typed.push_char(pick(edit rng, group.char_list()))
     } else {
       typed.push_char(if rng.chance(0.3) { unicode.upper_char(char) } else { char })
     }
 
-    if rng.chance(0.1) { typed.add(one_of(edit rng, invisible)) }
+    if rng.chance(0.1) { typed.add(pick(edit rng, invisible)) }
   }
 
-  if rng.chance(0.3) { typed.add(one_of(edit rng, spaces)) }
-  rng.choice([typed, unicode.nfc(typed), unicode.nfd(typed)]) else panic("there are choices")
+  if rng.chance(0.3) { typed.add(pick(edit rng, spaces)) }
+  pick(edit rng, [typed, unicode.nfc(typed), unicode.nfd(typed)])
 }
 
 test "two children, schemes or subsidies are refused just if they have one name" (seed: u64) {

@@ -167,4 +167,6 @@ fn any_percent(edit rng: Rng) -> Percent {
   Percentage.units(pick(edit rng, [0, 1000, 3333, 5000, 10_000]))
 }
 
-fn pick<T: Copy>(edit rng: Rng, items: [T]) -> T { rng.choice(items) else panic("there are items") }
+pub fn pick<T: Copy>(edit rng: Rng, items: [T]) -> T {
+  rng.choice(items) else panic("there are items")
+}
