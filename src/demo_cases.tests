@@ -12,37 +12,12 @@ import ./grants { Grant }
 import ./money { Amount, Percent }
 import ./printing { statement_text }
 import ./samples { allowance, booked, date, entry, january, span }
+import ./demo {
+  ada_alone, ada_for_three_days, amounts, at_rates, demo_amounts, demo_center, demo_family, funded,
+  preschool, school_year, unpadded_page,
+}
 
-const center_json: [u8] = embed "../demo/center.json"
-const family_json: [u8] = embed "../demo/family.json"
 const readme: [u8] = embed "../README.md"
-
-fn demo_center() -> Center { json.decode<Center>(center_json) }
-
-fn demo_family() -> Family { json.decode<Family>(family_json) }
-
-// The demo's Ada, with her Preschool grant and no contributions, from January 4 to 10.
-fn ada_alone(
-  take bookings: List<Booking>,
-  take funded_elsewhere: List<FundedElsewhere> = [],
-) -> Family {
-  demo = demo_family()
-  Family {
-    name: demo.name,
-    period: demo.period,
-    children: [Child { ..demo.children[0], bookings, funded_elsewhere }],
-  }
-}
-
-// Ada's funded time, each by its day of January.
-fn funded(statement: Statement) -> List<Text> {
-  statement.accounts[0].funded.map(part => "{part.date.day} {part.time}")
-}
-
-fn amounts(statement: Statement) -> List<Text> {
-  claimed = statement.claims.map((funder, owed) => "{funder} {owed.amount}")
-  ["bill {statement.total}"] + claimed + ["parents {statement.parents_owe}"]
-}
 
 test "a bill for the end of a week gets what the other center left of it" {
   entries = [4, 5].map(day => entry("Preschool", day, "09:00-15:00"))
@@ -70,7 +45,7 @@ test "entries count on top of minutes_used, and stay out of the carryover" {
   entries = [8, 11].map(day => entry("Preschool", day, "09:00-15:00"))
   var family = ada_alone(booked("full day", [6]), entries)
   family.period = Period { first: january(6), last: january(7) }
-  family.children[0].funded_hours[0].minutes_used = 360
+  preschool(edit family).minutes_used = 360
   statement = bill(demo_center(), family)
   expect funded(statement) == ["6 09:00-12:00"]
   expect amounts(statement) == ["bill 73.50", "City Council 19.50", "parents 54.00"]
@@ -116,15 +91,6 @@ test "a subsidy for the family and again for a child is a repeat, unless its ter
     == ["bill 220.50", "City Council 97.50", "State Childcare Fund 62.40", "parents 60.60"]
 }
 
-// Gives Ada's Preschool grant these rates.
-fn at_rates(take family: Family, hourly_rate: Amount?, top_up_rate: Amount? = none) -> Family {
-  family.children[0].funded_hours[0].hourly_rate = hourly_rate
-  family.children[0].funded_hours[0].top_up_rate = top_up_rate
-  family
-}
-
-fn ada_for_three_days() -> Family { ada_alone(booked("full day", [4, 5, 7])) }
-
 fn top_up_and_waived(statement: Statement) -> Text {
   account = statement.accounts[0]
   "top-up {account.funded.sum(part => part.top_up)}, waived {account.waived()}"
@@ -160,7 +126,7 @@ test "the parents pay the top-up rate, as far as the price goes" {
 
 test "each rate is rounded on each line" {
   var family = at_rates(ada_alone(booked("morning", [4, 5])), 5.35, 1.05)
-  family.children[0].funded_hours[0].daily_minutes = 90
+  preschool(edit family).daily_minutes = 90
   statement = bill(demo_center(), family)
   expect funded(statement) == ["4 09:00-10:30", "5 09:00-10:30"]
   expect statement.accounts[0].funded.map(part => "{part.amount} {part.top_up} {part.waived}")
@@ -187,14 +153,9 @@ test "a top-up rate without an hourly rate is refused" {
   expect bill(demo_center(), family) fails :needs_hourly_rate("Ada", "Preschool")
 }
 
-// The page, without the padding between its columns.
-fn unpadded_page(statement: Statement) -> Text {
-  statement_text(statement).lines().map(line => line.words().list().join(" ")).join("\n")
-}
-
 test "the page shows the rate, what's waived and the top-up" {
   var family = at_rates(demo_family(), 4, 2)
-  family.children[0].funded_hours[0].weekly_minutes += 60
+  preschool(edit family).weekly_minutes += 60
   family.children[0].funded_elsewhere = [entry("Preschool", 8, "09:00-10:00")]
   page = unpadded_page(bill(demo_center(), family))
   expect page.contains("""
@@ -220,17 +181,13 @@ test "the page leaves out a top-up or a waived amount of 0, but not a rate of 0"
   expect not topped_up.contains("Waived")
 }
 
-fn school_year(minutes_used: Size) -> Allowance {
-  Allowance { first: date("2026-09-01"), last: date("2027-08-31"), minutes: 34200, minutes_used }
-}
-
 fn carried_allowances(statement: Statement) -> List<Text> {
   statement.allowance_carryover.map(item => "{item.first} {item.last} {item.minutes_used}")
 }
 
 test "a second scheme takes over at the minute that an allowance runs out" {
   var family = at_rates(ada_for_three_days(), 5)
-  family.children[0].funded_hours[0].allowances = [school_year(33750)]
+  preschool(edit family).allowances = [school_year(33750)]
   family.children[0].funded_hours.push(Grant {
     scheme: "Extra",
     funder: "County",
@@ -252,7 +209,7 @@ test "a bill that spans two terms carries over the year and the new term, withou
   var family = at_rates(ada_for_three_days(), 5)
   family.period = Period { first: january(4), last: january(7) }
   family.children[0].funded_elsewhere = [entry("Preschool", 8, "09:00-10:00")]
-  family.children[0].funded_hours[0].allowances = [
+  preschool(edit family).allowances = [
     school_year(12000),
     Allowance { ..school_year(12000), last: january(4), minutes: 12120 },
     Allowance { first: january(6), last: date("2027-03-31"), minutes: 240 },
@@ -272,13 +229,13 @@ test "a bill that spans two terms carries over the year and the new term, withou
     "  Ada, Preschool, 2027-01-06 to 2027-03-31: 180 minutes, plus 60 on other bills",
   ]
 
-  family.children[0].funded_hours[0].allowances[2].minutes_used = 1
+  preschool(edit family).allowances[2].minutes_used = 1
   expect bill(demo_center(), family) fails :allowance_used_too_soon("Ada", "Preschool", _)
 }
 
 test "a carried allowance shows the entries that count against it, from any week" {
   var family = ada_for_three_days()
-  family.children[0].funded_hours[0].allowances = [school_year(33720)]
+  preschool(edit family).allowances = [school_year(33720)]
   without_entry = bill(demo_center(), family)
   expect without_entry.parents_owe == 168.50
   expect without_entry.allowance_carryover[0].minutes_elsewhere == 0
@@ -298,7 +255,7 @@ test "a carried allowance shows the entries that count against it, from any week
 
 test "the minutes on other bills don't move the page's columns" {
   var family = demo_family()
-  family.children[0].funded_hours[0].allowances = [school_year(0)]
+  preschool(edit family).allowances = [school_year(0)]
   page = statement_text(bill(demo_center(), family))
   family.children[0].funded_elsewhere = [entry("Preschool", 20, "09:00-15:00")]
   expect statement_text(bill(demo_center(), family))
@@ -443,7 +400,7 @@ test "an agreed discount applies to top-ups" {
 test "a scheme that's repeated in Turkish capitals or with a curly apostrophe is refused" {
   (first, again) = each(("Okul Öncesi", "OKUL ÖNCESİ"), ("Children's Hours", "Children’s Hours"))
   var family = demo_family()
-  grant = family.children[0].funded_hours[0]
+  grant = preschool(edit family)
   family.children[0].funded_hours = [first, again].map(scheme => Grant { ..grant, scheme })
   expect bill(demo_center(), family) fails :repeated_scheme("Ada", _)
 }
@@ -465,14 +422,6 @@ fn with_names(first: Str, second: Str) -> Family {
   family
 }
 
-const demo_amounts: List<Text> = [
-  "bill 350.25",
-  "City Council 97.50",
-  "State Childcare Fund 85.50",
-  "Acme 50.00",
-  "parents 117.25",
-]
-
 test "a child's name in Turkish capitals is the same name, but with an accent it's another" {
   expect amounts(bill(demo_center(), with_names("Zoe", "Zoë"))) == demo_amounts
   expect bill(demo_center(), with_names("Işık", "IŞIK")) fails :repeated_child("IŞIK")
@@ -480,7 +429,7 @@ test "a child's name in Turkish capitals is the same name, but with an accent it
 
 fn with_allowances(take allowances: List<Allowance>) -> Family {
   var family = demo_family()
-  family.children[0].funded_hours[0].allowances = allowances
+  preschool(edit family).allowances = allowances
   family
 }
 
@@ -499,7 +448,7 @@ test "a new year's allowance takes over from one that's spent" {
 test "a date that's outside the grant's terms needs no allowance" {
   ending = Allowance { ..school_year(33900), last: january(5) }
   var family = with_allowances([ending])
-  family.children[0].funded_hours[0].terms = [ending.dates()]
+  preschool(edit family).terms = [ending.dates()]
   statement = bill(demo_center(), family)
   expect funded(statement) == ["4 09:00-14:00"]
   expect statement.total == 347.40 and statement.parents_owe == 164.90

@@ -1,9 +1,8 @@
 // These tests run the real main on a simulated machine.
 import json
 import server/scenarios { CommandResult, run_command, write_file }
+import ./demo { center_json, family_json }
 
-const demo_center: [u8] = embed "../demo/center.json"
-const demo_family: [u8] = embed "../demo/family.json"
 const demo_statement: [u8] = embed "../demo/statement.txt"
 
 fn text_of(bytes: [u8]) -> Text { bytes.utf8() else panic("the demo is UTF-8") }
@@ -12,7 +11,7 @@ fn with_demo(scene: fn()) {
   scenarios.run(
     main,
     autostart: false,
-    files: [("center", demo_center), ("family", demo_family)],
+    files: [("center", center_json), ("family", family_json)],
     scene,
   )
 }
@@ -53,8 +52,8 @@ const year_json =
 
 // Runs the command on a fresh copy of the demo, with one change.
 fn run_with(change: Change, options: Str = "") -> CommandResult {
-  write_file("center", text_of(demo_center).replace(change.from, change.to))
-  write_file("family", text_of(demo_family).replace(change.from, change.to))
+  write_file("center", text_of(center_json).replace(change.from, change.to))
+  write_file("family", text_of(family_json).replace(change.from, change.to))
   run_command("center family {options}")
 }
 
