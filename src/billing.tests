@@ -1,6 +1,5 @@
 import random
 import time { Date }
-import ./allowances { Allowance }
 import ./center { AgePrice, Session }
 import ./elsewhere { FundedElsewhere }
 import ./family { Booking, Child }
@@ -197,40 +196,6 @@ test "a contribution for a child who isn't in the family is refused" {
   }) fails :unknown_child("Acme", "Ben")
 }
 
-// Bills Ada for every day from `first` to `last` of January, with 6 hours a day and 15 a week.
-fn bill_days(first: Int, last: Int, minutes_used: Size?) -> Statement {
-  child = Child {
-    ..ada(booked("day", List.filled_by(last - first + 1, i => first + i))),
-    funded_hours: [Grant { ..grant("A", 6, 15), minutes_used }],
-  }
-
-  bill(oak_street(), Family {
-    ..family_of([child]),
-    period: Period { first: january(first), last: january(last) },
-  })
-}
-
-test "a week that's split between three bills is funded as it would be on one" {
-  first_end = each(4..9)
-  second_end = each(first_end + 1..10)
-  first = bill_days(4, first_end, none)
-  second = bill_days(first_end + 1, second_end, first.carryover[0].minutes_used)
-  third = bill_days(second_end + 1, 17, second.carryover[0].minutes_used)
-  expect [first, second, third].flat_map(part => part.accounts[0].funded)
-    == bill_days(4, 17, none).accounts[0].funded
-  expect third.carryover.is_empty()
-}
-
-test "the largest minutes_used funds nothing, and is carried over as it is" {
-  statement = bill_days(5, 6, 1 << 56)
-  expect statement.claims.is_empty() and statement.carryover[0].minutes_used == 1 << 56
-}
-
-test "minutes_used has to fit the day that the bill starts on" {
-  expect bill_days(5, 10, none) fails :needs_minutes_used("Ada", "A")
-  expect bill_days(4, 10, 60) fails :stale_minutes_used("Ada", "A")
-}
-
 test "a scheme that's listed twice for one child is refused" {
   child = Child { ..ada([]), funded_hours: [grant("A", 6, 15), grant("A", 6, 15)] }
   expect bill(oak_street(), family_of([child])) fails :repeated_scheme("Ada", "A")
@@ -299,112 +264,6 @@ test "an account totals each scheme's entries in the weeks that the period touch
   expect statement.accounts[0].funded_elsewhere.map(total => "{total.scheme} {total.minutes}")
     == ["A 210", "C 1"]
   expect statement.accounts[1].funded_elsewhere.is_empty()
-}
-
-// Bills Ada for January 11 to 17, with a full day on the 11th.
-fn bill_with_allowances(take allowances: List<Allowance>) -> Statement {
-  child = Child {
-    ..ada(booked("day", [11])),
-    funded_hours: [Grant { ..grant("A", 6, 15), allowances }],
-  }
-
-  period = Period { first: january(11), last: january(17) }
-  bill(oak_street(), Family { ..family_of([child]), period })
-}
-
-test "an allowance needs minutes_used if it starts before the period and reaches into it" {
-  last = each(11, 17, 31)
-  expect bill_with_allowances([allowance(10, last, 60)]) fails :allowance_needs_minutes_used(
-    "Ada",
-    "A",
-    _,
-  )
-  expect bill_with_allowances([allowance(10, last, 60, 0)]).claims["Council"].amount == 6
-}
-
-test "an allowance that's over before the period may have any minutes_used" {
-  over = allowance(1, 10, 60, each(none, 0, 999))
-  expect bill_with_allowances([over, allowance(11, 11, 360)]).claims["Council"].amount == 36
-}
-
-test "an allowance that doesn't start before the period can't have been used" {
-  first = each(11, 12, 18)
-  expect bill_with_allowances([allowance(first, 31, 360, 1)]) fails :allowance_used_too_soon(
-    "Ada",
-    "A",
-    _,
-  )
-  unused = allowance(first, 31, 360, each(none, 0))
-  expect bill_with_allowances([unused, allowance(11, 11, 360)]).claims["Council"].amount == 36
-}
-
-test "a booking before, between or after the allowances is refused, even if it would get no hours" {
-  var center = oak_street()
-  prices = [AgePrice { from_months: 0, price: 0 }]
-  center.sessions["trial"] = Session { time: span("08:00-18:00"), prices }
-  base = Grant { ..grant("A", 6, 15), allowances: [allowance(8, 9, 60), allowance(5, 6, 60)] }
-  (session, limited) = each(
-    ("day", base),
-    ("trial", base),
-    ("day", Grant { ..base, time: span("19:00-20:00") }),
-    ("day", Grant { ..base, weekly_minutes: 0 }),
-  )
-  day = each(4, 7, 10)
-  child = Child { ..ada(booked(session, [20, 9, day, 5])), funded_hours: [limited] }
-  expect bill(center, family_of([child])) fails :needs_allowance("Ada", "A", missed)
-    and missed == january(day)
-}
-
-test "a booking outside the period is refused as that, and not for its allowance" {
-  child = Child {
-    ..ada([Booking { date: date("2026-01-04"), session: "day" }]),
-    funded_hours: [Grant { ..grant("A", 6, 15), allowances: [allowance(1, 31, 60)] }],
-  }
-
-  expect bill(oak_street(), family_of([child])) fails :bad_booking("Ada", _, :outside_period)
-}
-
-test "two allowances may share a first or a last day, but not both" {
-  allowances = [allowance(11, 20, 60), allowance(11, 21, 60), allowance(12, 20, 60)]
-  expect bill_with_allowances(allowances).claims["Council"].amount == 6
-  expect bill_with_allowances(allowances + [allowance(11, 20, 90)]) fails :repeated_allowance(
-    "Ada",
-    "A",
-    _,
-  )
-}
-
-test "an allowance is carried over if it's under way after the last day, in the order given" {
-  statement = bill_with_allowances([
-    allowance(17, 18, 60),
-    allowance(11, 17, 60),
-    allowance(18, 31, 60),
-    allowance(1, 31, 60, 1 << 56),
-  ])
-  expect statement.allowance_carryover.map(item => "{item.first.day} {item.minutes_used}")
-    == ["17 0", "1 {1 << 56}"]
-}
-
-test "a carried allowance totals just that child's entries for its scheme, on its dates" {
-  funded_hours = [
-    Grant { ..grant("A", 6, 15), allowances: [allowance(2, 30, 1, 0)] },
-    grant("B", 6, 15),
-  ]
-  funded_elsewhere = [
-    entry("A", 31, "09:00-09:01"),
-    entry("A", 30, "09:00-09:02"),
-    entry("A", 1, "09:00-09:04"),
-    entry("A", 2, "09:00-09:08"),
-    entry("B", 12, "09:00-09:16"),
-  ]
-  family = family_of([
-    Child { ..ada([]), funded_hours, funded_elsewhere },
-    Child { ..ben([]), funded_hours },
-  ])
-  period = Period { first: january(11), last: january(17) }
-  items = bill(oak_street(), Family { ..family, period }).allowance_carryover
-  expect items.map(item => "{item.child} {item.minutes_used} {item.minutes_elsewhere}")
-    == ["Ada 0 10", "Ben 0 0"]
 }
 
 fn center_charging(price: Amount) -> Center {

@@ -68,3 +68,7 @@ pub fn amounts(statement: Statement) -> List<Text> {
 pub fn unpadded_page(statement: Statement) -> Text {
   statement_text(statement).lines().map(line => line.words().list().join(" ")).join("\n")
 }
+
+pub fn carried_allowances(statement: Statement) -> List<Text> {
+  statement.allowance_carryover.map(item => "{item.first} {item.last} {item.minutes_used}")
+}

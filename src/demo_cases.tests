@@ -1,12 +1,9 @@
 // Bills that the owner worked out by hand, at the demo's center.
 import json
 import ./account { Discount }
-import ./allowances { Allowance }
 import ./billing { Statement, bill }
-import ./calendar { Period }
 import ./center { AgePrice, Center, Session }
 import ./contributions { Contribution }
-import ./elsewhere { FundedElsewhere }
 import ./family { Booking, Child, Family }
 import ./grants { Grant }
 import ./money { Amount, Percent }
@@ -39,18 +36,6 @@ test "hours go around the time that's funded elsewhere, which is charged as usua
   statement = bill(demo_center(), ada_alone(booked("full day", [4]), entries))
   expect funded(statement) == ["4 09:00-10:00", "4 12:00-15:00"]
   expect amounts(statement) == ["bill 73.50", "City Council 26.00", "parents 47.50"]
-}
-
-test "entries count on top of minutes_used, and stay out of the carryover" {
-  entries = [8, 11].map(day => entry("Preschool", day, "09:00-15:00"))
-  var family = ada_alone(booked("full day", [6]), entries)
-  family.period = Period { first: january(6), last: january(7) }
-  preschool(edit family).minutes_used = 360
-  statement = bill(demo_center(), family)
-  expect funded(statement) == ["6 09:00-12:00"]
-  expect amounts(statement) == ["bill 73.50", "City Council 19.50", "parents 54.00"]
-  expect statement.carryover.map(each => each.minutes_used) == [540]
-  expect statement_text(statement).lines().has("  Funded on other bills: Preschool, 6 h")
 }
 
 test "a free trial day uses no funded hours, and its meals are charged" {
@@ -179,87 +164,6 @@ test "the page leaves out a top-up or a waived amount of 0, but not a rate of 0"
   topped_up = statement_text(bill(demo_center(), at_rates(ada_for_three_days(), 5, 2)))
   expect topped_up.lines().has("  Top-up included in your fee: 22.50")
   expect not topped_up.contains("Waived")
-}
-
-fn carried_allowances(statement: Statement) -> List<Text> {
-  statement.allowance_carryover.map(item => "{item.first} {item.last} {item.minutes_used}")
-}
-
-test "a second scheme takes over at the minute that an allowance runs out" {
-  var family = at_rates(ada_for_three_days(), 5)
-  preschool(edit family).allowances = [school_year(33750)]
-  family.children[0].funded_hours.push(Grant {
-    scheme: "Extra",
-    funder: "County",
-    daily_minutes: 120,
-    weekly_minutes: 600,
-    time: span("09:00-12:00"),
-  })
-
-  statement = bill(demo_center(), family)
-  expect funded(statement) == ["4 09:00-15:00", "5 09:00-10:30", "5 10:30-12:00", "7 09:00-11:00"]
-  expect statement.accounts[0].funded.map(part => part.scheme)
-    == ["Preschool", "Preschool", "Extra", "Extra"]
-  expect amounts(statement)
-    == ["bill 209.25", "City Council 37.50", "County 22.75", "parents 149.00"]
-  expect carried_allowances(statement) == ["2026-09-01 2027-08-31 34200"]
-}
-
-test "a bill that spans two terms carries over the year and the new term, without entries" {
-  var family = at_rates(ada_for_three_days(), 5)
-  family.period = Period { first: january(4), last: january(7) }
-  family.children[0].funded_elsewhere = [entry("Preschool", 8, "09:00-10:00")]
-  preschool(edit family).allowances = [
-    school_year(12000),
-    Allowance { ..school_year(12000), last: january(4), minutes: 12120 },
-    Allowance { first: january(6), last: date("2027-03-31"), minutes: 240 },
-  ]
-
-  statement = bill(demo_center(), family)
-  expect funded(statement) == ["4 09:00-11:00", "5 09:00-15:00", "7 09:00-12:00"]
-  expect amounts(statement) == ["bill 204.00", "City Council 55.00", "parents 149.00"]
-  expect carried_allowances(statement)
-    == ["2026-09-01 2027-08-31 12660", "2027-01-06 2027-03-31 180"]
-  expect statement.carryover.map(each => each.minutes_used) == [660]
-  expect statement_text(statement).lines().last_items(5) == [
-    "  Ada, Preschool: 11 h",
-    "",
-    "Allowances used so far",
-    "  Ada, Preschool, 2026-09-01 to 2027-08-31: 12660 minutes, plus 60 on other bills",
-    "  Ada, Preschool, 2027-01-06 to 2027-03-31: 180 minutes, plus 60 on other bills",
-  ]
-
-  preschool(edit family).allowances[2].minutes_used = 1
-  expect bill(demo_center(), family) fails :allowance_used_too_soon("Ada", "Preschool", _)
-}
-
-test "a carried allowance shows the entries that count against it, from any week" {
-  var family = ada_for_three_days()
-  preschool(edit family).allowances = [school_year(33720)]
-  without_entry = bill(demo_center(), family)
-  expect without_entry.parents_owe == 168.50
-  expect without_entry.allowance_carryover[0].minutes_elsewhere == 0
-  expect statement_text(without_entry).lines().last()
-    == "  Ada, Preschool, 2026-09-01 to 2027-08-31: 34200 minutes"
-
-  family.children[0].funded_elsewhere = [
-    FundedElsewhere { scheme: "Preschool", date: date("2026-10-01"), time: span("09:00-15:00") },
-  ]
-  statement = bill(demo_center(), family)
-  expect funded(statement) == ["4 09:00-11:00"] and statement.parents_owe == 207.50
-  expect carried_allowances(statement) == ["2026-09-01 2027-08-31 33840"]
-  expect statement.allowance_carryover[0].minutes_elsewhere == 360
-  expect statement_text(statement).lines().last()
-    == "  Ada, Preschool, 2026-09-01 to 2027-08-31: 33840 minutes, plus 360 on other bills"
-}
-
-test "the minutes on other bills don't move the page's columns" {
-  var family = demo_family()
-  preschool(edit family).allowances = [school_year(0)]
-  page = statement_text(bill(demo_center(), family))
-  family.children[0].funded_elsewhere = [entry("Preschool", 20, "09:00-15:00")]
-  expect statement_text(bill(demo_center(), family))
-    == "{page.trim_end()}, plus 360 on other bills\n"
 }
 
 fn agreed_for_ada(percent: Percent) -> Family {
@@ -425,40 +329,6 @@ fn with_names(first: Str, second: Str) -> Family {
 test "a child's name in Turkish capitals is the same name, but with an accent it's another" {
   expect amounts(bill(demo_center(), with_names("Zoe", "Zoë"))) == demo_amounts
   expect bill(demo_center(), with_names("Işık", "IŞIK")) fails :repeated_child("IŞIK")
-}
-
-fn with_allowances(take allowances: List<Allowance>) -> Family {
-  var family = demo_family()
-  preschool(edit family).allowances = allowances
-  family
-}
-
-test "a new year's allowance takes over from one that's spent" {
-  statement = bill(
-    demo_center(),
-    with_allowances([
-      Allowance { ..school_year(34200), first: date("2026-01-01"), last: date("2026-12-31") },
-      Allowance { ..school_year(0), first: january(1), last: date("2027-12-31") },
-    ]),
-  )
-  expect amounts(statement) == demo_amounts
-  expect carried_allowances(statement) == ["2027-01-01 2027-12-31 900"]
-}
-
-test "a date that's outside the grant's terms needs no allowance" {
-  ending = Allowance { ..school_year(33900), last: january(5) }
-  var family = with_allowances([ending])
-  preschool(edit family).terms = [ending.dates()]
-  statement = bill(demo_center(), family)
-  expect funded(statement) == ["4 09:00-14:00"]
-  expect statement.total == 347.40 and statement.parents_owe == 164.90
-  expect statement.claims["City Council"].amount == 32.50
-}
-
-test "a date that isn't booked needs no allowance" {
-  statement = bill(demo_center(), with_allowances([allowance(4, 5, 600), allowance(7, 7, 120)]))
-  expect statement.total == 348.30 and statement.parents_owe == 127.78
-  expect statement.claims["City Council"].amount == 78
 }
 
 test "README.md's late bill works as written, and needs the later week's entries" {

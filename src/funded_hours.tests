@@ -4,7 +4,11 @@ import ./samples { ada, all_january, allowance, booked, entry, grant, january, o
 import ./visits { price_bookings }
 
 // Lists Ada's funded time, each by its scheme, day of January, time and amount.
-fn placed(grants: [Grant], bookings: List<Booking>, entries: [FundedElsewhere] = []) -> List<Text> {
+pub fn placed(
+  grants: [Grant],
+  bookings: List<Booking>,
+  entries: [FundedElsewhere] = [],
+) -> List<Text> {
   place(
     grants,
     entries,
@@ -123,47 +127,4 @@ test "a child who changes schemes on a birthday gets both that week, but not on 
   after = Period { first: january(18), last: january(31) }
   expect placed([Grant { ..younger, terms: [before] }, Grant { ..older, terms: [after] }], days)
     == ["A 13 08:00-09:00 6.00", "B 18 08:00-09:00 6.00"]
-}
-
-test "an allowance holds on its first and last days, and not outside them" {
-  limited = Grant { ..grant("A", 1, 15), allowances: [allowance(5, 7, 61), allowance(1, 31, 999)] }
-  expect placed([limited], booked("day", [4, 5, 6, 7, 8])) == [
-    "A 4 08:00-09:00 6.00",
-    "A 5 08:00-09:00 6.00",
-    "A 6 08:00-08:01 0.10",
-    "A 8 08:00-09:00 6.00",
-  ]
-}
-
-test "allowances that overlap all apply, in either order" {
-  year = allowance(1, 31, 90)
-  term = allowance(1, 4, 60)
-  limited = Grant { ..grant("A", 6, 15), allowances: each([year, term], [term, year]) }
-  expect placed([limited], booked("day", [4, 5, 11]))
-    == ["A 4 08:00-09:00 6.00", "A 5 08:00-08:30 3.00"]
-}
-
-test "an allowance that's used up or overspent leaves the time to the next scheme" {
-  spent = each(
-    allowance(4, 4, 0),
-    allowance(1, 4, 60, 60),
-    allowance(1, 4, 60, 1 << 56),
-    allowance(1, 31, 60),
-  )
-  grants = [Grant { ..grant("A", 6, 15), allowances: [spent] }, grant("B", 1, 15)]
-  expect placed(grants, booked("day", [4]), [entry("A", 31, "08:00-18:00")])
-    == ["B 4 08:00-09:00 6.00"]
-}
-
-test "an allowance counts its own scheme's entries on its dates, on top of minutes_used" {
-  limited = Grant { ..grant("A", 6, 15), allowances: [allowance(2, 20, 120, 30)] }
-  entries =
-    [1, 2, 20, 21].map(day => entry("A", day, "09:00-09:15")) + [entry("B", 5, "09:00-10:00")]
-  expect placed([limited], booked("day", [4]), entries) == ["A 4 08:00-09:00 6.00"]
-}
-
-test "a scheme whose allowance is spent doesn't cut another's line in two" {
-  spent = Grant { ..grant("A", 6, 15), time: span("08:30-12:00"), allowances: [allowance(4, 4, 0)] }
-  rated = Grant { ..grant("B", 1, 15), hourly_rate: 5.35 }
-  expect placed([spent, rated], booked("day", [4])) == ["B 4 08:00-09:00 5.35"]
 }

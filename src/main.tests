@@ -3,11 +3,11 @@ import json
 import server/scenarios { CommandResult, run_command, write_file }
 import ./demo { center_json, family_json }
 
-const demo_statement: [u8] = embed "../demo/statement.txt"
+pub const demo_statement: [u8] = embed "../demo/statement.txt"
 
-fn text_of(bytes: [u8]) -> Text { bytes.utf8() else panic("the demo is UTF-8") }
+pub fn text_of(bytes: [u8]) -> Text { bytes.utf8() else panic("the demo is UTF-8") }
 
-fn with_demo(scene: fn()) {
+pub fn with_demo(scene: fn()) {
   scenarios.run(
     main,
     autostart: false,
@@ -17,17 +17,17 @@ fn with_demo(scene: fn()) {
 }
 
 // Replaces one piece of text, wherever it is in the demo's two files.
-data Change { from: Text, to: Text }
+pub data Change { from: Text, to: Text }
 
-fn replacing(from: Str, to: Str) -> Change { Change { from, to } }
+pub fn replacing(from: Str, to: Str) -> Change { Change { from, to } }
 
 // Adds fields to Ada's grant.
-fn grant_fields(fields: Str) -> Change {
+pub fn grant_fields(fields: Str) -> Change {
   replacing(`"daily_minutes"`, fields + `, "daily_minutes"`)
 }
 
 // Adds fields to the child with this name.
-fn child_fields(name: Str, fields: Str) -> Change {
+pub fn child_fields(name: Str, fields: Str) -> Change {
   named = "\"name\": \"{name}\""
   replacing(named, "{named}, {fields}")
 }
@@ -39,7 +39,7 @@ fn second_entry(scheme: Str, time: Str) -> Change {
   child_fields("Ada", `"funded_elsewhere": [` + first + ", " + second + "]")
 }
 
-fn rate_and_allowances(allowances: [Str]) -> Change {
+pub fn rate_and_allowances(allowances: [Str]) -> Change {
   grant_fields(`"hourly_rate": 5, "allowances": [` + allowances.join(", ") + "]")
 }
 
@@ -47,20 +47,22 @@ fn agreed(child: Str, percent: Str) -> Change {
   child_fields(child, `"sibling_discount": ` + percent)
 }
 
-const year_json =
+pub const year_json =
   `{"first": "2026-09-01", "last": "2027-08-31", "minutes": 34200, "minutes_used": 33750}`
 
 // Runs the command on a fresh copy of the demo, with one change.
-fn run_with(change: Change, options: Str = "") -> CommandResult {
+pub fn run_with(change: Change, options: Str = "") -> CommandResult {
   write_file("center", text_of(center_json).replace(change.from, change.to))
   write_file("family", text_of(family_json).replace(change.from, change.to))
   run_command("center family {options}")
 }
 
 // What --json prints, with all of its spaces left out.
-fn json_with(change: Change) -> Text { run_with(change, "--json").stdout.words().list().join("") }
+pub fn json_with(change: Change) -> Text {
+  run_with(change, "--json").stdout.words().list().join("")
+}
 
-fn refused(message: Str) -> CommandResult {
+pub fn refused(message: Str) -> CommandResult {
   CommandResult { exit_code: 1, stderr: "daycare-fees: {message}\n" }
 }
 
@@ -118,14 +120,6 @@ test "a statement's JSON from before it had a field still opens" with scenarios 
       [`,"minutes_elsewhere":0`],
       ["minutes_elsewhere"],
     )
-  })
-}
-
-test "a bill that ends midweek says what to carry over" with scenarios {
-  with_demo(() => {
-    expect run_with(replacing("2027-01-10", "2027-01-07")).stdout
-      == text_of(demo_statement).replace("2027-01-10", "2027-01-07")
-        + "\nFunded hours used so far in this bill's last week\n  Ada, Preschool: 15 h\n"
   })
 }
 
@@ -211,62 +205,6 @@ test "an empty terms or weekdays is named, and nothing is billed" with scenarios
     field = each("terms", "weekdays")
     expect run_with(grant_fields("\"{field}\": []"))
       == refused("Ada's \"Preschool\" has an empty list of {field}: leave it out to mean always")
-  })
-}
-
-test "an empty list of allowances is the same as none" with scenarios {
-  with_demo(() => {
-    expect run_with(grant_fields(`"allowances": []`))
-      == CommandResult { stdout: text_of(demo_statement) }
-  })
-}
-
-test "--json gives the next bill what's been used of an allowance" with scenarios {
-  with_demo(() => {
-    printed = json_with(rate_and_allowances([year_json]))
-    expect printed.contains(
-      `"allowance_carryover":[{"child":"Ada","scheme":"Preschool",`
-        + `"first":"2026-09-01","last":"2027-08-31","minutes_used":34200,"minutes_elsewhere":0}]`
-    )
-  })
-}
-
-test "a wrong allowance is named, and nothing is billed" with scenarios {
-  with_demo(() => {
-    name = `Ada's "Preschool" allowance for 2026-09-01 to 2027-08-31`
-    expect run_with(rate_and_allowances([year_json.replace(`, "minutes_used": 33750`, "")]))
-      == refused("{name} starts before the bill, so it needs minutes_used")
-    expect run_with(rate_and_allowances([year_json, year_json]))
-      == refused("{name} is listed twice")
-
-    swapped =
-      `{"first": "2027-08-31", "last": "2026-09-01", "minutes": 34200, "minutes_used": 33750}`
-    expect run_with(rate_and_allowances([swapped]))
-      == refused(`family: "children[0].funded_hours[0].allowances[0]": ends before it starts`)
-
-    spring = `{"first": "2027-01-06", "last": "2027-03-31", "minutes": 240, "minutes_used": 1}`
-    expect run_with(rate_and_allowances([year_json, spring])) == refused(
-      `Ada's "Preschool" allowance for 2027-01-06 to 2027-03-31 doesn't start before the bill, `
-        + "so it can't have minutes_used"
-    )
-  })
-}
-
-test "a booked date that no allowance holds is named, and nothing is billed" with scenarios {
-  with_demo(() => {
-    (allowance, date) = each(
-      (
-        `{"first": "2026-01-01", "last": "2026-12-31", "minutes": 34200, "minutes_used": 34200}`,
-        "2027-01-04",
-      ),
-      (
-        `{"first": "2026-09-01", "last": "2027-01-05", "minutes": 34200, "minutes_used": 33900}`,
-        "2027-01-07",
-      ),
-      (`{"first": "2027-01-07", "last": "2027-01-07", "minutes": 120}`, "2027-01-04"),
-    )
-    expect run_with(grant_fields(`"allowances": [` + allowance + "]"))
-      == refused(`Ada's "Preschool" has allowances, but none for the booking on ` + date)
   })
 }
 
