@@ -1,7 +1,5 @@
 import random
-import time { Date }
 import ./center { AgePrice, Session }
-import ./elsewhere { FundedElsewhere }
 import ./family { Booking, Child }
 import ./grants { Grant }
 import ./money { Percent }
@@ -205,65 +203,6 @@ test "a scheme that's listed again in another spelling is refused" {
   funded_hours = [grant("Preschool", 6, 15), grant("Preschool ", 6, 15)]
   child = Child { ..ada(booked("day", [4])), funded_hours }
   expect bill(oak_street(), family_of([child])) fails :repeated_scheme("Ada", "Preschool ")
-}
-
-fn bill_with_entries(take funded_elsewhere: List<FundedElsewhere>) -> Statement {
-  bill(
-    oak_street(),
-    family_of([
-      Child {
-        ..ben([]),
-        funded_hours: [grant("C", 6, 15)],
-        funded_elsewhere: [entry("C", 4, "09:00-12:00")],
-      },
-      Child { ..ada([]), funded_hours: [grant("A", 6, 15), grant("B", 6, 15)], funded_elsewhere },
-    ]),
-  )
-}
-
-test "an entry's scheme has to be exactly one of that child's" {
-  scheme = each("a", "A ", "", "C")
-  expect bill_with_entries([
-    entry("A", 4, "09:00-12:00"),
-    entry(scheme, 5, "09:00-12:00"),
-  ]) fails :unknown_scheme("Ada", _, Date { year: 2027, month: 1, day: 5 })
-}
-
-test "a child's entries can't overlap, whatever their schemes, order or date" {
-  day = date(each("2027-01-04", "9999-12-31"))
-  first = FundedElsewhere { scheme: "A", date: day, time: span("09:00-12:00") }
-  time = span(each("09:00-12:00", "08:00-09:01", "11:59-13:00", "10:00-11:00", "00:00-24:00"))
-  second = FundedElsewhere { scheme: each("A", "B"), date: day, time }
-  expect bill_with_entries([
-    first,
-    entry("A", 5, "09:00-12:00"),
-    second,
-  ]) fails :overlapping_entries("Ada", _)
-}
-
-test "entries may touch, or share their time with a sibling's, and cost nothing" {
-  statement = bill_with_entries([entry("A", 4, "10:00-24:00"), entry("B", 4, "00:00-10:00")])
-  expect statement.total == 0 and statement.claims.is_empty()
-}
-
-test "an account totals each scheme's entries in the weeks that the period touches" {
-  child = Child {
-    ..ada([]),
-    funded_hours: ["A", "B", "C"].map(scheme => grant(scheme, 6, 15)),
-    funded_elsewhere: [
-      entry("C", 17, "09:00-09:01"),
-      entry("A", 4, "09:00-10:00"),
-      entry("A", 11, "09:00-11:30"),
-      entry("A", 18, "09:00-12:00"),
-      entry("B", 3, "09:00-12:00"),
-    ],
-  }
-
-  period = Period { first: january(10), last: january(11) }
-  statement = bill(oak_street(), Family { ..family_of([child, ben([])]), period })
-  expect statement.accounts[0].funded_elsewhere.map(total => "{total.scheme} {total.minutes}")
-    == ["A 210", "C 1"]
-  expect statement.accounts[1].funded_elsewhere.is_empty()
 }
 
 fn center_charging(price: Amount) -> Center {

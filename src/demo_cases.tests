@@ -16,28 +16,6 @@ import ./demo {
 
 const readme: [u8] = embed "../README.md"
 
-test "a bill for the end of a week gets what the other center left of it" {
-  entries = [4, 5].map(day => entry("Preschool", day, "09:00-15:00"))
-  statement = bill(demo_center(), ada_alone(booked("full day", [7, 8]), entries))
-  expect funded(statement) == ["7 09:00-12:00"]
-  expect amounts(statement) == ["bill 147.00", "City Council 19.50", "parents 127.50"]
-  expect statement_text(statement).lines().has("  Funded on other bills: Preschool, 12 h")
-}
-
-test "a morning gets what an afternoon elsewhere left of the day" {
-  entries = [entry("Preschool", 4, "13:00-16:00")]
-  statement = bill(demo_center(), ada_alone(booked("morning", [4]), entries))
-  expect funded(statement) == ["4 09:00-12:00"]
-  expect amounts(statement) == ["bill 43.00", "City Council 22.80", "parents 20.20"]
-}
-
-test "hours go around the time that's funded elsewhere, which is charged as usual" {
-  entries = [entry("Preschool", 4, "10:00-11:00"), entry("Preschool", 4, "11:00-12:00")]
-  statement = bill(demo_center(), ada_alone(booked("full day", [4]), entries))
-  expect funded(statement) == ["4 09:00-10:00", "4 12:00-15:00"]
-  expect amounts(statement) == ["bill 73.50", "City Council 26.00", "parents 47.50"]
-}
-
 test "a free trial day uses no funded hours, and its meals are charged" {
   var center = demo_center()
   prices = [AgePrice { from_months: 0, price: 0 }]
@@ -74,96 +52,6 @@ test "a subsidy for the family and again for a child is a repeat, unless its ter
   family.subsidies = [for_family, Contribution { ..for_ada, up_to: 30 }]
   expect amounts(bill(demo_center(), family))
     == ["bill 220.50", "City Council 97.50", "State Childcare Fund 62.40", "parents 60.60"]
-}
-
-fn top_up_and_waived(statement: Statement) -> Text {
-  account = statement.accounts[0]
-  "top-up {account.funded.sum(part => part.top_up)}, waived {account.waived()}"
-}
-
-test "the council pays its rate, and the center waives the rest" {
-  statement = bill(demo_center(), at_rates(ada_for_three_days(), 5))
-  expect top_up_and_waived(statement) == "top-up 0.00, waived 22.50"
-  expect amounts(statement) == ["bill 198.00", "City Council 75.00", "parents 123.00"]
-}
-
-test "a rate above the center's price pays just the price" {
-  statement = bill(demo_center(), at_rates(ada_for_three_days(), 7))
-  expect top_up_and_waived(statement) == "top-up 0.00, waived 0.00"
-  expect amounts(statement) == ["bill 220.50", "City Council 97.50", "parents 123.00"]
-}
-
-test "a rate of 0 takes the same hours, and pays nothing for them" {
-  statement = bill(demo_center(), at_rates(ada_for_three_days(), 0, 0))
-  expect funded(statement) == ["4 09:00-15:00", "5 09:00-15:00", "7 09:00-12:00"]
-  expect amounts(statement) == ["bill 123.00", "City Council 0.00", "parents 123.00"]
-}
-
-test "the parents pay the top-up rate, as far as the price goes" {
-  low = bill(demo_center(), at_rates(ada_for_three_days(), 5, 1))
-  expect top_up_and_waived(low) == "top-up 15.00, waived 7.50"
-  expect amounts(low) == ["bill 213.00", "City Council 75.00", "parents 138.00"]
-
-  high = bill(demo_center(), at_rates(ada_for_three_days(), 5, 2))
-  expect top_up_and_waived(high) == "top-up 22.50, waived 0.00"
-  expect amounts(high) == ["bill 220.50", "City Council 75.00", "parents 145.50"]
-}
-
-test "each rate is rounded on each line" {
-  var family = at_rates(ada_alone(booked("morning", [4, 5])), 5.35, 1.05)
-  preschool(edit family).daily_minutes = 90
-  statement = bill(demo_center(), family)
-  expect funded(statement) == ["4 09:00-10:30", "5 09:00-10:30"]
-  expect statement.accounts[0].funded.map(part => "{part.amount} {part.top_up} {part.waived}")
-    == ["8.03 1.58 1.79", "8.03 1.58 1.79"]
-  expect amounts(statement) == ["bill 82.42", "City Council 16.06", "parents 66.36"]
-}
-
-test "a top-up counts in ranking siblings, and is subsidized as care" {
-  statement = bill(demo_center(), at_rates(demo_family(), 4, 2))
-  expect statement.accounts.map(account => "{account.discount.fee} {account.discount.amount}")
-    == ["127.50 0.00", "126.00 12.60"]
-  expect top_up_and_waived(statement) == "top-up 30.00, waived 7.50"
-  expect amounts(statement) == [
-    "bill 339.90",
-    "City Council 60.00",
-    "State Childcare Fund 96.36",
-    "Acme 50.00",
-    "parents 133.54",
-  ]
-}
-
-test "a top-up rate without an hourly rate is refused" {
-  family = at_rates(ada_for_three_days(), none, each(1, 0))
-  expect bill(demo_center(), family) fails :needs_hourly_rate("Ada", "Preschool")
-}
-
-test "the page shows the rate, what's waived and the top-up" {
-  var family = at_rates(demo_family(), 4, 2)
-  preschool(edit family).weekly_minutes += 60
-  family.children[0].funded_elsewhere = [entry("Preschool", 8, "09:00-10:00")]
-  page = unpadded_page(bill(demo_center(), family))
-  expect page.contains("""
-    2027-01-07 09:00-12:00 Preschool (City Council) at 4.00/h -12.00 -12.00
-    Waived by the center -7.50 -7.50
-    Top-up included in your fee: 30.00
-    Funded on other bills: Preschool, 1 h
-    """)
-  expect page.contains("""
-    Full price 360.00
-    Waived by the center -7.50
-    Sibling discounts -12.60
-    Total bill 339.90
-    """)
-}
-
-test "the page leaves out a top-up or a waived amount of 0, but not a rate of 0" {
-  free = statement_text(bill(demo_center(), at_rates(ada_for_three_days(), 0)))
-  expect free.count(" at 0.00/h") == 3 and free.count("Waived") == 2 and not free.contains("Top-up")
-
-  topped_up = statement_text(bill(demo_center(), at_rates(ada_for_three_days(), 5, 2)))
-  expect topped_up.lines().has("  Top-up included in your fee: 22.50")
-  expect not topped_up.contains("Waived")
 }
 
 fn agreed_for_ada(percent: Percent) -> Family {

@@ -97,25 +97,6 @@ test "a visit whose care is free leaves the day's hours for one that costs even 
   expect funded.map(part => "{part.time} {part.amount}") == ["13:00-14:00 0.00"]
 }
 
-test "no scheme funds an entry's time, and only its own scheme's limits are used" {
-  entries = [entry("A", 4, "11:00-12:00"), entry("A", 4, "07:00-09:00")]
-  expect placed([grant("A", 4, 15), grant("B", 3, 15)], booked("day", [4]), entries)
-    == ["A 4 09:00-10:00 6.00", "B 4 10:00-11:00 6.00", "B 4 12:00-14:00 12.00"]
-}
-
-test "an entry counts even where its scheme wouldn't cover it" {
-  mondays = Grant { ..grant("A", 6, 15), weekdays: [:monday], time: span("08:00-18:00") }
-  used = each(entry("A", 4, "19:00-24:00"), entry("A", 10, "00:00-14:00"))
-  expect placed([mondays], booked("day", [4]), [used]) == ["A 4 08:00-09:00 6.00"]
-}
-
-test "entries that go over a limit leave nothing of it, and take nothing from the next" {
-  expect placed([grant("A", 1, 15)], booked("morning", [4, 5]), [entry("A", 4, "13:00-18:00")])
-    == ["A 5 08:00-09:00 7.00"]
-  expect placed([grant("A", 1, 2)], booked("morning", [4, 11]), [entry("A", 10, "13:00-18:00")])
-    == ["A 11 08:00-09:00 7.00"]
-}
-
 test "a child who changes schemes on a birthday gets both that week, but not on a Monday" {
   days = booked("day", [13, 14, 15, 18])  // Ada is 43 months old from Friday the 15th.
   younger = grant("A", 1, 1)

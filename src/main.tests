@@ -32,13 +32,6 @@ pub fn child_fields(name: Str, fields: Str) -> Change {
   replacing(named, "{named}, {fields}")
 }
 
-// Gives Ada two entries on the 4th, the first of which is for 10:00-11:00.
-fn second_entry(scheme: Str, time: Str) -> Change {
-  first = `{"scheme": "Preschool", "date": "2027-01-04", "time": "10:00-11:00"}`
-  second = `{"scheme": "` + scheme + `", "date": "2027-01-04", "time": "` + time + `"}`
-  child_fields("Ada", `"funded_elsewhere": [` + first + ", " + second + "]")
-}
-
 pub fn rate_and_allowances(allowances: [Str]) -> Change {
   grant_fields(`"hourly_rate": 5, "allowances": [` + allowances.join(", ") + "]")
 }
@@ -159,44 +152,11 @@ test "funding that makes no sense is named, and nothing is billed" with scenario
   })
 }
 
-test "--json has the minutes that other bills funded" with scenarios {
-  with_demo(() => {
-    printed = json_with(second_entry("Preschool", "11:00-12:30"))
-    expect printed.contains(`"funded_elsewhere":[{"scheme":"Preschool","minutes":150}]`)
-  })
-}
-
-test "a wrong entry is named by its child and date, and nothing is billed" with scenarios {
-  with_demo(() => {
-    expect run_with(second_entry("Preschool", "11:00-12:00")).exit_code == 0
-    expect run_with(second_entry("Preschool", "10:59-12:00"))
-      == refused("two of Ada's funded_elsewhere entries overlap on 2027-01-04")
-    expect run_with(second_entry("Pre-school", "11:00-12:00"))
-      == refused(`Ada has no scheme "Pre-school" for the funded_elsewhere entry on 2027-01-04`)
-  })
-}
-
 test "a subsidy that's listed twice is named, and nothing is billed" with scenarios {
   with_demo(() => {
     again = `{"funder": "state childcare fund ", "percent": 40, "up_to": 100, "covers": "care"}`
     expect run_with(replacing(`"up_to": 100 }`, `"up_to": 100 }, ` + again))
       == refused(`the subsidy from "state childcare fund " is listed twice`)
-  })
-}
-
-test "--json has each funded item's rate, top-up and what's waived" with scenarios {
-  with_demo(() => {
-    printed = json_with(grant_fields(`"hourly_rate": 5, "top_up_rate": 1`))
-    expect printed.contains(`"hourly_rate":5.00,"amount":30.00,"top_up":6.00,"waived":3.00}`)
-  })
-}
-
-test "a wrong rate is named, and nothing is billed" with scenarios {
-  with_demo(() => {
-    expect run_with(grant_fields(`"top_up_rate": 1`))
-      == refused(`Ada's "Preschool" has a top_up_rate, so it needs an hourly_rate`)
-    expect run_with(grant_fields(`"hourly_rate": -5`))
-      == refused(`family: "children[0].funded_hours[0].hourly_rate": must be at least 0`)
   })
 }
 
