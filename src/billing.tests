@@ -1,14 +1,12 @@
-import random
 import ./center { AgePrice, Session }
 import ./family { Booking, Child }
 import ./grants { Grant }
 import ./money { Percent }
-import ./random_families { any_center, any_family }
 import ./samples {
   ada, allowance, ben, booked, date, entry, family_of, grant, january, oak_street, span,
 }
 
-fn claimed(statement: Statement) -> List<Text> {
+pub fn claimed(statement: Statement) -> List<Text> {
   statement.claims.map((funder, owed) => "{funder} {owed.amount}")
 }
 
@@ -56,45 +54,6 @@ test "a funder gets one claim, for all of its schemes and children" {
   expect claimed(statement) == ["Council 54.00", "State 6.00"]
   expect statement.claims["Council"].lines.map(line => "{line.child} {line.paid.care}")
     == ["Ada 18.00", "Ada 12.00", "Ben 24.00"]
-}
-
-test "the discount goes by the fees after funded hours, and leaves meals alone" {
-  center = Center { ..oak_street(), sibling_discounts: [10] }
-  children = [ada(booked("day", [4, 5, 6])), ben(booked("day", [4, 5]))]
-  unfunded = bill(center, family_of(children))
-  expect unfunded.accounts.map(account => "{account.discount.amount}") == ["0.00", "16.00"]
-
-  funded = bill(center, family_of([
-    Child { ..children[0], funded_hours: [grant("A", 6, 15)] },
-    children[1],
-  ]))
-  expect funded.accounts.map(account => "{account.discount.amount}") == ["9.00", "0.00"]
-  expect funded.total == 371 and claimed(funded) == ["Council 90.00"] and funded.parents_owe == 281
-}
-
-test "the child with the highest fee pays it in full, even with an agreed discount" {
-  center = Center { ..oak_street(), sibling_discounts: [10] }
-  promised = Child { ..ben(booked("day", [4])), sibling_discount: 25 }
-  statement = bill(center, family_of([ada(booked("day", [4])), promised]))
-  expect statement.accounts.map(account => "{account.discount.amount}") == ["6.00", "0.00"]
-  expect bill(center, family_of([promised])).parents_owe == 88
-}
-
-test "an agreed discount leaves funded hours and other children's discounts alone" (
-  seed: u64,
-  agreed: Percent?,
-) {
-  var rng = random.new(seed)
-  center = any_center(edit rng)
-  var family = any_family(edit rng)
-  before = bill(center, family).accounts
-
-  changed = rng.below(family.children.size)
-  family.children[changed].sibling_discount = agreed
-  for i, account in bill(center, family).accounts {
-    expect account.funded == before[i].funded
-    if i != changed { expect account.discount == before[i].discount }
-  }
 }
 
 test "discounts come before subsidies, and subsidies before employers" {

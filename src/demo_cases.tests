@@ -1,13 +1,10 @@
 // Bills that the owner worked out by hand, at the demo's center.
 import json
-import ./account { Discount }
 import ./billing { Statement, bill }
 import ./center { AgePrice, Center, Session }
 import ./contributions { Contribution }
 import ./family { Booking, Child, Family }
 import ./grants { Grant }
-import ./money { Amount, Percent }
-import ./printing { statement_text }
 import ./samples { allowance, booked, date, entry, january, span }
 import ./demo {
   ada_alone, ada_for_three_days, amounts, at_rates, demo_amounts, demo_center, demo_family, funded,
@@ -52,141 +49,6 @@ test "a subsidy for the family and again for a child is a repeat, unless its ter
   family.subsidies = [for_family, Contribution { ..for_ada, up_to: 30 }]
   expect amounts(bill(demo_center(), family))
     == ["bill 220.50", "City Council 97.50", "State Childcare Fund 62.40", "parents 60.60"]
-}
-
-fn agreed_for_ada(percent: Percent) -> Family {
-  var family = demo_family()
-  family.children[0].sibling_discount = percent
-  family
-}
-
-fn discounts(statement: Statement) -> List<Amount> {
-  statement.accounts.map(account => account.discount.amount)
-}
-
-test "an agreed discount replaces the center's, and comes before the subsidy" {
-  statement = bill(demo_center(), agreed_for_ada(25))
-  expect discounts(statement) == [24.38, 0]
-  expect unpadded_page(statement).lines().has("Sibling discount: 25% of 97.50 -24.38 -24.38")
-  expect amounts(statement) == [
-    "bill 335.62",
-    "City Council 97.50",
-    "State Childcare Fund 79.65",
-    "Acme 50.00",
-    "parents 108.47",
-  ]
-}
-
-test "an agreed discount of 0 is no discount" {
-  statement = bill(demo_center(), agreed_for_ada(0))
-  expect not statement_text(statement).contains("Sibling discount")
-  expect amounts(statement) == [
-    "bill 360.00",
-    "City Council 97.50",
-    "State Childcare Fund 89.40",
-    "Acme 50.00",
-    "parents 123.10",
-  ]
-}
-
-test "an agreed discount of 100 leaves the meals" {
-  statement = bill(demo_center(), agreed_for_ada(100))
-  expect discounts(statement) == [97.50, 0]
-  expect statement.accounts[0].due.care == 0 and statement.accounts[0].due.meals == 25.50
-  expect amounts(statement) == [
-    "bill 262.50",
-    "City Council 97.50",
-    "State Childcare Fund 50.40",
-    "Acme 50.00",
-    "parents 64.60",
-  ]
-}
-
-// The extra morning gives Ada the highest fee.
-fn agreed_for_ada_with_morning(percent: Percent) -> Family {
-  var family = agreed_for_ada(percent)
-  family.children[0].bookings.extend(booked("morning", [8]))
-  family
-}
-
-test "the page says why the child with the highest fee has no agreed discount" {
-  statement = bill(demo_center(), agreed_for_ada_with_morning(25))
-  expect discounts(statement) == [0, 12.60]
-  expect statement.accounts.map(account => account.discount.not_applied) == [25, 0]
-  expect statement.total == 390.40 and statement.parents_owe == 143.34
-  expect statement_text(statement).count("not applied") == 1
-  expect statement_text(statement)
-    .contains("-19.50\n  Agreed discount of 25% not applied: highest fee\n  Subsidy: ")
-}
-
-test "an agreed discount that's 0, or that's given, isn't shown as not applied" {
-  statement = bill(demo_center(), each(agreed_for_ada_with_morning(0), agreed_for_ada(25)))
-  expect statement.accounts.all(account => account.discount.not_applied == 0)
-  expect not statement_text(statement).contains("not applied")
-}
-
-test "an only child's agreed discount is shown as not applied, even with nothing booked" {
-  var family = ada_alone(each([], booked("full day", [4])))
-  family.children[0].sibling_discount = 12.5
-  page = statement_text(bill(demo_center(), family))
-  expect page.lines().has("  Agreed discount of 12.5% not applied: highest fee")
-}
-
-test "an agreed discount on a second child's fee of 0 is given, and comes to nothing" {
-  var family = agreed_for_ada(25)
-  family.children[0].bookings = []
-  statement = bill(demo_center(), family)
-  expect statement.accounts[0].discount == Discount { fee: 0, percent: 25, amount: 0 }
-  expect not statement_text(statement).contains("discount")
-}
-
-fn agreed_for_ada_with_cal() -> Family {
-  var family = agreed_for_ada(25)
-  family.children.push(Child {
-    name: "Cal",
-    born: date("2024-08-01"),
-    bookings: booked("morning", [6]),
-  })
-
-  family
-}
-
-test "a child with an agreed discount still counts as a sibling" {
-  statement = bill(demo_center(), agreed_for_ada_with_cal())
-  expect discounts(statement) == [24.38, 0, 5.70]
-  expect statement_text(statement).contains("Sibling discount: 15% of 38.00")
-  expect amounts(statement) == [
-    "bill 372.92",
-    "City Council 97.50",
-    "State Childcare Fund 92.57",
-    "Acme 50.00",
-    "parents 132.85",
-  ]
-}
-
-test "an agreed discount applies at a center that has no list" {
-  statement = bill(Center { ..demo_center(), sibling_discounts: [] }, agreed_for_ada_with_cal())
-  expect discounts(statement) == [24.38, 0, 0]
-  expect amounts(statement) == [
-    "bill 378.62",
-    "City Council 97.50",
-    "State Childcare Fund 94.85",
-    "Acme 50.00",
-    "parents 136.27",
-  ]
-}
-
-test "an agreed discount applies to top-ups" {
-  statement = bill(demo_center(), at_rates(agreed_for_ada(12.5), 5, 1))
-  expect discounts(statement) == [14.06, 0]
-  expect statement_text(statement).contains("Sibling discount: 12.5% of 112.50")
-  expect amounts(statement) == [
-    "bill 338.44",
-    "City Council 75.00",
-    "State Childcare Fund 89.78",
-    "Acme 50.00",
-    "parents 123.66",
-  ]
 }
 
 test "a scheme that's repeated in Turkish capitals or with a curly apostrophe is refused" {

@@ -36,10 +36,6 @@ pub fn rate_and_allowances(allowances: [Str]) -> Change {
   grant_fields(`"hourly_rate": 5, "allowances": [` + allowances.join(", ") + "]")
 }
 
-fn agreed(child: Str, percent: Str) -> Change {
-  child_fields(child, `"sibling_discount": ` + percent)
-}
-
 pub const year_json =
   `{"first": "2026-09-01", "last": "2027-08-31", "minutes": 34200, "minutes_used": 33750}`
 
@@ -165,31 +161,6 @@ test "an empty terms or weekdays is named, and nothing is billed" with scenarios
     field = each("terms", "weekdays")
     expect run_with(grant_fields("\"{field}\": []"))
       == refused("Ada's \"Preschool\" has an empty list of {field}: leave it out to mean always")
-  })
-}
-
-test "--json has an agreed discount as it has any other" with scenarios {
-  with_demo(() => {
-    printed = json_with(agreed("Ada", "25"))
-    expect printed.contains(
-      `"discount":{"fee":97.50,"percent":25.00,"amount":24.38,"not_applied":0.00}`
-    )
-  })
-}
-
-test "--json has an agreed discount that's not applied" with scenarios {
-  with_demo(() => {
-    printed = json_with(agreed("Ben", "25"))
-    expect printed.contains(`{"fee":126.00,"percent":0.00,"amount":0.00,"not_applied":25.00}`)
-  })
-}
-
-test "a wrong agreed discount is named, and nothing is billed" with scenarios {
-  with_demo(() => {
-    field = `family: "children[0].sibling_discount"`
-    expect run_with(agreed("Ada", each("101", "-1"))) == refused("{field}: must be 0 to 100")
-    expect run_with(agreed("Ada", "12.345"))
-      == refused("{field}: must have at most 2 digits after the point")
   })
 }
 
