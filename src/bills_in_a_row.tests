@@ -1,10 +1,15 @@
+// Bills a period in parts, as README.md says to: in a row, at two centers, and late.
+import json
 import random
 import time { Date }
 import ./allowances { Allowance }
+import ./demo { amounts, demo_center }
 import ./elsewhere { FundedElsewhere }
 import ./family { Child }
 import ./random_families { any_center, any_family }
 import ./samples { ada, allowance, booked, family_of, grant, january, oak_street }
+
+const readme: [u8] = embed "../README.md"
 
 // The family as README.md has it given for one part of its period. `previous` is the statement that
 // comes last before that part, and the dates between the two may not have been billed yet.
@@ -196,6 +201,17 @@ test "a late bill funds nothing from an allowance that a later week has used up"
   funded = bill_in_order(oak_street(), family, [days(6, 10), days(11, 17), days(4, 5)])
   expect funded[0].map(part => "{part.date.day} {part.time.minutes()}")
     == ["7 360", "11 360", "12 360", "14 120"]
+}
+
+test "README.md's late bill works as written, and needs the later week's entries" {
+  section = try (try readme.utf8()).cut_text("### A late bill").1
+  example = (try section.cut_text("```json").1).cut_text("```").0
+  var family = json.decode_strict<Family>(example)
+  expect amounts(bill(demo_center(), family)) == ["bill 147.00", "parents 147.00"]
+
+  family.children[0].funded_elsewhere.retain(each => each.date == january(7))
+  expect amounts(bill(demo_center(), family))
+    == ["bill 147.00", "City Council 58.50", "parents 88.50"]
 }
 
 test "bills that are made in any order keep the limits and the allowances" (seed: u64) {

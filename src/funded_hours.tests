@@ -1,5 +1,11 @@
+// Examples of where funded hours are placed. Allowances, entries and rates have their own files.
+import server/scenarios
+import ./billing { bill }
 import ./calendar { Period }
+import ./center { AgePrice, Session }
+import ./demo { ada_alone, amounts, demo_center, funded }
 import ./family { Booking }
+import ./main { grant_fields, refused, run_with, with_demo }
 import ./samples { ada, all_january, allowance, booked, entry, grant, january, oak_street, span }
 import ./visits { price_bookings }
 
@@ -97,6 +103,15 @@ test "a visit whose care is free leaves the day's hours for one that costs even 
   expect funded.map(part => "{part.time} {part.amount}") == ["13:00-14:00 0.00"]
 }
 
+test "a free trial day uses no funded hours, and its meals are charged" {
+  var center = demo_center()
+  prices = [AgePrice { from_months: 0, price: 0 }]
+  center.sessions["trial"] = Session { time: span("08:00-18:00"), prices, meals: 8.50 }
+  statement = bill(center, ada_alone(booked("trial", [4]) + booked("full day", [5, 6, 7])))
+  expect funded(statement) == ["5 09:00-15:00", "6 09:00-15:00", "7 09:00-12:00"]
+  expect amounts(statement) == ["bill 229.00", "City Council 97.50", "parents 131.50"]
+}
+
 test "a child who changes schemes on a birthday gets both that week, but not on a Monday" {
   days = booked("day", [13, 14, 15, 18])  // Ada is 43 months old from Friday the 15th.
   younger = grant("A", 1, 1)
@@ -108,4 +123,12 @@ test "a child who changes schemes on a birthday gets both that week, but not on 
   after = Period { first: january(18), last: january(31) }
   expect placed([Grant { ..younger, terms: [before] }, Grant { ..older, terms: [after] }], days)
     == ["A 13 08:00-09:00 6.00", "B 18 08:00-09:00 6.00"]
+}
+
+test "an empty terms or weekdays is named, and nothing is billed" with scenarios {
+  with_demo(() => {
+    field = each("terms", "weekdays")
+    expect run_with(grant_fields("\"{field}\": []"))
+      == refused("Ada's \"Preschool\" has an empty list of {field}: leave it out to mean always")
+  })
 }

@@ -1,4 +1,5 @@
-// These tests run the real main on a simulated machine.
+// These tests run the real main on a simulated machine. Those about one subject, such as
+// allowances, are beside its module, and import their helpers from here.
 import json
 import server/scenarios { CommandResult, run_command, write_file }
 import ./demo { center_json, family_json }
@@ -145,22 +146,6 @@ test "funding that makes no sense is named, and nothing is billed" with scenario
       == refused(`family: "subsidies[0].percent": must be 0 to 100`)
     expect run_with(replacing(`"child": "Ben"`, `"child": "ben"`))
       == refused("Acme pays for ben, who isn't in the family")
-  })
-}
-
-test "a subsidy that's listed twice is named, and nothing is billed" with scenarios {
-  with_demo(() => {
-    again = `{"funder": "state childcare fund ", "percent": 40, "up_to": 100, "covers": "care"}`
-    expect run_with(replacing(`"up_to": 100 }`, `"up_to": 100 }, ` + again))
-      == refused(`the subsidy from "state childcare fund " is listed twice`)
-  })
-}
-
-test "an empty terms or weekdays is named, and nothing is billed" with scenarios {
-  with_demo(() => {
-    field = each("terms", "weekdays")
-    expect run_with(grant_fields("\"{field}\": []"))
-      == refused("Ada's \"Preschool\" has an empty list of {field}: leave it out to mean always")
   })
 }
 

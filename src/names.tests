@@ -1,9 +1,12 @@
+// Tests of which spellings count as one name.
 import random { Rng }
 import ./billing { bill }
 import ./contributions { Contribution }
+import ./demo { amounts, demo_amounts, demo_center, demo_family, preschool }
 import ./family { Child, Family }
+import ./grants { Grant }
 import ./random_families { pick }
-import ./samples { ada, ben, family_of, grant, oak_street }
+import ./samples { ada, ben, booked, family_of, grant, oak_street }
 
 // Each is a different name, though some are close.
 const names: List<Text> = [
@@ -33,6 +36,57 @@ fn respelled(edit rng: Rng, name: Str) -> Text {
 
   if rng.chance(0.3) { typed.add(pick(edit rng, spaces)) }
   pick(edit rng, [typed, unicode.nfc(typed), unicode.nfd(typed)])
+}
+
+// The demo with its children renamed. Acme still pays for the second.
+fn with_names(first: Str, second: Str) -> Family {
+  var family = demo_family()
+  family.children[0].name = first
+  family.children[1].name = second
+  family.employer_contributions[0].child = second
+  family
+}
+
+test "a child who's listed twice is refused" {
+  expect bill(oak_street(), family_of([ada([]), ada([])])) fails :repeated_child("Ada")
+}
+
+test "a child who's listed again in another spelling is refused" {
+  zoe = Child { ..ada(booked("day", [4])), name: "Zo\u{eb}", funded_hours: [grant("A", 6, 15)] }
+  again = Child { ..zoe, name: "Zoe\u{308}" }
+  expect bill(oak_street(), family_of([zoe, again])) fails :repeated_child("Zoe\u{308}")
+}
+
+test "a child's name in Turkish capitals is the same name, but with an accent it's another" {
+  expect amounts(bill(demo_center(), with_names("Zoe", "Zoë"))) == demo_amounts
+  expect bill(demo_center(), with_names("Işık", "IŞIK")) fails :repeated_child("IŞIK")
+}
+
+test "a scheme that's listed twice for one child is refused" {
+  child = Child { ..ada([]), funded_hours: [grant("A", 6, 15), grant("A", 6, 15)] }
+  expect bill(oak_street(), family_of([child])) fails :repeated_scheme("Ada", "A")
+}
+
+test "a scheme that's listed again in another spelling is refused" {
+  funded_hours = [grant("Preschool", 6, 15), grant("Preschool ", 6, 15)]
+  child = Child { ..ada(booked("day", [4])), funded_hours }
+  expect bill(oak_street(), family_of([child])) fails :repeated_scheme("Ada", "Preschool ")
+}
+
+test "a scheme that's repeated in Turkish capitals or with a curly apostrophe is refused" {
+  (first, again) = each(("Okul Öncesi", "OKUL ÖNCESİ"), ("Children's Hours", "Children’s Hours"))
+  var family = demo_family()
+  grant = preschool(edit family)
+  family.children[0].funded_hours = [first, again].map(scheme => Grant { ..grant, scheme })
+  expect bill(demo_center(), family) fails :repeated_scheme("Ada", _)
+}
+
+test "a subsidy that's repeated in Turkish capitals or with a curly apostrophe is refused" {
+  (first, again) =
+    each(("Kadıköy Belediyesi", "KADIKÖY BELEDİYESİ"), ("Children's Fund", "Children’s Fund"))
+  demo = demo_family()
+  subsidies = [first, again].map(funder => Contribution { ..demo.subsidies[0], funder })
+  expect bill(demo_center(), Family { ..demo, subsidies }) fails :repeated_subsidy(_)
 }
 
 test "two children, schemes or subsidies are refused just if they have one name" (seed: u64) {
