@@ -6,9 +6,15 @@ import ./money { Percent }
 import ./samples {
   ada, allowance, ben, booked, date, entry, family_of, grant, january, oak_street, span,
 }
+import ./demo { amounts, demo_center, demo_family }
 
 pub fn claimed(statement: Statement) -> List<Text> {
   statement.claims.map((funder, owed) => "{funder} {owed.amount}")
+}
+
+fn center_charging(price: Amount) -> Center {
+  day = Session { time: span("08:00-18:00"), prices: [AgePrice { from_months: 0, price }] }
+  Center { name: "Gold Street", sessions: Map.of_pairs([("day", day)]) }
 }
 
 test "with no help, the parents owe the full price" {
@@ -47,9 +53,15 @@ test "a funder gets one claim, for all of its schemes and children" {
     == ["Ada 18.00", "Ada 12.00", "Ben 24.00"]
 }
 
-fn center_charging(price: Amount) -> Center {
-  day = Session { time: span("08:00-18:00"), prices: [AgePrice { from_months: 0, price }] }
-  Center { name: "Gold Street", sessions: Map.of_pairs([("day", day)]) }
+test "a funder's claim has its hours and its subsidy, but another spelling is another funder" {
+  var family = demo_family()
+  family.subsidies[0].funder = "City Council"
+  family.employer_contributions[0].funder = "city council"
+  statement = bill(demo_center(), family)
+  expect amounts(statement)
+    == ["bill 350.25", "City Council 183.00", "city council 50.00", "parents 117.25"]
+  expect statement.claims["City Council"].lines.map(line => line.paid.total())
+    == [39, 39, 19.50, 35.10, 50.40]
 }
 
 test "a bill that's too large to add up is refused" {

@@ -154,15 +154,6 @@ test "a carried allowance shows the entries that count against it, from any week
     == "  Ada, Preschool, 2026-09-01 to 2027-08-31: 33840 minutes, plus 360 on other bills"
 }
 
-test "the minutes on other bills don't move the page's columns" {
-  var family = demo_family()
-  preschool(edit family).allowances = [school_year(0)]
-  page = statement_text(bill(demo_center(), family))
-  family.children[0].funded_elsewhere = [entry("Preschool", 20, "09:00-15:00")]
-  expect statement_text(bill(demo_center(), family))
-    == "{page.trim_end()}, plus 360 on other bills\n"
-}
-
 test "--json gives the next bill what's been used of an allowance" with scenarios {
   with_demo(() => {
     printed = json_with(rate_and_allowances([year_json]))

@@ -2,7 +2,9 @@
 // allowances, are beside its module, and import their helpers from here.
 import json
 import server/scenarios { CommandResult, run_command, write_file }
-import ./demo { center_json, family_json }
+import ./allowances { Allowance }
+import ./demo { center_json, demo_family, family_json, preschool, school_year }
+import ./samples { booked, date }
 
 pub const demo_statement: [u8] = embed "../demo/statement.txt"
 
@@ -54,6 +56,11 @@ pub fn json_with(change: Change) -> Text {
 
 pub fn refused(message: Str) -> CommandResult {
   CommandResult { exit_code: 1, stderr: "daycare-fees: {message}\n" }
+}
+
+fn run_for(family: Family) -> CommandResult {
+  write_file("family", json.encode(family))
+  run_command("center family")
 }
 
 // Cuts these pieces from a statement's JSON, which has to leave none of the fields. What's left has
@@ -146,6 +153,43 @@ test "funding that makes no sense is named, and nothing is billed" with scenario
       == refused(`family: "subsidies[0].percent": must be 0 to 100`)
     expect run_with(replacing(`"child": "Ben"`, `"child": "ben"`))
       == refused("Acme pays for ben, who isn't in the family")
+  })
+}
+
+test "of several mistakes, each is refused in its turn" with scenarios {
+  with_demo(() => {
+    var family = demo_family()
+    preschool(edit family).terms = []
+    preschool(edit family).top_up_rate = 1
+    family.employer_contributions[0].child = "Cal"
+    family.subsidies.push(family.subsidies[0])
+    family.children[1].bookings.extend(booked("night", [6]))
+    preschool(edit family).allowances = [
+      Allowance { ..school_year(0), first: date("2026-01-01"), last: date("2026-12-31") },
+    ]
+    expect run_for(family)
+      == refused(`Ada's "Preschool" has an empty list of terms: leave it out to mean always`)
+
+    preschool(edit family).terms = none
+    expect run_for(family)
+      == refused(`Ada's "Preschool" has a top_up_rate, so it needs an hourly_rate`)
+
+    preschool(edit family).top_up_rate = none
+    expect run_for(family) == refused("Acme pays for Cal, who isn't in the family")
+
+    family.employer_contributions[0].child = "Ben"
+    expect run_for(family) == refused(`the subsidy from "State Childcare Fund" is listed twice`)
+
+    _ = family.subsidies.pop()
+    expect run_for(family)
+      == refused(`can't bill Ben for "night" on 2027-01-06: the center has no such session`)
+
+    _ = family.children[1].bookings.pop()
+    expect run_for(family)
+      == refused(`Ada's "Preschool" has allowances, but none for the booking on 2027-01-04`)
+
+    preschool(edit family).allowances = []
+    expect run_for(family) == CommandResult { stdout: text_of(demo_statement) }
   })
 }
 

@@ -1,8 +1,15 @@
 // The claims stop at the Statement, so these tests read the printed page back, as a parent would.
+// Those of random statements come first, and then examples of the layout.
 import random
+import ./allowances { Allowance }
 import ./billing { bill }
+import ./calendar { Period }
+import ./demo { demo_center, demo_family, preschool, school_year, unpadded_page }
+import ./elsewhere { FundedElsewhere }
+import ./family { Family }
 import ./money { Percentage }
 import ./random_families { any_center, any_family }
+import ./samples { booked, date, entry, january, span }
 
 fn any_statement(seed: u64) -> Statement {
   var rng = random.new(seed)
@@ -23,6 +30,18 @@ fn total_column(section: Str) -> List<Money> {
     (before, figure) = line.cut_last(' ')
     if before.ends_with(" ") { Money.read((try figure).replace(",", "")) } else { none }
   })
+}
+
+// The line of the parents' total has every column, so it's as wide as they are together.
+fn width_of(statement: Statement) -> Int {
+  statement_text(statement).lines().first_where(line => line.starts_with("You owe"))?.size
+    else panic("every page has that line")
+}
+
+// The demo's Ben, as an only child with no contributions.
+fn ben_alone() -> Family {
+  demo = demo_family()
+  Family { name: demo.name, period: demo.period, children: [demo.children[1]] }
 }
 
 test "a child's printed lines add up to what's left for the parents" (seed: u64) {
@@ -125,4 +144,74 @@ test "a child's section gives back each scheme's minutes on other bills" (seed: 
       expect minutes_in(try lines[at].strip_prefix("{total.scheme}, ")) == total.minutes
     }
   }
+}
+
+test "the minutes on other bills don't move the page's columns" {
+  var family = demo_family()
+  preschool(edit family).allowances = [school_year(0)]
+  page = statement_text(bill(demo_center(), family))
+  family.children[0].funded_elsewhere = [entry("Preschool", 20, "09:00-15:00")]
+  expect statement_text(bill(demo_center(), family))
+    == "{page.trim_end()}, plus 360 on other bills\n"
+}
+
+test "an allowance's line widens the first column, apart from its minutes on other bills" {
+  var family = demo_family()
+  family.period = Period { first: january(4), last: january(7) }
+  family.children[0].funded_elsewhere = [
+    FundedElsewhere { scheme: "Preschool", date: date("2026-10-01"), time: span("09:00-15:00") },
+  ]
+  preschool(edit family).allowances = [
+    school_year(33000),
+    Allowance { first: january(1), last: date("2027-03-31"), minutes: 9000, minutes_used: 0 },
+  ]
+
+  statement = bill(demo_center(), family)
+  expect statement.total == 349.60 and statement.parents_owe == 120.76
+  expect statement.claims["City Council"].amount == 91
+  expect width_of(statement) == 80 and width_of(bill(demo_center(), demo_family())) == 74
+  expect statement_text(statement).lines().last_items(6) == [
+    "Funded hours used so far in this bill's last week",
+    "  Ada, Preschool: 14 h",
+    "",
+    "Allowances used so far",
+    "  Ada, Preschool, 2026-09-01 to 2027-08-31: 33840 minutes, plus 360 on other bills",
+    "  Ada, Preschool, 2027-01-01 to 2027-03-31: 840 minutes",
+  ]
+}
+
+test "the line for a discount that's not applied widens the first column" {
+  var family = ben_alone()
+  plain = bill(demo_center(), family)
+  expect plain.parents_owe == 139.50 and width_of(plain) == 56
+
+  family.children[0].sibling_discount = 25
+  agreed = bill(demo_center(), family)
+  expect agreed.parents_owe == 139.50 and width_of(agreed) == 72
+}
+
+test "thousands have commas, in the columns and in a contribution's rule" {
+  var family = Family { ..demo_family(), period: Period { first: january(4), last: january(31) } }
+  _ = family.children.remove(0)
+  weekdays = [4, 11, 18, 25].flat_map(monday => List.filled_by(5, day => monday + day))
+  family.children[0].bookings = booked("full day", weekdays)
+  lines = unpadded_page(bill(demo_center(), family)).lines().map(line => "{line}")
+  expect lines.has("Full price 1,600.00 170.00 1,770.00")
+  expect lines.has("40% of 1,600.00, up to 100.00")
+  expect lines.last() == "You owe 1,620.00"
+}
+
+test "the page of a family with no children has just its totals" {
+  family = Family { ..demo_family(), children: [], employer_contributions: [] }
+  statement = bill(demo_center(), family)
+  expect statement.claims.is_empty()
+  expect statement_text(statement) == """
+    Oak Street Daycare: statement for the Okafor family
+    2027-01-04 to 2027-01-10
+
+    Full price      0.00
+    Total bill      0.00
+    You owe         0.00
+
+    """
 }

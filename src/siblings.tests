@@ -3,8 +3,11 @@ import random
 import server/scenarios
 import ./account { Discount }
 import ./billing { Statement, bill, claimed }
+import ./calendar { all_day }
 import ./center { Center }
-import ./demo { ada_alone, amounts, at_rates, demo_center, demo_family, unpadded_page }
+import ./demo {
+  ada_alone, amounts, at_rates, demo_center, demo_family, funded, preschool, unpadded_page,
+}
 import ./family { Child, Family }
 import ./main { Change, child_fields, json_with, refused, run_with, with_demo }
 import ./printing { statement_text }
@@ -169,6 +172,19 @@ test "an agreed discount on a second child's fee of 0 is given, and comes to not
   statement = bill(demo_center(), family)
   expect statement.accounts[0].discount == Discount { fee: 0, percent: 25, amount: 0 }
   expect not statement_text(statement).contains("discount")
+}
+
+test "an agreed discount on care that's all funded is given, and has no line on the page" {
+  var family = agreed_for_ada(25)
+  family.children[0].bookings = booked("morning", [4])
+  preschool(edit family).time = all_day
+  statement = bill(demo_center(), family)
+  expect funded(statement) == ["4 08:00-13:00"]
+  expect statement.accounts[0].discount
+    == Discount { fee: 0, percent: 25, amount: 0, not_applied: 0 }
+  expect not statement_text(statement).contains("discount")
+  expect statement.total == 182.50 and statement.parents_owe == 44.10
+  expect statement.claims["City Council"].amount == 38
 }
 
 test "an agreed discount leaves funded hours and other children's discounts alone" (
