@@ -45,16 +45,16 @@ pub spec fn has_allowance(draw: Draw, name: AllowanceName) -> Bool {
 // over.
 pub spec fn follows(next: Draw, previous: Draw, name: AllowanceName) -> Bool {
   previous.issued.family.period.last < next.issued.family.period.first
-    and every item in previous.issued.statement.allowance_carryover {
-      if is_named(item, name) { next.allowance.minutes_used == item.minutes_used }
+    and every carried in previous.issued.statement.allowance_carryover {
+      if is_named(carried, name) { next.allowance.minutes_used == carried.minutes_used }
     }
 }
 
-spec fn is_named(item: AllowanceCarryover, name: AllowanceName) -> Bool {
-  item.child == name.child
-    and item.scheme == name.scheme
-    and item.first == name.dates.first
-    and item.last == name.dates.last
+spec fn is_named(carried: AllowanceCarryover, name: AllowanceName) -> Bool {
+  carried.child == name.child
+    and carried.scheme == name.scheme
+    and carried.first == name.dates.first
+    and carried.last == name.dates.last
 }
 
 // The minutes on an allowance's dates that a statement shows as funded.
@@ -118,8 +118,8 @@ proof fn one_bill(draw: Draw, name: AllowanceName) {
   claim drawn == 0 or minutes_known(draw, name) <= draw.allowance.minutes
   claim drawn == 0 or (name.dates.first <= period.last and period.first <= name.dates.last)
   claim if name.dates.first <= period.last < name.dates.last {
-    any item in draw.issued.statement.allowance_carryover {
-      is_named(item, name) and item.minutes_used == minutes_known(draw, name)
+    any carried in draw.issued.statement.allowance_carryover {
+      is_named(carried, name) and carried.minutes_used == minutes_known(draw, name)
     }
   }
 

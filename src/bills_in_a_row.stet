@@ -6,7 +6,7 @@ import ./carryover { carries_last_week }
 import ./center { Center }
 import ./family { Family, names_pick_out }
 import ./funded_hours { FundedTime, all_eligible, minutes_in_week, within_limits }
-import ./grants { Grant, used_earlier }
+import ./grants { Grant, spec_used_before }
 import ./visits { Visit }
 
 // A bill, and the grant on it that we're following. Anything may change from one bill to the next,
@@ -46,9 +46,9 @@ pub spec fn has_grant(issued: Issued, child: Text, scheme: Text) -> Bool {
 pub spec fn follows(next: Issued, previous: Issued, child: Text, scheme: Text) -> Bool {
   ended = previous.family.period.last
   starts = next.family.period.first
-  ended < starts and every entry in previous.statement.carryover {
-    if entry.child == child and entry.scheme == scheme and week_of(starts) == week_of(ended) {
-      next.grant.minutes_used == entry.minutes_used
+  ended < starts and every carried in previous.statement.carryover {
+    if carried.child == child and carried.scheme == scheme and week_of(starts) == week_of(ended) {
+      next.grant.minutes_used == carried.minutes_used
     }
   }
 }
@@ -72,7 +72,7 @@ spec fn minutes_under(funded: [FundedTime], scheme: Text, week: Int) -> Int {
 
 // What a bill funded in a week, and what it was told that earlier ones had.
 spec fn minutes_known(issued: Issued, child: Text, scheme: Text, week: Int) -> Int {
-  used_earlier(issued.grant, week_of(issued.family.period.first), week)
+  spec_used_before(issued.grant, week_of(issued.family.period.first), week)
     + minutes_funded(issued.statement.accounts, child, scheme, week)
 }
 
@@ -114,7 +114,7 @@ proof fn hand_over(previous: Issued, next: Issued, child: Text, scheme: Text, we
   spec first_week = week_of(next.family.period.first)
   claim week_of(previous.family.period.last) <= first_week
   claim if week >= first_week {
-    minutes_known(previous, child, scheme, week) <= used_earlier(next.grant, first_week, week)
+    minutes_known(previous, child, scheme, week) <= spec_used_before(next.grant, first_week, week)
   }
 
   one_bill(previous, child, scheme, week)
@@ -131,8 +131,8 @@ proof fn one_bill(issued: Issued, child: Text, scheme: Text, week: Int) {
   claim funded == 0 or known <= issued.grant.weekly_minutes
   claim funded == 0 or week_of(period.first) <= week <= week_of(period.last)
   claim if week == week_of(period.last) and period.last.weekday() != 7 {
-    any entry in issued.statement.carryover {
-      entry.child == child and entry.scheme == scheme and entry.minutes_used == known
+    any carried in issued.statement.carryover {
+      carried.child == child and carried.scheme == scheme and carried.minutes_used == known
     }
   }
 

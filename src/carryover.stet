@@ -3,10 +3,10 @@ import time { Date }
 import ./account { Account }
 import ./allowances { Allowance }
 import ./calendar { week_of, weekday_of }
-import ./elsewhere { elsewhere_during }
+import ./elsewhere
 import ./family { Family }
 import ./funded_hours { FundedTime, minutes_during, minutes_in_week }
-import ./grants { used_earlier }
+import ./grants { spec_used_before }
 
 // `minutes_used` goes in the field of that name on the child's grant.
 pub data Carryover { child: Text, scheme: Text, minutes_used: Size }
@@ -21,28 +21,28 @@ pub data AllowanceCarryover {
   minutes_elsewhere: Size = 0,  // the entries' time on these dates, which isn't passed on
 }
 
-// Every entry is right, and each grant has one, unless the bill ends on a Sunday.
+// All that's carried is right, and each grant is carried, unless the bill ends on a Sunday.
 pub spec fn carries_last_week(carryover: [Carryover], family: Family, accounts: [Account]) -> Bool {
   if family.period.last.weekday() == 7 { return carryover.size == 0 }
 
-  (every entry in carryover { is_for_some_grant(entry, family, accounts) })
+  (every carried in carryover { is_for_some_grant(carried, family, accounts) })
     and every i, child in family.children {
       every index in 0..child.funded_hours.size {
-        any entry in carryover { is_entry_for(entry, family, accounts, i, index) }
+        any carried in carryover { is_for_grant(carried, family, accounts, i, index) }
       }
     }
 }
 
-spec fn is_for_some_grant(entry: Carryover, family: Family, accounts: [Account]) -> Bool {
+spec fn is_for_some_grant(carried: Carryover, family: Family, accounts: [Account]) -> Bool {
   any i, child in family.children {
-    any index in 0..child.funded_hours.size { is_entry_for(entry, family, accounts, i, index) }
+    any index in 0..child.funded_hours.size { is_for_grant(carried, family, accounts, i, index) }
   }
 }
 
-// The entry names child `i` and their grant at `index`. It has all that the grant has funded in the
+// It names child `i` and their grant at `index`. It has all that the grant has funded in the
 // bill's last week, on this bill and on earlier ones.
-spec fn is_entry_for(
-  entry: Carryover,
+spec fn is_for_grant(
+  carried: Carryover,
   family: Family,
   accounts: [Account],
   i: Int,
@@ -52,10 +52,10 @@ spec fn is_entry_for(
   account = accounts.get(i) else return false
   grant = child.funded_hours.get(index) else return false
   week = week_of(family.period.last)
-  entry.child == child.name
-    and entry.scheme == grant.scheme
-    and entry.minutes_used
-      == used_earlier(grant, week_of(family.period.first), week)
+  carried.child == child.name
+    and carried.scheme == grant.scheme
+    and carried.minutes_used
+      == spec_used_before(grant, week_of(family.period.first), week)
         + minutes_in_week(account.funded, index, week)
 }
 
@@ -81,19 +81,21 @@ pub fn for_next_bill(family: Family, accounts: [Account]) -> List<Carryover> {
   carryover
 }
 
-// Each allowance that has started by the bill's last day and ends after it has an item, and there
-// are no others.
+// Each allowance that has started by the bill's last day and ends after it is carried, and no
+// others are.
 pub spec fn carries_allowances(
-  items: [AllowanceCarryover],
+  carryover: [AllowanceCarryover],
   family: Family,
   accounts: [Account],
 ) -> Bool {
-  (every item in items { is_for_some_allowance(item, family, accounts) })
+  (every carried in carryover { is_for_some_allowance(carried, family, accounts) })
     and every i, child in family.children {
       every index, grant in child.funded_hours {
         every allowance in grant.allowances {
           if allowance.first <= family.period.last < allowance.last {
-            any item in items { is_item_for(item, family, accounts, i, index, allowance) }
+            any carried in carryover {
+              is_for_allowance(carried, family, accounts, i, index, allowance)
+            }
           }
         }
       }
@@ -101,21 +103,23 @@ pub spec fn carries_allowances(
 }
 
 spec fn is_for_some_allowance(
-  item: AllowanceCarryover,
+  carried: AllowanceCarryover,
   family: Family,
   accounts: [Account],
 ) -> Bool {
-  item.first <= family.period.last < item.last and any i, child in family.children {
+  carried.first <= family.period.last < carried.last and any i, child in family.children {
     any index, grant in child.funded_hours {
-      any allowance in grant.allowances { is_item_for(item, family, accounts, i, index, allowance) }
+      any allowance in grant.allowances {
+        is_for_allowance(carried, family, accounts, i, index, allowance)
+      }
     }
   }
 }
 
-// The item names this allowance of child `i`'s grant at `index`. It has all that this bill and
+// It names this allowance of child `i`'s grant at `index`. It has all that this bill and
 // earlier ones have used of it, and apart from that, what the child's entries have.
-spec fn is_item_for(
-  item: AllowanceCarryover,
+spec fn is_for_allowance(
+  carried: AllowanceCarryover,
   family: Family,
   accounts: [Account],
   i: Int,
@@ -125,25 +129,26 @@ spec fn is_item_for(
   child = family.children.get(i) else return false
   account = accounts.get(i) else return false
   grant = child.funded_hours.get(index) else return false
-  item.child == child.name
-    and item.scheme == grant.scheme
-    and item.first == allowance.first
-    and item.last == allowance.last
-    and item.minutes_used
+  carried.child == child.name
+    and carried.scheme == grant.scheme
+    and carried.first == allowance.first
+    and carried.last == allowance.last
+    and carried.minutes_used
       == (allowance.minutes_used else 0) + minutes_during(account.funded, index, allowance)
-    and item.minutes_elsewhere == elsewhere_during(child.funded_elsewhere, grant.scheme, allowance)
+    and carried.minutes_elsewhere
+      == elsewhere.spec_used_during(child.funded_elsewhere, grant.scheme, allowance)
 }
 
 // Lists the allowances that are under way when the bill ends, in the family's order.
 pub fn unfinished_allowances(family: Family, accounts: [Account]) -> List<AllowanceCarryover> {
   claim carries_allowances(result, family, accounts)
 
-  var items = List<AllowanceCarryover>()
+  var carryover = List<AllowanceCarryover>()
   for i, child in family.children {
     for index, grant in child.funded_hours {
       for allowance in grant.allowances {
         if not allowance.first <= family.period.last < allowance.last { continue }
-        items.push(AllowanceCarryover {
+        carryover.push(AllowanceCarryover {
           child: child.name,
           scheme: grant.scheme,
           first: allowance.first,
@@ -155,7 +160,7 @@ pub fn unfinished_allowances(family: Family, accounts: [Account]) -> List<Allowa
     }
   }
 
-  items
+  carryover
 }
 
 fn used_so_far(allowance: Allowance, grant: Int, funded: [FundedTime]) -> Size {

@@ -80,7 +80,7 @@ test "an allowance is carried over if it's under way after the last day, in the 
     allowance(18, 31, 60),
     allowance(1, 31, 60, 1 << 56),
   ])
-  expect statement.allowance_carryover.map(item => "{item.first.day} {item.minutes_used}")
+  expect statement.allowance_carryover.map(carried => "{carried.first.day} {carried.minutes_used}")
     == ["17 0", "1 {1 << 56}"]
 }
 
@@ -101,9 +101,10 @@ test "a carried allowance totals just that child's entries for its scheme, on it
     Child { ..ben([]), funded_hours },
   ])
   period = Period { first: january(11), last: january(17) }
-  items = bill(oak_street(), Family { ..family, period }).allowance_carryover
-  expect items.map(item => "{item.child} {item.minutes_used} {item.minutes_elsewhere}")
-    == ["Ada 0 10", "Ben 0 0"]
+  carryover = bill(oak_street(), Family { ..family, period }).allowance_carryover
+  expect carryover.map(
+    carried => "{carried.child} {carried.minutes_used} {carried.minutes_elsewhere}"
+  ) == ["Ada 0 10", "Ben 0 0"]
 }
 
 test "a bill that spans two terms carries over the year and the new term, without entries" {

@@ -70,5 +70,7 @@ pub fn unpadded_page(statement: Statement) -> Text {
 }
 
 pub fn carried_allowances(statement: Statement) -> List<Text> {
-  statement.allowance_carryover.map(item => "{item.first} {item.last} {item.minutes_used}")
+  statement.allowance_carryover.map(
+    carried => "{carried.first} {carried.last} {carried.minutes_used}"
+  )
 }

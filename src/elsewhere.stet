@@ -9,7 +9,9 @@ pub data FundedElsewhere { scheme: Text, date: Date, time: Span }
 // What a scheme's entries come to, in the weeks that a bill's period touches.
 pub data SchemeTotal { scheme: Text, minutes: Size }
 
-pub spec fn elsewhere_on(entries: [FundedElsewhere], scheme: Text, date: Date) -> Int {
+// The claims use the three functions whose names begin with `spec_`, and the code uses their
+// namesakes below. Don't merge them, or a slip would change the claims along with the code.
+pub spec fn spec_used_on(entries: [FundedElsewhere], scheme: Text, date: Date) -> Int {
   entries.sum(entry => if entry.scheme == scheme and entry.date == date {
     entry.time.end - entry.time.start
   } else {
@@ -17,7 +19,7 @@ pub spec fn elsewhere_on(entries: [FundedElsewhere], scheme: Text, date: Date) -
   })
 }
 
-pub spec fn elsewhere_in_week(entries: [FundedElsewhere], scheme: Text, week: Int) -> Int {
+pub spec fn spec_used_in_week(entries: [FundedElsewhere], scheme: Text, week: Int) -> Int {
   entries.sum(entry => if entry.scheme == scheme and week_of(entry.date) == week {
     entry.time.end - entry.time.start
   } else {
@@ -25,7 +27,7 @@ pub spec fn elsewhere_in_week(entries: [FundedElsewhere], scheme: Text, week: In
   })
 }
 
-pub spec fn elsewhere_during(
+pub spec fn spec_used_during(
   entries: [FundedElsewhere],
   scheme: Text,
   allowance: Allowance,
@@ -112,7 +114,7 @@ pub fn totals(entries: [FundedElsewhere], grants: [Grant], period: Period) -> Li
 
 // What a scheme's entries come to on an allowance's dates.
 pub fn used_during(entries: [FundedElsewhere], scheme: Text, allowance: Allowance) -> Int {
-  claim result == elsewhere_during(entries, scheme, allowance)
+  claim result == spec_used_during(entries, scheme, allowance)
 
   entries.sum(entry => {
     if allowance.has(entry.date) and entry.scheme == scheme { entry.time.minutes() } else { 0 }
@@ -130,10 +132,10 @@ pub type OtherBills {
     @times_by_day.get(entry.date) is some(times) and times.has(entry.time)
   }
   claim every scheme: Text, date: Date {
-    (@minutes_by_day.get((scheme, date)) else 0) == elsewhere_on(@entries, scheme, date)
+    (@minutes_by_day.get((scheme, date)) else 0) == spec_used_on(@entries, scheme, date)
   }
   claim every scheme: Text, week: Int {
-    (@minutes_by_week.get((scheme, week)) else 0) == elsewhere_in_week(@entries, scheme, week)
+    (@minutes_by_week.get((scheme, week)) else 0) == spec_used_in_week(@entries, scheme, week)
   }
 
 pub fn OtherBills.new(entries: [FundedElsewhere]) -> OtherBills {
@@ -154,13 +156,13 @@ fn OtherBills.add(edit self, entry: FundedElsewhere) {
 }
 
 pub fn OtherBills.used_on(self, scheme: Text, date: Date) -> Int {
-  claim result == elsewhere_on(@entries, scheme, date)
+  claim result == spec_used_on(@entries, scheme, date)
 
   @minutes_by_day.get((scheme, date)) else 0
 }
 
 pub fn OtherBills.used_in_week(self, scheme: Text, week: Int) -> Int {
-  claim result == elsewhere_in_week(@entries, scheme, week)
+  claim result == spec_used_in_week(@entries, scheme, week)
 
   @minutes_by_week.get((scheme, week)) else 0
 }

@@ -5,7 +5,7 @@ import ./allowances { Allowance }
 import ./calendar { Period, weekday_of }
 import ./contributions { Contribution, SubsidyKey, is_same_subsidy }
 import ./elsewhere { FundedElsewhere, are_apart, first_overlap }
-import ./grants { Grant, is_day_covered }
+import ./grants { Grant, spec_covers_day }
 import ./money { Percent }
 import ./names { key_of }
 import ./refusal { Refusal }
@@ -101,7 +101,7 @@ pub spec fn Family.has_allowances_for_bookings(self) -> Bool {
 
 spec fn allowances_hold_bookings(grant: Grant, child: Child) -> Bool {
   grant.allowances.size == 0 or every booking in child.bookings {
-    if is_day_covered(grant, booking.date, child.born.months_until(booking.date)) {
+    if spec_covers_day(grant, booking.date, child.born.months_until(booking.date)) {
       any allowance in grant.allowances { allowance.first <= booking.date <= allowance.last }
     }
   }

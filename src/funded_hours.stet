@@ -4,10 +4,8 @@
 import time { Date }
 import ./allowances { Allowance }
 import ./calendar { Minute, Span, ends_by, week_of }
-import ./elsewhere {
-  FundedElsewhere, OtherBills, elsewhere_during, elsewhere_in_week, elsewhere_on, is_clear,
-}
-import ./grants { Grant, is_day_covered, used_earlier }
+import ./elsewhere { FundedElsewhere, OtherBills, is_clear }
+import ./grants { Grant, spec_covers_day, spec_used_before }
 import ./money { Amount, Money, nearest, share }
 import ./rates { follows_rates, split_price }
 import ./visits { Visit, in_order }
@@ -51,11 +49,11 @@ pub spec fn within_limits(
   every index, grant in grants {
     (every date: Date {
       minutes_on(funded, index, date)
-        <= max(0, grant.daily_minutes - elsewhere_on(entries, grant.scheme, date))
+        <= max(0, grant.daily_minutes - elsewhere.spec_used_on(entries, grant.scheme, date))
     })
       and (every week: Int {
-        used =
-          used_earlier(grant, first_week, week) + elsewhere_in_week(entries, grant.scheme, week)
+        used = spec_used_before(grant, first_week, week)
+          + elsewhere.spec_used_in_week(entries, grant.scheme, week)
         minutes_in_week(funded, index, week) <= max(0, grant.weekly_minutes - used)
       })
   }
@@ -77,7 +75,9 @@ pub spec fn within_allowances(
 
 // What other bills have left of an allowance. It's negative if they overspent it.
 spec fn available(allowance: Allowance, scheme: Text, entries: [FundedElsewhere]) -> Int {
-  allowance.minutes - (allowance.minutes_used else 0) - elsewhere_during(entries, scheme, allowance)
+  allowance.minutes
+    - (allowance.minutes_used else 0)
+    - elsewhere.spec_used_during(entries, scheme, allowance)
 }
 
 pub spec fn minutes_on(funded: [FundedTime], grant: Int, date: Date) -> Int {
@@ -115,7 +115,7 @@ pub spec fn is_eligible(part: FundedTime, grants: [Grant], visit: Visit) -> Bool
     and part.time.end <= visit.time.end
     and grant.time.start <= part.time.start
     and part.time.end <= grant.time.end
-    and is_day_covered(grant, visit.date, visit.age_months)
+    and spec_covers_day(grant, visit.date, visit.age_months)
 }
 
 pub spec fn all_eligible(funded: [FundedTime], grants: [Grant], visits: [Visit]) -> Bool {
@@ -281,10 +281,10 @@ spec fn room(
   date: Date,
 ) -> Int {
   week = week_of(date)
-  today = minutes_on(funded, index, date) + elsewhere_on(entries, grant.scheme, date)
+  today = minutes_on(funded, index, date) + elsewhere.spec_used_on(entries, grant.scheme, date)
   this_week = minutes_in_week(funded, index, week)
-    + elsewhere_in_week(entries, grant.scheme, week)
-    + used_earlier(grant, first_week, week)
+    + elsewhere.spec_used_in_week(entries, grant.scheme, week)
+    + spec_used_before(grant, first_week, week)
   min(grant.daily_minutes - today, grant.weekly_minutes - this_week)
 }
 
@@ -306,7 +306,7 @@ fn Placement.next_stretch(self, visit: Visit, start: Minute) -> Stretch {
   claim start < result.end <= visit.time.end
   claim if result.grant is some(index) {
     index < @grants.size
-      and is_day_covered(@grants[index], visit.date, visit.age_months)
+      and spec_covers_day(@grants[index], visit.date, visit.age_months)
       and @grants[index].time.start <= start
       and result.end <= @grants[index].time.end
       and @has_room(index, visit.date, result.end - start)

@@ -24,9 +24,9 @@ pub data Grant {
   minutes_used: Size? = none,
 } where under_months is none or from_months < (under_months else 0), "covers no age"
 
-// The claims use `is_day_covered` and `used_earlier`, and the code uses the two methods below them.
-// Don't merge them, or a slip would change the claims along with the code.
-pub spec fn is_day_covered(grant: Grant, date: Date, age_months: Int) -> Bool {
+// The claims use the two functions whose names begin with `spec_`, and the code uses the methods
+// below them. Don't merge them, or a slip would change the claims along with the code.
+pub spec fn spec_covers_day(grant: Grant, date: Date, age_months: Int) -> Bool {
   grant.from_months <= age_months
     and (if grant.under_months is some(limit) { age_months < limit })
     and (if grant.weekdays is some(weekdays) {
@@ -50,13 +50,13 @@ spec fn falls_on(date: Date, day: Weekday) -> Bool {
 }
 
 // `minutes_used` counts against the week that the bill starts in, and no other.
-pub spec fn used_earlier(grant: Grant, first_week: Int, week: Int) -> Int {
+pub spec fn spec_used_before(grant: Grant, first_week: Int, week: Int) -> Int {
   if grant.minutes_used is some(minutes) and week == first_week { minutes } else { 0 }
 }
 
 // Says whether the grant covers a child of this age on this date, within its time of day.
 pub fn Grant.covers_day(self, date: Date, age_months: Int) -> Bool {
-  claim result == is_day_covered(self, date, age_months)
+  claim result == spec_covers_day(self, date, age_months)
 
   if age_months < @from_months { return false }
   if @under_months is some(limit) and age_months >= limit { return false }
@@ -66,7 +66,7 @@ pub fn Grant.covers_day(self, date: Date, age_months: Int) -> Bool {
 
 // Returns the minutes of a week that earlier bills used, for a bill that starts in `first_week`.
 pub fn Grant.used_before(self, first_week: Int, week: Int) -> Size {
-  claim result == used_earlier(self, first_week, week)
+  claim result == spec_used_before(self, first_week, week)
 
   if week == first_week { @minutes_used else 0 } else { 0 }
 }

@@ -99,9 +99,9 @@ test "the printed carryover gives back each scheme's minutes" (seed: u64) {
   end = sections.size - (if statement.allowance_carryover.is_empty() { 0 } else { 1 })
   lines = sections[statement.accounts.size + 1..end].join("").lines()
   expect lines.is_empty() == statement.carryover.is_empty()
-  for i, entry in statement.carryover {
-    time = try lines[i + 1].strip_prefix("  {entry.child}, {entry.scheme}: ")
-    expect minutes_in(time) == entry.minutes_used
+  for i, carried in statement.carryover {
+    time = try lines[i + 1].strip_prefix("  {carried.child}, {carried.scheme}: ")
+    expect minutes_in(time) == carried.minutes_used
   }
 }
 
@@ -112,13 +112,15 @@ test "the page ends with each carried allowance's minutes" (seed: u64) {
 
   lines = (section else "").lines()
   expect lines.size == statement.allowance_carryover.size
-  for i, item in statement.allowance_carryover {
-    used = try lines[i].strip_prefix("  {item.child}, {item.scheme}, {item.first} to {item.last}: ")
+  for i, carried in statement.allowance_carryover {
+    used = try lines[i].strip_prefix(
+      "  {carried.child}, {carried.scheme}, {carried.first} to {carried.last}: "
+    )
     (here, others) = used.cut_text(", plus ")
-    expect here.strip_suffix(" minutes")?.to_int() == item.minutes_used
-    expect (others is none) == (item.minutes_elsewhere == 0)
+    expect here.strip_suffix(" minutes")?.to_int() == carried.minutes_used
+    expect (others is none) == (carried.minutes_elsewhere == 0)
     if others is some(text) {
-      expect text.strip_suffix(" on other bills")?.to_int() == item.minutes_elsewhere
+      expect text.strip_suffix(" on other bills")?.to_int() == carried.minutes_elsewhere
     }
   }
 }

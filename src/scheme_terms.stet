@@ -4,7 +4,7 @@ import ./account { Account }
 import ./billing { charges_match_bookings, hours_keep_the_rules }
 import ./calendar { Period }
 import ./center { Center }
-import ./elsewhere { elsewhere_during }
+import ./elsewhere
 import ./family { Child, Family, names_pick_out }
 import ./funded_hours { FundedTime, all_eligible, minutes_during, within_allowances }
 import ./grants { Grant }
@@ -53,8 +53,8 @@ spec fn is_within_rate(charged: Amount, rate: Amount, part: FundedTime) -> Bool 
 pub spec fn keeps_allowances(funded: [FundedTime], grant: Grant, child: Child) -> Bool {
   every allowance in grant.allowances {
     here = scheme_minutes(funded, grant.scheme, allowance.dates())
-    elsewhere = elsewhere_during(child.funded_elsewhere, grant.scheme, allowance)
-    here == 0 or here + elsewhere + (allowance.minutes_used else 0) <= allowance.minutes
+    on_other_bills = elsewhere.spec_used_during(child.funded_elsewhere, grant.scheme, allowance)
+    here == 0 or here + on_other_bills + (allowance.minutes_used else 0) <= allowance.minutes
   }
 }
 
