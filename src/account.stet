@@ -4,6 +4,7 @@ import ./contributions { Contribution, Source }
 import ./elsewhere { SchemeTotal }
 import ./funded_hours { FundedTime }
 import ./money { Amount, Money, Percent, percent_of }
+import ./siblings { Award }
 import ./visits { Visit }
 
 pub data Costs { care: Amount, meals: Amount }
@@ -59,13 +60,12 @@ internal fn Account.new(
   take visits: List<Visit>,
   take funded: List<FundedTime>,
   take funded_elsewhere: List<SchemeTotal>,
-  percent: Percent,
-  agreed: Percent?,
+  award: Award,
 ) -> Account {
   proved require funded.sum(part => part.price()) <= visits.sum(visit => visit.care)
 
   fee = fee_for(visits, funded)
-  not_applied: Percent = if agreed == percent { 0 } else { agreed else 0 }
+  Award { percent, not_applied } = award
   discount = Discount { fee, percent, amount: percent_of(fee, percent), not_applied }
   due = Costs { care: fee - discount.amount, meals: visits.sum(visit => visit.meals) }
   Account { child, visits, funded, funded_elsewhere, discount, due }

@@ -247,17 +247,10 @@ fn open_accounts(center: Center, family: Family) -> List<Account> {
   totals = children.map(
     child => elsewhere.totals(child.funded_elsewhere, child.funded_hours, family.period)
   )
-  percents = siblings.discounts(fees, center.sibling_discounts)
+  awards = siblings.discounts(fees, center.sibling_discounts)
   accounts = List.filled_by(
     children.size,
-    i => Account.new(
-      children[i].name,
-      visits[i],
-      funded[i],
-      totals[i],
-      percents[i],
-      fees[i].agreed,
-    ),
+    i => Account.new(children[i].name, visits[i], funded[i], totals[i], awards[i]),
   )
 
   prove accounts.map(account => account.discount.fee) == fees.map(sibling => sibling.fee)

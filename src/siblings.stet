@@ -5,18 +5,21 @@ import ./sibling_rules { is_ranking, percent_due, position_is_rank, rank_of }
 
 pub data Sibling { fee: Amount, born: Date, agreed: Percent? = none }
 
+// A child's percentage off, and any agreed one that they don't get because they rank first.
+pub data Award { percent: Percent = 0, not_applied: Percent = 0 }
+
 // Returns each child's discount. The children are ranked by fee, highest first, then by age, oldest
 // first, and then by their order in the list. The first gets no discount, whatever was agreed.
-pub fn discounts(siblings: [Sibling], scale: [Percent]) -> List<Percent> {
+pub fn discounts(siblings: [Sibling], scale: [Percent]) -> List<Award> {
   claim result.size == siblings.size
   claim siblings.is_empty() or any top, highest in siblings {
-    result[top] == 0 and siblings.all(other => other.fee <= highest.fee)
+    result[top].percent == 0 and siblings.all(other => other.fee <= highest.fee)
   }
 
   spec fees = siblings.map(sibling => sibling.fee)
   spec births = siblings.map(sibling => sibling.born)
   claim every i, sibling in siblings {
-    result[i] == percent_due(rank_of(fees, births, i), sibling.agreed, scale)
+    is_due(result[i], rank_of(fees, births, i), sibling.agreed, scale)
   }
 
   var ranked = List.filled_by(siblings.size, i => i)
@@ -26,20 +29,26 @@ pub fn discounts(siblings: [Sibling], scale: [Percent]) -> List<Percent> {
     position_is_rank(ranked, fees, births, at)
   }
 
-  var percents = List<Percent>.filled(siblings.size, 0)
-  for rank in 1..ranked.size {
-    invariant siblings.is_empty() or percents[ranked[0]] == 0
-    invariant every at in 1..rank {
-      percents[ranked[at]] == percent_due(at, siblings[ranked[at]].agreed, scale)
+  var awards = List.filled(siblings.size, Award {})
+  for rank, i in ranked {
+    invariant every at in 0..rank {
+      is_due(awards[ranked[at]], at, siblings[ranked[at]].agreed, scale)
     }
 
-    percents[ranked[rank]] = siblings[ranked[rank]].agreed else discount_at(rank, scale)
+    awards[i] = award_at(rank, siblings[i].agreed, scale)
   }
 
-  percents
+  awards
 }
 
 // The scale starts at rank 1, the second child, and its last step goes on for any more children.
-fn discount_at(rank: Int, scale: [Percent]) -> Percent {
-  if scale.is_empty() { 0 } else { scale[min(rank, scale.size) - 1] }
+fn award_at(rank: Size, agreed: Percent?, scale: [Percent]) -> Award {
+  if rank == 0 { return Award { not_applied: agreed else 0 } }
+  listed: Percent = if scale.is_empty() { 0 } else { scale[min(rank, scale.size) - 1] }
+  Award { percent: agreed else listed }
+}
+
+spec fn is_due(award: Award, rank: Int, agreed: Percent?, scale: [Percent]) -> Bool {
+  award.percent == percent_due(rank, agreed, scale)
+    and award.not_applied == (if rank == 0 { agreed else 0 } else { 0 })
 }

@@ -16,6 +16,10 @@ import ./samples { ada, ben, booked, date, family_of, grant, january, oak_street
 
 fn sibling(fee: Amount, birthday: Int = 1) -> Sibling { Sibling { fee, born: january(birthday) } }
 
+fn percents(siblings: [Sibling], scale: [Percent]) -> List<Percent> {
+  discounts(siblings, scale).map(award => award.percent)
+}
+
 fn agreed_for_ada(percent: Percent) -> Family {
   var family = demo_family()
   family.children[0].sibling_discount = percent
@@ -49,31 +53,31 @@ fn agreed_for(child: Str, percent: Str) -> Change {
 }
 
 test "the lower the fee, the further down the scale" {
-  expect discounts([sibling(50), sibling(200), sibling(0), sibling(100)], [10, 25])
+  expect percents([sibling(50), sibling(200), sibling(0), sibling(100)], [10, 25])
     == [25, 0, 25, 10]
 }
 
 test "of two equal fees, the older child's is undiscounted, or else the first twin's" {
-  expect discounts([sibling(100, birthday: 2), sibling(100, birthday: 1)], [10]) == [10, 0]
-  expect discounts([sibling(100), sibling(100)], [10]) == [0, 10]
+  expect percents([sibling(100, birthday: 2), sibling(100, birthday: 1)], [10]) == [10, 0]
+  expect percents([sibling(100), sibling(100)], [10]) == [0, 10]
 }
 
 test "there's no discount without a sibling or a scale" {
-  expect discounts([sibling(100)], [10]) == [0]
-  expect discounts([sibling(100), sibling(50)], []) == [0, 0]
+  expect percents([sibling(100)], [10]) == [0]
+  expect percents([sibling(100), sibling(50)], []) == [0, 0]
 }
 
 test "an agreed discount replaces one step of the scale, and moves nobody along it" {
   agreed: Percent = each(0, 5, 100)
-  expect discounts([sibling(50), sibling(200), Sibling { ..sibling(100), agreed }], [10, 25])
+  expect percents([sibling(50), sibling(200), Sibling { ..sibling(100), agreed }], [10, 25])
     == [25, 0, agreed]
 }
 
 test "an agreed discount doesn't change which of two equal fees is undiscounted" {
   twin = Sibling { ..sibling(100), agreed: 25 }
-  expect discounts([twin, sibling(100)], [10]) == [0, 10]
-  expect discounts([twin, sibling(100)], []) == [0, 0]
-  expect discounts([each(twin, sibling(100)), twin], []) == [0, 25]
+  expect percents([twin, sibling(100)], [10]) == [0, 10]
+  expect percents([twin, sibling(100)], []) == [0, 0]
+  expect percents([each(twin, sibling(100)), twin], []) == [0, 25]
 }
 
 test "the discount goes by the fees after funded hours, and leaves meals alone" {
