@@ -8,7 +8,14 @@ import unicode
 
 type Row = List<Text>
 
+// A line below the table. The table's first column is at least as wide as `label`. `ending` doesn't
+// count toward that, or time on other bills would move every figure on the page.
+data Note { label: Text, ending: Text }
+
 pub fn statement_text(statement: Statement) -> Text {
+  notes = carryover_notes(statement.carryover) + allowance_notes(statement.allowance_carryover)
+  label_width = notes.map(note => unicode.display_width(note.label)).max() else 0
+
   var rows = List<Row>()
   for account in statement.accounts {
     rows.append(account_rows(account))
@@ -25,16 +32,12 @@ pub fn statement_text(statement: Statement) -> Text {
     rows.push(total_row("  Claimed from {funder}", -owed.amount))
   }
 
-  rows.push(total_row("You owe", statement.parents_owe))
-  if not statement.carryover.is_empty() { rows.append(carryover_rows(statement.carryover)) }
-  if not statement.allowance_carryover.is_empty() {
-    rows.append(allowance_rows(statement.allowance_carryover))
-  }
+  rows.push(total_row(unicode.pad_end("You owe", label_width), statement.parents_owe))
 
   title = "{statement.center}: statement for {statement.family}"
   dates = "{statement.period.first} to {statement.period.last}"
-  body = with_minutes_elsewhere(columns(rows), statement.allowance_carryover)
-  "{printf.replace_control_chars(title)}\n{dates}\n\n{body}"
+  below = notes.map(note => "{note.label}{note.ending}\n").join("")
+  "{printf.replace_control_chars(title)}\n{dates}\n\n{columns(rows)}{below}"
 }
 
 fn account_rows(account: Account) -> List<Row> {
@@ -109,41 +112,28 @@ fn payment_rule(payment: Payment) -> Text {
 
 fn percentage(percent: Percent) -> Text { "{percent.text().without_trailing_zeros()}%" }
 
-fn carryover_rows(carryover: [Carryover]) -> List<Row> {
-  var rows: List<Row> = [[], ["Funded hours used so far in this bill's last week"]]
-  for each in carryover {
-    rows.push(["  {each.child}, {each.scheme}: {duration(each.minutes_used)}"])
-  }
-
-  rows
+fn carryover_notes(carryover: [Carryover]) -> List<Note> {
+  section("Funded hours used so far in this bill's last week", carryover.map(carried => {
+    Note("  {carried.child}, {carried.scheme}: {duration(carried.minutes_used)}")
+  }))
 }
 
-fn allowance_rows(carryover: [AllowanceCarryover]) -> List<Row> {
-  var rows: List<Row> = [[], ["Allowances used so far"]]
-  for each in carryover {
-    dates = "{each.first} to {each.last}"
-    rows.push(["  {each.child}, {each.scheme}, {dates}: {each.minutes_used} minutes"])
-  }
-
-  rows
+fn allowance_notes(carryover: [AllowanceCarryover]) -> List<Note> {
+  section("Allowances used so far", carryover.map(carried => {
+    name = "{carried.child}, {carried.scheme}, {carried.first} to {carried.last}"
+    elsewhere = carried.minutes_elsewhere
+    ending = if elsewhere > 0 { ", plus {elsewhere} on other bills" } else { "" }
+    Note("  {name}: {carried.minutes_used} minutes", ending)
+  }))
 }
 
-// Finishes the allowances' lines, which are the page's last. If these endings were in the rows,
-// they'd widen the first column, and move every figure on the page.
-fn with_minutes_elsewhere(page: Str, carryover: [AllowanceCarryover]) -> Text {
-  lines = page.lines()
-  first = lines.size - carryover.size
-  var text = ""
-  for at, line in lines {
-    text.add(line)
-    if carryover.get(at - first) is some(item) and item.minutes_elsewhere > 0 {
-      text.add(", plus {item.minutes_elsewhere} on other bills")
-    }
+fn section(heading: Str, notes: List<Note>) -> List<Note> {
+  if notes.is_empty() { [] } else { [Note(""), Note(heading)] + notes }
+}
 
-    text.add("\n")
-  }
-
-  text
+// The label is laid out as a table of one cell, so that its names are made safe as the rows' are.
+fn Note.new(label: Str, ending: Str = "") -> Note {
+  Note { label: columns([[label]]).trim_suffix("\n"), ending }
 }
 
 fn duration(minutes: Int) -> Text {

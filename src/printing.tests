@@ -217,3 +217,15 @@ test "the page of a family with no children has just its totals" {
 
     """
 }
+
+test "a name below the table is made safe, and takes the columns that it's seen to" {
+  var family = demo_family()
+  preschool(edit family).allowances = [school_year(0)]
+  plain = bill(demo_center(), family)
+
+  family.children[0].name = "\u{200e}\n愛"
+  odd = bill(demo_center(), family)
+  expect width_of(odd) == width_of(plain)
+  expect statement_text(odd).lines().last()
+    == "  \u{fffd}愛, Preschool, 2026-09-01 to 2027-08-31: 900 minutes"
+}
