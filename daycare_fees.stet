@@ -4,6 +4,7 @@ pub module
 import ./src/account
 import ./src/allowances
 import ./src/billing
+import ./src/bookings
 import ./src/calendar
 import ./src/carryover
 import ./src/center
@@ -14,6 +15,7 @@ import ./src/family
 import ./src/funded_hours
 import ./src/grants
 import ./src/money
+import ./src/names
 import ./src/refusal
 import ./src/visits
 
@@ -33,9 +35,9 @@ pub type AgePrice = center.AgePrice
 
 // What a family has booked, and its funding.
 pub type Family = family.Family
-pub type Name = family.Name
+pub type Name = names.Name
 pub type Child = family.Child
-pub type Booking = family.Booking
+pub type Booking = bookings.Booking
 pub type Grant = grants.Grant
 pub type Allowance = allowances.Allowance
 pub type FundedElsewhere = elsewhere.FundedElsewhere

@@ -5,9 +5,9 @@ import ./billing { bill, charges_match_bookings, hours_keep_the_rules }
 import ./bills_in_a_row { Issued, has_grant }
 import ./calendar { Period }
 import ./carryover { AllowanceCarryover, carries_allowances }
-import ./family { names_pick_out }
 import ./funded_hours { all_eligible, minutes_during }
 import ./grants { Grant }
+import ./lemmas/by_name { names_pick_out }
 import ./scheme_terms { keeps_allowances, rates_and_allowances_are_kept, scheme_minutes }
 
 // An allowance is known from bill to bill by these.

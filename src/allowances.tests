@@ -2,12 +2,13 @@
 // bill to bill is in carryover.tests.
 import server/scenarios { CommandResult }
 import ./billing { Statement, bill }
+import ./bookings { Booking }
 import ./center { AgePrice, Session }
 import ./demo {
   ada_for_three_days, amounts, at_rates, carried_allowances, demo_amounts, demo_center, demo_family,
   funded, preschool, school_year,
 }
-import ./family { Booking, Child, Family }
+import ./family { Child, Family }
 import ./funded_hours { placed }
 import ./grants { Grant }
 import ./main {

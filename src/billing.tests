@@ -1,12 +1,13 @@
 // Examples of whole bills. Those about one subject, such as allowances, are beside its module.
+import ./bookings { Booking }
 import ./center { AgePrice, Session }
-import ./family { Booking, Child }
+import ./demo { amounts, demo_center, demo_family }
+import ./family { Child }
 import ./grants { Grant }
 import ./money { Percent }
 import ./samples {
   ada, allowance, ben, booked, date, entry, family_of, grant, january, oak_street, span,
 }
-import ./demo { amounts, demo_center, demo_family }
 
 pub fn claimed(statement: Statement) -> List<Text> {
   statement.claims.map((funder, owed) => "{funder} {owed.amount}")

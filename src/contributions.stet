@@ -1,9 +1,9 @@
 // The terms of a subsidy or an employer's contribution, and what they come to.
 import ./account { Costs }
-import ./family { Name }
 import ./money { Amount, Money, Percent, percent_of, share }
-import ./names { key_of }
+import ./names { Name, key_of }
 import ./payment_rules { entitlement }
+import ./refusal { Refusal }
 
 pub type Source = subsidy | employer
 
@@ -17,23 +17,6 @@ pub data Contribution {
   covers: Coverage = :care,
   child: Name? = none,  // none means every child
 } where percent is not none or up_to is not none, "needs a percent or an up_to"
-
-// The claims use `is_same_subsidy`, and the code uses `subsidy_key`. Don't merge them, or a slip
-// would change the claims along with the code.
-pub spec fn is_same_subsidy(a: Contribution, b: Contribution) -> Bool {
-  key_of(a.funder) == key_of(b.funder)
-    and (a.child == b.child or a.child is none or b.child is none)
-    and a.covers == b.covers
-    and (a.percent else 100) == (b.percent else 100)
-    and a.up_to == b.up_to
-}
-
-pub type SubsidyKey = (Text, Coverage, Percent, Amount?)
-
-// Two listings on the same terms have the same key, whichever children they're for.
-pub fn Contribution.subsidy_key(self) -> SubsidyKey {
-  (key_of(@funder), @covers, @percent else 100, @up_to)
-}
 
 // Returns the part of what's owed for a child that the contribution may go toward.
 pub fn Contribution.eligible(self, child: Str, due: Costs) -> Costs {
@@ -75,4 +58,64 @@ fn split(amount: Amount, costs: Costs) -> Costs {
   if amount == 0 { return Costs { care: 0, meals: 0 } }
   meals = share(amount, costs.meals.units, costs.total().units)
   Costs { care: amount - meals, meals }
+}
+
+// The claims use `is_same_subsidy`, and the code uses `subsidy_key`. Don't merge them, or a slip
+// would change the claims along with the code.
+pub spec fn is_same_subsidy(a: Contribution, b: Contribution) -> Bool {
+  key_of(a.funder) == key_of(b.funder)
+    and (a.child == b.child or a.child is none or b.child is none)
+    and a.covers == b.covers
+    and (a.percent else 100) == (b.percent else 100)
+    and a.up_to == b.up_to
+}
+
+pub type SubsidyKey = (Text, Coverage, Percent, Amount?)
+
+// Two listings on the same terms have the same key, whichever children they're for.
+pub fn Contribution.subsidy_key(self) -> SubsidyKey {
+  (key_of(@funder), @covers, @percent else 100, @up_to)
+}
+
+pub spec fn each_listed_once(subsidies: [Contribution]) -> Bool {
+  every j, terms in subsidies {
+    every i in 0..j { not is_same_subsidy(subsidies[i], terms) }
+  }
+}
+
+internal fn check_subsidies(subsidies: [Contribution]) {
+  claim succeeds == each_listed_once(subsidies)
+
+  listings = subsidies.map(terms => (terms.subsidy_key(), terms.child))
+  if first_repeated_listing(listings) is some(at) {
+    fail Refusal.repeated_subsidy(subsidies[at].funder)
+  }
+}
+
+// Returns the position of the first listing that has an earlier one's key, for any of the same
+// children. A listing with no child is for all of them.
+fn first_repeated_listing(listings: [(SubsidyKey, Name?)]) -> Size? {
+  claim (result is none) == every j, listing in listings {
+    every i in 0..j { not clash(listings[i], listing) }
+  }
+
+  var keys = Set<SubsidyKey>(), seen = Set<(SubsidyKey, Name?)>()
+  for at, (key, child) in listings {
+    invariant every other: SubsidyKey {
+      keys.has(other) == any i in 0..at { listings[i].0 == other }
+    }
+
+    invariant every other: (SubsidyKey, Name?) { seen.has(other) == listings[..at].has(other) }
+
+    if child is none and keys.has(key) { return at }
+    if seen.has((key, none)) or seen.has((key, child)) { return at }
+    keys.add(key)
+    seen.add((key, child))
+  }
+
+  none
+}
+
+spec fn clash(a: (SubsidyKey, Name?), b: (SubsidyKey, Name?)) -> Bool {
+  a.0 == b.0 and (a.1 == b.1 or a.1 is none or b.1 is none)
 }

@@ -2,9 +2,10 @@
 import json
 import ./allowances { Allowance }
 import ./billing { Statement }
+import ./bookings { Booking }
 import ./center { Center }
 import ./elsewhere { FundedElsewhere }
-import ./family { Booking, Child, Family }
+import ./family { Child, Family }
 import ./grants { Grant }
 import ./money { Amount }
 import ./printing { statement_text }

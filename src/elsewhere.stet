@@ -3,6 +3,7 @@ import time { Date }
 import ./allowances { Allowance }
 import ./calendar { Period, Span, ends_by, week_of }
 import ./grants { Grant }
+import ./refusal { Refusal }
 
 pub data FundedElsewhere { scheme: Text, date: Date, time: Span }
 
@@ -57,8 +58,27 @@ pub spec fn are_apart(entries: [FundedElsewhere]) -> Bool {
   }
 }
 
+pub spec fn are_consistent_entries(entries: [FundedElsewhere], grants: [Grant]) -> Bool {
+  are_apart(entries) and every entry in entries {
+    any grant in grants { grant.scheme == entry.scheme }
+  }
+}
+
+internal fn check_entries(child: Str, entries: [FundedElsewhere], grants: [Grant]) {
+  claim succeeds == are_consistent_entries(entries, grants)
+
+  // An entry whose scheme is misspelled would use up no limit.
+  for entry in entries {
+    if not grants.any(grant => grant.scheme == entry.scheme) {
+      fail Refusal.unknown_scheme(child, entry.scheme, entry.date)
+    }
+  }
+
+  if first_overlap(entries) is some(date) { fail Refusal.overlapping_entries(child, date) }
+}
+
 // Returns the earliest date on which two entries overlap.
-pub fn first_overlap(entries: [FundedElsewhere]) -> Date? {
+fn first_overlap(entries: [FundedElsewhere]) -> Date? {
   claim (result is none) == are_apart(entries)
 
   sorted = entries.sorted_by(entry => (entry.date, entry.time.start))

@@ -1,10 +1,10 @@
 // Examples of where funded hours are placed. Allowances, entries and rates have their own files.
 import server/scenarios
 import ./billing { bill }
+import ./bookings { Booking }
 import ./calendar { Period }
 import ./center { AgePrice, Session }
 import ./demo { ada_alone, amounts, demo_center, funded }
-import ./family { Booking }
 import ./main { grant_fields, refused, run_with, with_demo }
 import ./samples { ada, all_january, allowance, booked, entry, grant, january, oak_street, span }
 import ./visits { price_bookings }

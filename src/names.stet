@@ -1,5 +1,7 @@
-// Tells whether two names that people typed are the same name.
+// The names that people type, and which of them are the same name.
 import unicode
+
+pub type Name = Text where not it.is_blank(), "can't be blank"
 
 const dot_above: Char = '\u{307}'
 
@@ -26,4 +28,10 @@ fn with_plain_i(key: Str) -> Text {
   }
 
   plain
+}
+
+pub spec fn all_differ(names: [Name]) -> Bool {
+  every j, name in names {
+    every i in 0..j { key_of(names[i]) != key_of(name) }
+  }
 }

@@ -3,9 +3,9 @@
 import time { Date }
 import ./account { Account, Payment }
 import ./billing { hours_keep_the_rules }
-import ./contributions { Contribution, Source, is_same_subsidy }
+import ./contributions { Contribution, Source, each_listed_once, is_same_subsidy }
 import ./elsewhere { FundedElsewhere, are_apart }
-import ./family { Family, each_listed_once }
+import ./family { Family }
 import ./funded_hours { FundedTime, nothing_funded_again, nothing_funded_twice }
 import ./money { nearest }
 import ./names { key_of }

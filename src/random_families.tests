@@ -3,11 +3,12 @@
 import random { Rng }
 import time { Date }
 import ./allowances { Allowance }
+import ./bookings { Booking }
 import ./calendar { Period, Span, Weekday }
 import ./center { AgePrice, Center, Session }
 import ./contributions { Contribution, Coverage }
 import ./elsewhere { FundedElsewhere }
-import ./family { Booking, Child, Family }
+import ./family { Child, Family }
 import ./grants { Grant }
 import ./money { Amount, Money, Percent, Percentage }
 import ./samples { january, span }

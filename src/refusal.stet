@@ -1,7 +1,7 @@
 // Why a bill can't be made. Each of these would otherwise give a wrong bill.
 import time { Date }
+import ./bookings { Booking }
 import ./calendar { Period }
-import ./family { Booking }
 
 pub type Refusal =
   | bad_booking(child: Text, booking: Booking, fault: BookingFault)

@@ -1,10 +1,11 @@
 // Sample values that the tests share.
 import time { Date }
 import ./allowances { Allowance }
+import ./bookings { Booking }
 import ./calendar { Period, Span }
 import ./center { AgePrice, Center, Session }
 import ./elsewhere { FundedElsewhere }
-import ./family { Booking, Child, Family }
+import ./family { Child, Family }
 import ./grants { Grant }
 import ./money { Amount }
 

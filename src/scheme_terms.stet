@@ -5,9 +5,10 @@ import ./billing { charges_match_bookings, hours_keep_the_rules }
 import ./calendar { Period }
 import ./center { Center }
 import ./elsewhere
-import ./family { Child, Family, names_pick_out }
+import ./family { Child, Family }
 import ./funded_hours { FundedTime, all_eligible, minutes_during, within_allowances }
 import ./grants { Grant }
+import ./lemmas/by_name { names_pick_out }
 import ./money { Amount }
 import ./rates { follows_rates }
 

@@ -1,8 +1,9 @@
 // Prices a child's bookings.
 import time { Date }
+import ./bookings { Booking }
 import ./calendar { Period, Span, ends_by }
 import ./center { Center }
-import ./family { Booking, Child }
+import ./family { Child }
 import ./money { Amount, Money }
 import ./refusal { BookingFault, Refusal }
 
