@@ -6,7 +6,6 @@ import ./src/allowances
 import ./src/billing
 import ./src/bookings
 import ./src/calendar
-import ./src/carryover
 import ./src/center
 import ./src/claims
 import ./src/contributions
@@ -17,6 +16,7 @@ import ./src/grants
 import ./src/money
 import ./src/names
 import ./src/refusal
+import ./src/statement
 import ./src/visits
 
 // Returns the family's statement, with a claim for each funder. What's proved of it is at the top
@@ -45,7 +45,7 @@ pub type Contribution = contributions.Contribution
 pub type Coverage = contributions.Coverage
 
 // The statement.
-pub type Statement = billing.Statement
+pub type Statement = statement.Statement
 pub type Account = account.Account
 pub type Visit = visits.Visit
 pub type FundedTime = funded_hours.FundedTime
@@ -54,8 +54,8 @@ pub type Discount = account.Discount
 pub type Payment = account.Payment
 pub type Source = contributions.Source
 pub type Costs = account.Costs
-pub type Carryover = carryover.Carryover
-pub type AllowanceCarryover = carryover.AllowanceCarryover
+pub type Carryover = statement.Carryover
+pub type AllowanceCarryover = statement.AllowanceCarryover
 
 // What to claim from each funder.
 pub type Claims = claims.Claims

@@ -1,10 +1,12 @@
 // Proves what an agreed discount can't change, by comparing two bills. Nothing here runs.
 import ./account { Account }
-import ./billing { Statement, bill, charges_match_bookings, hours_are_as_placed }
+import ./billing { bill, hours_are_as_placed }
 import ./calendar { Period }
 import ./center { Center }
 import ./family { Child, Family }
-import ./sibling_rules { have_their_percents }
+import ./promises/charges { charges_match_bookings }
+import ./promises/discounts { have_their_percents }
+import ./statement { Statement }
 import ./visits { Visit, match_bookings }
 
 // However agreed discounts are added, changed or dropped, every child has the same funded lines,

@@ -1,14 +1,16 @@
 // Proves that an allowance holds across bills, and not just on each. Nothing here runs.
 import ./account { Account }
 import ./allowances { Allowance }
-import ./billing { bill, charges_match_bookings, hours_keep_the_rules }
+import ./billing { bill, hours_keep_the_rules }
 import ./bills_in_a_row { Issued, has_grant }
 import ./calendar { Period }
-import ./carryover { AllowanceCarryover, carries_allowances }
 import ./funded_hours { all_eligible, minutes_during }
 import ./grants { Grant }
 import ./lemmas/by_name { names_pick_out }
+import ./promises/charges { charges_match_bookings }
+import ./promises/next_bill { carries_allowances }
 import ./scheme_terms { keeps_allowances, rates_and_allowances_are_kept, scheme_minutes }
+import ./statement { AllowanceCarryover }
 
 // An allowance is known from bill to bill by these.
 pub data AllowanceName { child: Text, scheme: Text, dates: Period }

@@ -1,7 +1,7 @@
 // Examples of how allowances limit funded hours, and of those that are refused. Passing them from
 // bill to bill is in carryover.tests.
 import server/scenarios { CommandResult }
-import ./billing { Statement, bill }
+import ./billing { bill }
 import ./bookings { Booking }
 import ./center { AgePrice, Session }
 import ./demo {
@@ -18,6 +18,7 @@ import ./main {
 import ./samples {
   ada, allowance, booked, date, entry, family_of, grant, january, oak_street, span,
 }
+import ./statement { Statement }
 
 fn with_allowances(take allowances: List<Allowance>) -> Family {
   var family = demo_family()

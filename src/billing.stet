@@ -1,15 +1,14 @@
 // Builds a family's statement.
-import json { Json }
 import ./account { Account, Payment, fee_for }
-import ./calendar { Period, week_of }
-import ./carryover { AllowanceCarryover, Carryover, carries_allowances, carries_last_week }
+import ./calendar { week_of }
+import ./carryover
 import ./center { Center }
-import ./claims { Claims, claimed_from, lines_match_accounts, total_claimed }
+import ./claims
 import ./contributions { Contribution, Source }
-import ./elsewhere { are_totals_of }
+import ./elsewhere
 import ./family { Family }
 import ./funded_hours
-import ./money { Amount, Money }
+import ./money { Money }
 import ./overpaying {
   no_minute_is_paid_twice, no_scheme_pays_twice, no_subsidy_pays_twice, nobody_overpays,
   subsidies_come_first,
@@ -18,49 +17,17 @@ import ./payment_rules {
   cents_paid, gains_one_at_most, is_one_turn, paid_in_turn, same_charges, still_owed,
   subsidies_then_employers_paid,
 }
+import ./promises/charges
+import ./promises/discounts
+import ./promises/next_bill
 import ./rates { follows_rates }
 import ./refusal { Refusal }
 import ./scheme_terms {
   funded_time_only_costs_top_ups, no_minute_escapes_allowances, rates_and_allowances_are_kept,
 }
-import ./sibling_rules {
-  discounts_only_come_off_care, have_their_percents, no_agreed_discount_vanishes,
-}
 import ./siblings { Sibling }
-import ./visits {
-  Visit, booked_price, can_be_priced, in_order, match_bookings, price_bookings, price_of,
-}
-
-pub data Statement is Json {
-  center: Text,
-  family: Text,
-  period: Period,
-  accounts: List<Account>,  // one for each child, in the family's order
-  total: Amount,            // the full price, less what's waived and sibling discounts
-  parents_owe: Amount,
-  claims: Claims,
-  carryover: List<Carryover>,
-  allowance_carryover: List<AllowanceCarryover> = [],
-}
-
-// The payers' parts make up the bill, and each is what the accounts say that its payer owes.
-spec fn is_balanced(statement: Statement) -> Bool {
-  accounts = statement.accounts
-  statement.total == accounts.sum(account => account.billed())
-    and statement.parents_owe == accounts.sum(account => account.due.care + account.due.meals)
-    and statement.parents_owe + total_claimed(statement.claims) == statement.total
-    and every funder: Text {
-      claimed_from(statement.claims, funder) == accounts.sum(account => account.paid_by(funder))
-    }
-}
-
-// Each child has an account, which charges for what they booked.
-pub spec fn charges_match_bookings(accounts: [Account], center: Center, family: Family) -> Bool {
-  accounts.size == family.children.size and every i, child in family.children {
-    accounts[i].child == child.name
-      and match_bookings(accounts[i].visits, center, child, family.period)
-  }
-}
+import ./statement { Statement }
+import ./visits { Visit, in_order, price_bookings, price_of }
 
 // Each child's funded hours keep the rules of that child's own grants, and cost their share of the
 // sessions' prices.
@@ -98,62 +65,46 @@ pub spec fn hours_are_as_placed(accounts: [Account], family: Family) -> Bool {
   }
 }
 
-spec fn shows_time_funded_elsewhere(accounts: [Account], family: Family) -> Bool {
-  accounts.size == family.children.size and every i, child in family.children {
-    are_totals_of(
-      accounts[i].funded_elsewhere,
-      child.funded_elsewhere,
-      child.funded_hours,
-      family.period,
-    )
-  }
-}
-
-spec fn highest_fee_is_undiscounted(accounts: [Account]) -> Bool {
-  accounts.size == 0 or any top in accounts {
-    top.discount.amount == 0 and every other in accounts { other.discount.fee <= top.discount.fee }
-  }
-}
-
-spec fn meals_are_only_paid_where_allowed(accounts: [Account], family: Family) -> Bool {
-  every account in accounts {
-    every payment in account.payments {
-      (family.subsidies.has(payment.terms) or family.employer_contributions.has(payment.terms))
-        and (payment.paid.meals == 0 or payment.terms.covers != :care)
-    }
-  }
-}
-
-// Each child's bookings can be priced, and the prices aren't too large to add up.
-spec fn has_billable_bookings(center: Center, family: Family) -> Bool {
-  (every child in family.children { can_be_priced(center, child, family.period) })
-    and fits(family.children.sum(child => booked_price(center, child)))
-}
-
-spec fn fits(amount: Money) -> Bool { amount.units <= Int.max_value() }
-
 pub fn bill(center: Center, family: Family) -> Statement fails Refusal {
   claim succeeds
     == (family.is_consistent()
-      and has_billable_bookings(center, family)
+      and charges.has_billable_bookings(center, family)
       and family.has_allowances_for_bookings())
   claim if succeeds { result.period == family.period }
-  claim if succeeds { is_balanced(result) }
-  claim if succeeds { lines_match_accounts(result.claims, result.accounts) }
-  claim if succeeds { charges_match_bookings(result.accounts, center, family) }
-  claim if succeeds { hours_keep_the_rules(result.accounts, family) }
-  claim if succeeds { hours_are_as_placed(result.accounts, family) }
-  claim if succeeds { shows_time_funded_elsewhere(result.accounts, family) }
-  claim if succeeds { carries_last_week(result.carryover, family, result.accounts) }
+  claim if succeeds { charges.is_balanced(result) }
+  claim if succeeds { claims.lines_match_accounts(result.claims, result.accounts) }
   claim if succeeds {
-    carries_allowances(result.allowance_carryover, family, result.accounts)
+    charges.charges_match_bookings(result.accounts, center, family)
   }
 
-  claim if succeeds { highest_fee_is_undiscounted(result.accounts) }
-  claim if succeeds { have_their_percents(result.accounts, center, family) }
-  claim if succeeds { no_agreed_discount_vanishes(result.accounts, family) }
-  claim if succeeds { discounts_only_come_off_care(result.accounts) }
-  claim if succeeds { meals_are_only_paid_where_allowed(result.accounts, family) }
+  claim if succeeds { hours_keep_the_rules(result.accounts, family) }
+  claim if succeeds { hours_are_as_placed(result.accounts, family) }
+  claim if succeeds {
+    next_bill.shows_time_funded_elsewhere(result.accounts, family)
+  }
+
+  claim if succeeds {
+    next_bill.carries_last_week(result.carryover, family, result.accounts)
+  }
+
+  claim if succeeds {
+    next_bill.carries_allowances(result.allowance_carryover, family, result.accounts)
+  }
+
+  claim if succeeds { discounts.highest_fee_is_undiscounted(result.accounts) }
+  claim if succeeds {
+    discounts.have_their_percents(result.accounts, center, family)
+  }
+
+  claim if succeeds {
+    discounts.no_agreed_discount_vanishes(result.accounts, family)
+  }
+
+  claim if succeeds { discounts.discounts_only_come_off_care(result.accounts) }
+  claim if succeeds {
+    charges.meals_are_only_paid_where_allowed(result.accounts, family)
+  }
+
   claim if succeeds { subsidies_then_employers_paid(result.accounts, family) }
   claim if succeeds { nobody_overpays(result.accounts, family) }
   claim if succeeds { no_minute_is_paid_twice(result.accounts, family) }
@@ -188,10 +139,10 @@ pub fn bill(center: Center, family: Family) -> Statement fails Refusal {
 
 fn add_up(center: Center, family: Family, take accounts: List<Account>) -> Statement {
   claim result.accounts == old accounts and result.period == family.period
-  claim is_balanced(result)
-  claim lines_match_accounts(result.claims, result.accounts)
-  claim carries_last_week(result.carryover, family, result.accounts)
-  claim carries_allowances(result.allowance_carryover, family, result.accounts)
+  claim charges.is_balanced(result)
+  claim claims.lines_match_accounts(result.claims, result.accounts)
+  claim next_bill.carries_last_week(result.carryover, family, result.accounts)
+  claim next_bill.carries_allowances(result.allowance_carryover, family, result.accounts)
 
   prove every account in accounts {
     account.due.care + account.due.meals + account.paid_by_funders() == account.billed()
@@ -214,13 +165,13 @@ fn add_up(center: Center, family: Family, take accounts: List<Account>) -> State
 
 // Prices the sessions, places the funded hours and applies the sibling discounts.
 fn open_accounts(center: Center, family: Family) -> List<Account> {
-  claim succeeds == has_billable_bookings(center, family)
-  claim if succeeds { highest_fee_is_undiscounted(result) }
-  claim if succeeds { have_their_percents(result, center, family) }
-  claim if succeeds { charges_match_bookings(result, center, family) }
+  claim succeeds == charges.has_billable_bookings(center, family)
+  claim if succeeds { discounts.highest_fee_is_undiscounted(result) }
+  claim if succeeds { discounts.have_their_percents(result, center, family) }
+  claim if succeeds { charges.charges_match_bookings(result, center, family) }
   claim if succeeds { hours_keep_the_rules(result, family) }
   claim if succeeds { hours_are_as_placed(result, family) }
-  claim if succeeds { shows_time_funded_elsewhere(result, family) }
+  claim if succeeds { next_bill.shows_time_funded_elsewhere(result, family) }
   claim if succeeds {
     every account in result { account.payments.is_empty() }
   }
@@ -310,7 +261,7 @@ fn contribute(edit accounts: List<Account>, source: Source, terms: Contribution)
 
 // Every amount on a statement is a part of the full price, so if that fits in a Money, they all do.
 fn check_size(visits_by_child: [List<Visit>]) {
-  claim succeeds == fits(visits_by_child.sum(visits => price_of(visits)))
+  claim succeeds == charges.fits(visits_by_child.sum(visits => price_of(visits)))
 
   var full_price: Money = 0
   for visits in visits_by_child {

@@ -1,10 +1,11 @@
 // Examples of whole bills. Those about one subject, such as allowances, are beside its module.
 import ./bookings { Booking }
+import ./calendar { Period }
 import ./center { AgePrice, Session }
 import ./demo { amounts, demo_center, demo_family }
 import ./family { Child }
 import ./grants { Grant }
-import ./money { Percent }
+import ./money { Amount, Percent }
 import ./samples {
   ada, allowance, ben, booked, date, entry, family_of, grant, january, oak_street, span,
 }

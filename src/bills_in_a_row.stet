@@ -1,13 +1,15 @@
 // Proves that a scheme's weekly limit holds across bills, and not just on each. Nothing here runs.
 import ./account { Account }
-import ./billing { Statement, bill, charges_match_bookings, hours_keep_the_rules }
+import ./billing { bill, hours_keep_the_rules }
 import ./calendar { Period, week_of }
-import ./carryover { carries_last_week }
 import ./center { Center }
 import ./family { Family }
 import ./funded_hours { FundedTime, all_eligible, minutes_in_week, within_limits }
 import ./grants { Grant, spec_used_before }
 import ./lemmas/by_name { names_pick_out }
+import ./promises/charges { charges_match_bookings }
+import ./promises/next_bill { carries_last_week }
+import ./statement { Statement }
 import ./visits { Visit }
 
 // A bill, and the grant on it that we're following. Anything may change from one bill to the next,

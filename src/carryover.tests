@@ -1,7 +1,7 @@
 // Examples of what a bill passes to the next: first of a week, and then of an allowance.
 import server/scenarios
 import ./allowances { bill_with_allowances }
-import ./billing { Statement, bill }
+import ./billing { bill }
 import ./calendar { Period }
 import ./demo {
   ada_alone, ada_for_three_days, amounts, at_rates, carried_allowances, demo_center, demo_family,
@@ -18,6 +18,7 @@ import ./printing { statement_text }
 import ./samples {
   ada, allowance, ben, booked, date, entry, family_of, grant, january, oak_street, span,
 }
+import ./statement { Statement }
 
 // Bills Ada for every day from `first` to `last` of January, with 6 hours a day and 15 a week.
 fn bill_days(first: Int, last: Int, minutes_used: Size?) -> Statement {

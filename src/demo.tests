@@ -1,7 +1,6 @@
 // The demo's center and family, for the examples that the owner worked out by hand.
 import json
 import ./allowances { Allowance }
-import ./billing { Statement }
 import ./bookings { Booking }
 import ./center { Center }
 import ./elsewhere { FundedElsewhere }
@@ -10,6 +9,7 @@ import ./grants { Grant }
 import ./money { Amount }
 import ./printing { statement_text }
 import ./samples { booked, date }
+import ./statement { Statement }
 
 pub const center_json: [u8] = embed "../demo/center.json"
 pub const family_json: [u8] = embed "../demo/family.json"

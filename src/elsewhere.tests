@@ -1,12 +1,13 @@
 // Examples of how entries use up a scheme's limits, of their totals, and of those that are refused.
 import server/scenarios
-import ./billing { Statement, bill }
+import ./billing { bill }
 import ./demo { ada_alone, amounts, demo_center, funded }
 import ./family { Child, Family }
 import ./funded_hours { placed }
 import ./main { Change, child_fields, json_with, refused, run_with, with_demo }
 import ./printing { statement_text }
 import ./samples { ada, ben, booked, date, entry, family_of, grant, january, oak_street, span }
+import ./statement { Statement }
 
 fn bill_with_entries(take funded_elsewhere: List<FundedElsewhere>) -> Statement {
   bill(

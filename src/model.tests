@@ -2,7 +2,7 @@
 // of the library's functions.
 import random
 import time { Date }
-import ./billing { Statement, bill }
+import ./billing { bill }
 import ./center { Center }
 import ./contributions { Contribution }
 import ./family { Child, Family }
@@ -10,6 +10,7 @@ import ./grants { Grant }
 import ./money { Percent }
 import ./random_families { any_center, any_family, any_family_with_gaps }
 import ./refusal { Refusal }
+import ./statement { Statement }
 
 data FundedMinute { scheme: Text, date: Date, minute: Int }
 

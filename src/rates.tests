@@ -1,6 +1,6 @@
 // Examples of how a grant's rates divide the price of funded time, and of those that are refused.
 import server/scenarios
-import ./billing { Statement, bill }
+import ./billing { bill }
 import ./demo {
   ada_alone, ada_for_three_days, amounts, at_rates, demo_center, demo_family, funded, preschool,
   unpadded_page,
@@ -8,6 +8,7 @@ import ./demo {
 import ./main { grant_fields, json_with, refused, run_with, with_demo }
 import ./printing { statement_text }
 import ./samples { booked, entry }
+import ./statement { Statement }
 
 fn top_up_and_waived(statement: Statement) -> Text {
   account = statement.accounts[0]

@@ -1,7 +1,7 @@
 // The harm that a scheme's rates and allowances have to prevent, in terms of what a funder or a
 // parent could check on a finished statement. Nothing here runs.
 import ./account { Account }
-import ./billing { charges_match_bookings, hours_keep_the_rules }
+import ./billing { hours_keep_the_rules }
 import ./calendar { Period }
 import ./center { Center }
 import ./elsewhere
@@ -10,6 +10,7 @@ import ./funded_hours { FundedTime, all_eligible, minutes_during, within_allowan
 import ./grants { Grant }
 import ./lemmas/by_name { names_pick_out }
 import ./money { Amount }
+import ./promises/charges { charges_match_bookings }
 import ./rates { follows_rates }
 
 pub spec fn rates_and_allowances_are_kept(accounts: [Account], family: Family) -> Bool {

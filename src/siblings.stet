@@ -1,7 +1,6 @@
 // Decides which child gets which sibling discount.
 import time { Date }
 import ./money { Amount, Percent }
-import ./sibling_rules { is_ranking, percent_due, position_is_rank, rank_of }
 
 pub data Sibling { fee: Amount, born: Date, agreed: Percent? = none }
 
@@ -51,4 +50,35 @@ fn award_at(rank: Size, agreed: Percent?, scale: [Percent]) -> Award {
 spec fn is_due(award: Award, rank: Int, agreed: Percent?, scale: [Percent]) -> Bool {
   award.percent == percent_due(rank, agreed, scale)
     and award.not_applied == (if rank == 0 { agreed else 0 } else { 0 })
+}
+
+pub spec fn percent_due(rank: Int, agreed: Percent?, scale: [Percent]) -> Percent {
+  if rank == 0 { 0 } else { agreed else scale.get(rank - 1) else scale.last() else 0 }
+}
+
+// How many children rank ahead of child `i`.
+pub spec fn rank_of(fees: [Amount], births: [Date], i: Int) -> Int {
+  range_list(0, fees.size).count(other => is_ahead(fees, births, other, i))
+}
+
+spec fn is_ahead(fees: [Amount], births: [Date], a: Int, b: Int) -> Bool {
+  if not (0 <= a < fees.size and 0 <= b < fees.size and fees.size == births.size) { return false }
+  if fees[a] != fees[b] { return fees[a] > fees[b] }
+  if births[a] != births[b] { return births[a] < births[b] }
+  a < b
+}
+
+// The list has each child's index once, and each is ahead of all that follow it.
+spec fn is_ranking(ranked: [Int], fees: [Amount], births: [Date]) -> Bool {
+  is_permutation(ranked, range_list(0, fees.size)) and every j, later in ranked {
+    every i in 0..j { is_ahead(fees, births, ranked[i], later) }
+  }
+}
+
+proof fn position_is_rank(ranked: [Int], fees: [Amount], births: [Date], at: Int) {
+  require is_ranking(ranked, fees, births), 0 <= at < ranked.size
+  claim rank_of(fees, births, ranked[at]) == at
+
+  child = ranked[at]
+  prove ranked[at..].count(other => is_ahead(fees, births, other, child)) == 0
 }

@@ -2,7 +2,7 @@
 import random
 import server/scenarios
 import ./account { Discount }
-import ./billing { Statement, bill, claimed }
+import ./billing { bill, claimed }
 import ./calendar { all_day }
 import ./center { Center }
 import ./demo {
@@ -13,6 +13,7 @@ import ./main { Change, child_fields, json_with, refused, run_with, with_demo }
 import ./printing { statement_text }
 import ./random_families { any_center, any_family }
 import ./samples { ada, ben, booked, date, family_of, grant, january, oak_street }
+import ./statement { Statement }
 
 fn sibling(fee: Amount, birthday: Int = 1) -> Sibling { Sibling { fee, born: january(birthday) } }
 
