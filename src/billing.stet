@@ -8,18 +8,13 @@ import ./contributions { Contribution, Source }
 import ./elsewhere
 import ./family { Family }
 import ./funded_hours
+import ./lemmas/turns { only_paid_into }
 import ./money { Money }
-import ./overpaying {
-  no_minute_is_paid_twice, no_scheme_pays_twice, no_subsidy_pays_twice, nobody_overpays,
-  subsidies_come_first,
-}
-import ./payment_rules {
-  cents_paid, gains_one_at_most, is_one_turn, paid_in_turn, same_charges, still_owed,
-  subsidies_then_employers_paid,
-}
+import ./overpaying { no_minute_is_paid_twice, no_scheme_pays_twice }
 import ./promises/charges
 import ./promises/discounts
 import ./promises/next_bill
+import ./promises/payments { cents_paid, gains_one_at_most, is_one_turn, paid_in_turn, still_owed }
 import ./rates { follows_rates }
 import ./refusal { Refusal }
 import ./scheme_terms {
@@ -105,12 +100,15 @@ pub fn bill(center: Center, family: Family) -> Statement fails Refusal {
     charges.meals_are_only_paid_where_allowed(result.accounts, family)
   }
 
-  claim if succeeds { subsidies_then_employers_paid(result.accounts, family) }
-  claim if succeeds { nobody_overpays(result.accounts, family) }
+  claim if succeeds {
+    payments.subsidies_then_employers_paid(result.accounts, family)
+  }
+
+  claim if succeeds { payments.nobody_overpays(result.accounts, family) }
   claim if succeeds { no_minute_is_paid_twice(result.accounts, family) }
   claim if succeeds { no_scheme_pays_twice(result.accounts) }
-  claim if succeeds { no_subsidy_pays_twice(result.accounts) }
-  claim if succeeds { subsidies_come_first(result.accounts) }
+  claim if succeeds { payments.no_subsidy_pays_twice(result.accounts) }
+  claim if succeeds { payments.subsidies_come_first(result.accounts) }
   claim if succeeds { rates_and_allowances_are_kept(result.accounts, family) }
   claim if succeeds { no_minute_escapes_allowances(result.accounts, family) }
   claim if succeeds { funded_time_only_costs_top_ups(result.accounts) }
@@ -125,9 +123,9 @@ pub fn bill(center: Center, family: Family) -> Statement fails Refusal {
   contribute_all(edit accounts, :subsidy, family.subsidies)
   spec subsidized = accounts
   contribute_all(edit accounts, :employer, family.employer_contributions)
-  proof overpaying.turns_never_overpay(opened, subsidized, accounts, family)
+  proof turns.never_overpay(opened, subsidized, accounts, family)
   proof overpaying.schemes_pay_once(accounts, family)
-  proof overpaying.subsidies_pay_once(accounts, family)
+  proof turns.subsidies_pay_once(accounts, family)
   proof overpaying.minutes_are_paid_once(accounts, family)
   proof scheme_terms.rules_keep_the_terms(accounts, family)
   proof scheme_terms.funded_dates_have_allowances(accounts, center, family)
@@ -207,26 +205,6 @@ fn open_accounts(center: Center, family: Family) -> List<Account> {
   prove accounts.map(account => account.discount.fee) == fees.map(sibling => sibling.fee)
   prove children.map(child => child.born) == fees.map(sibling => sibling.born)
   accounts
-}
-
-// The accounts are as they were, apart from new payments from this source, on these terms.
-spec fn only_paid_into(
-  accounts: [Account],
-  before: [Account],
-  source: Source,
-  terms: [Contribution],
-) -> Bool {
-  accounts.size == before.size and every i, account in accounts {
-    same_charges(before[i], account)
-      and before[i].payments.size <= account.payments.size
-      and every at, payment in account.payments {
-        if at < before[i].payments.size {
-          payment == before[i].payments[at]
-        } else {
-          payment.source == source and terms.has(payment.terms)
-        }
-      }
-  }
 }
 
 fn contribute_all(edit accounts: List<Account>, source: Source, all_terms: [Contribution]) {

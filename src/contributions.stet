@@ -1,8 +1,7 @@
 // The terms of a subsidy or an employer's contribution, and what they come to.
 import ./account { Costs }
-import ./money { Amount, Money, Percent, percent_of, share }
+import ./money { Amount, Money, Percent, nearest, percent_of, share }
 import ./names { Name, key_of }
-import ./payment_rules { entitlement }
 import ./refusal { Refusal }
 
 pub type Source = subsidy | employer
@@ -26,6 +25,17 @@ pub fn Contribution.eligible(self, child: Str, due: Costs) -> Costs {
     :meals => Costs { care: 0, meals: due.meals }
     :care_and_meals => due
   }
+}
+
+// What a contribution comes to, in cents, if this many are owed.
+pub spec fn entitlement(terms: Contribution, owed: Int) -> Int {
+  wanted = if terms.percent is some(percent) {
+    nearest(owed * percent.units, 100 * 100)
+  } else {
+    owed
+  }
+
+  if terms.up_to is some(cap) and cap.units < wanted { cap.units } else { wanted }
 }
 
 pub fn Contribution.amount(self, eligible: Amount) -> Amount {
