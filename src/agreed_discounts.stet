@@ -1,9 +1,10 @@
 // Proves what an agreed discount can't change, by comparing two bills. Nothing here runs.
 import ./account { Account }
-import ./billing { bill, hours_are_as_placed }
+import ./billing { bill }
 import ./calendar { Period }
 import ./center { Center }
 import ./family { Child, Family }
+import ./lemmas/funding { hours_are_as_placed }
 import ./promises/charges { charges_match_bookings }
 import ./promises/discounts { have_their_percents }
 import ./statement { Statement }

@@ -1,15 +1,16 @@
 // Proves that an allowance holds across bills, and not just on each. Nothing here runs.
 import ./account { Account }
 import ./allowances { Allowance }
-import ./billing { bill, hours_keep_the_rules }
+import ./billing { bill }
 import ./bills_in_a_row { Issued, has_grant }
 import ./calendar { Period }
 import ./funded_hours { all_eligible, minutes_during }
 import ./grants { Grant }
 import ./lemmas/by_name { names_pick_out }
+import ./lemmas/funding { hours_keep_the_rules }
 import ./promises/charges { charges_match_bookings }
+import ./promises/hours { keeps_allowances, no_allowance_is_overspent, scheme_minutes }
 import ./promises/next_bill { carries_allowances }
-import ./scheme_terms { keeps_allowances, rates_and_allowances_are_kept, scheme_minutes }
 import ./statement { AllowanceCarryover }
 
 // An allowance is known from bill to bill by these.
@@ -79,7 +80,7 @@ spec fn keeps_the_rules(issued: Issued) -> Bool {
   issued.family.is_consistent()
     and charges_match_bookings(accounts, issued.center, issued.family)
     and hours_keep_the_rules(accounts, issued.family)
-    and rates_and_allowances_are_kept(accounts, issued.family)
+    and no_allowance_is_overspent(accounts, issued.family)
     and carries_allowances(issued.statement.allowance_carryover, issued.family, accounts)
 }
 

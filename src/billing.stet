@@ -1,117 +1,89 @@
-// Builds a family's statement.
+// The steps that build a family's statement. The terms of `bill`'s claims are in promises/, and the
+// steps of their proofs are in lemmas/.
 import ./account { Account, Payment, fee_for }
-import ./calendar { week_of }
 import ./carryover
 import ./center { Center }
-import ./claims
+import ./claims { lines_match_accounts }
 import ./contributions { Contribution, Source }
 import ./elsewhere
 import ./family { Family }
 import ./funded_hours
+import ./lemmas/funding { hours_are_as_placed, hours_keep_the_rules }
 import ./lemmas/turns { only_paid_into }
 import ./money { Money }
-import ./overpaying { no_minute_is_paid_twice, no_scheme_pays_twice }
-import ./promises/charges
-import ./promises/discounts
-import ./promises/next_bill
-import ./promises/payments { cents_paid, gains_one_at_most, is_one_turn, paid_in_turn, still_owed }
-import ./rates { follows_rates }
-import ./refusal { Refusal }
-import ./scheme_terms {
-  funded_time_only_costs_top_ups, no_minute_escapes_allowances, rates_and_allowances_are_kept,
+import ./promises/charges {
+  charges_match_bookings, fits, has_billable_bookings, is_balanced,
+  meals_are_only_paid_where_allowed,
 }
+import ./promises/discounts {
+  discounts_only_come_off_care, have_their_percents, highest_fee_is_undiscounted,
+  no_agreed_discount_vanishes,
+}
+import ./promises/hours {
+  funded_time_only_costs_top_ups, limits_are_kept, lines_cost_their_share, lines_follow_rates,
+  no_allowance_is_overspent, no_minute_escapes_allowances, no_minute_is_paid_twice,
+  no_rate_is_exceeded, no_scheme_pays_twice, only_covered_time_is_funded,
+}
+import ./promises/next_bill { carries_allowances, carries_last_week, shows_time_funded_elsewhere }
+import ./promises/payments {
+  cents_paid, gains_one_at_most, is_one_turn, no_subsidy_pays_twice, nobody_overpays, paid_in_turn,
+  still_owed, subsidies_come_first, subsidies_then_employers_paid,
+}
+import ./refusal { Refusal }
 import ./siblings { Sibling }
 import ./statement { Statement }
-import ./visits { Visit, in_order, price_bookings, price_of }
+import ./visits { Visit, price_bookings, price_of }
 
-// Each child's funded hours keep the rules of that child's own grants, and cost their share of the
-// sessions' prices.
-pub spec fn hours_keep_the_rules(accounts: [Account], family: Family) -> Bool {
-  children = family.children
-  accounts.size == children.size and every i, account in accounts {
-    funded_hours.nothing_funded_twice(account.funded)
-      and funded_hours.nothing_funded_again(account.funded, children[i].funded_elsewhere)
-      and funded_hours.within_limits(
-        account.funded,
-        children[i].funded_hours,
-        children[i].funded_elsewhere,
-        week_of(family.period.first),
-      )
-      and funded_hours.within_allowances(
-        account.funded,
-        children[i].funded_hours,
-        children[i].funded_elsewhere,
-      )
-      and funded_hours.all_eligible(account.funded, children[i].funded_hours, account.visits)
-      and funded_hours.all_cost_their_share(account.funded, account.visits)
-      and every part in account.funded { follows_rates(part, children[i].funded_hours) }
-  }
-}
-
-// A child's funded hours depend on nothing but their grants, entries and visits, and the period.
-pub spec fn hours_are_as_placed(accounts: [Account], family: Family) -> Bool {
-  accounts.size == family.children.size and every i, child in family.children {
-    grants = child.funded_hours
-    visits = accounts[i].visits
-    week = family.period.first_week()
-    in_order(visits)
-      and funded_hours.place(grants, child.funded_elsewhere, visits, week) returns _
-      and funded_hours.place(grants, child.funded_elsewhere, visits, week) == accounts[i].funded
-  }
-}
-
+// The claims are in the order of README.md's "What's proved", under its headings. Each is a promise
+// to a user, apart from the last two. Promises about several bills are in across_bills/.
 pub fn bill(center: Center, family: Family) -> Statement fails Refusal {
   claim succeeds
     == (family.is_consistent()
-      and charges.has_billable_bookings(center, family)
+      and has_billable_bookings(center, family)
       and family.has_allowances_for_bookings())
+
+  // The bill: promises/charges.stet
   claim if succeeds { result.period == family.period }
-  claim if succeeds { charges.is_balanced(result) }
-  claim if succeeds { claims.lines_match_accounts(result.claims, result.accounts) }
+  claim if succeeds { is_balanced(result) }
+  claim if succeeds { lines_match_accounts(result.claims, result.accounts) }
+  claim if succeeds { charges_match_bookings(result.accounts, center, family) }
+  claim if succeeds { meals_are_only_paid_where_allowed(result.accounts, family) }
+
+  // Funded hours: promises/hours.stet
+  claim if succeeds { no_minute_is_paid_twice(result.accounts, family) }
+  claim if succeeds { only_covered_time_is_funded(result.accounts, family) }
+  claim if succeeds { limits_are_kept(result.accounts, family) }
+  claim if succeeds { no_allowance_is_overspent(result.accounts, family) }
+  claim if succeeds { no_minute_escapes_allowances(result.accounts, family) }
+  claim if succeeds { no_scheme_pays_twice(result.accounts) }
+  claim if succeeds { lines_cost_their_share(result.accounts) }
+  claim if succeeds { lines_follow_rates(result.accounts, family) }
+  claim if succeeds { no_rate_is_exceeded(result.accounts, family) }
+  claim if succeeds { funded_time_only_costs_top_ups(result.accounts) }
+
+  // Sibling discounts: promises/discounts.stet
+  claim if succeeds { highest_fee_is_undiscounted(result.accounts) }
+  claim if succeeds { have_their_percents(result.accounts, center, family) }
+  claim if succeeds { no_agreed_discount_vanishes(result.accounts, family) }
+  claim if succeeds { discounts_only_come_off_care(result.accounts) }
+
+  // Subsidies and employers' contributions: promises/payments.stet
+  claim if succeeds { subsidies_then_employers_paid(result.accounts, family) }
+  claim if succeeds { subsidies_come_first(result.accounts) }
+  claim if succeeds { nobody_overpays(result.accounts, family) }
+  claim if succeeds { no_subsidy_pays_twice(result.accounts) }
+
+  // From one bill to the next: promises/next_bill.stet
+  claim if succeeds { carries_last_week(result.carryover, family, result.accounts) }
   claim if succeeds {
-    charges.charges_match_bookings(result.accounts, center, family)
+    carries_allowances(result.allowance_carryover, family, result.accounts)
   }
 
+  claim if succeeds { shows_time_funded_elsewhere(result.accounts, family) }
+
+  // These are only steps, in the proofs about several bills.
   claim if succeeds { hours_keep_the_rules(result.accounts, family) }
   claim if succeeds { hours_are_as_placed(result.accounts, family) }
-  claim if succeeds {
-    next_bill.shows_time_funded_elsewhere(result.accounts, family)
-  }
-
-  claim if succeeds {
-    next_bill.carries_last_week(result.carryover, family, result.accounts)
-  }
-
-  claim if succeeds {
-    next_bill.carries_allowances(result.allowance_carryover, family, result.accounts)
-  }
-
-  claim if succeeds { discounts.highest_fee_is_undiscounted(result.accounts) }
-  claim if succeeds {
-    discounts.have_their_percents(result.accounts, center, family)
-  }
-
-  claim if succeeds {
-    discounts.no_agreed_discount_vanishes(result.accounts, family)
-  }
-
-  claim if succeeds { discounts.discounts_only_come_off_care(result.accounts) }
-  claim if succeeds {
-    charges.meals_are_only_paid_where_allowed(result.accounts, family)
-  }
-
-  claim if succeeds {
-    payments.subsidies_then_employers_paid(result.accounts, family)
-  }
-
-  claim if succeeds { payments.nobody_overpays(result.accounts, family) }
-  claim if succeeds { no_minute_is_paid_twice(result.accounts, family) }
-  claim if succeeds { no_scheme_pays_twice(result.accounts) }
-  claim if succeeds { payments.no_subsidy_pays_twice(result.accounts) }
-  claim if succeeds { payments.subsidies_come_first(result.accounts) }
-  claim if succeeds { rates_and_allowances_are_kept(result.accounts, family) }
-  claim if succeeds { no_minute_escapes_allowances(result.accounts, family) }
-  claim if succeeds { funded_time_only_costs_top_ups(result.accounts) }
 
   family.check()
   var accounts = open_accounts(center, family)
@@ -124,11 +96,11 @@ pub fn bill(center: Center, family: Family) -> Statement fails Refusal {
   spec subsidized = accounts
   contribute_all(edit accounts, :employer, family.employer_contributions)
   proof turns.never_overpay(opened, subsidized, accounts, family)
-  proof overpaying.schemes_pay_once(accounts, family)
   proof turns.subsidies_pay_once(accounts, family)
-  proof overpaying.minutes_are_paid_once(accounts, family)
-  proof scheme_terms.rules_keep_the_terms(accounts, family)
-  proof scheme_terms.funded_dates_have_allowances(accounts, center, family)
+  proof funding.schemes_pay_once(accounts, family)
+  proof funding.minutes_are_paid_once(accounts, family)
+  proof funding.rules_keep_the_terms(accounts, family)
+  proof funding.funded_dates_have_allowances(accounts, center, family)
 
   // Payments leave the fees alone, so each child keeps their rank.
   prove accounts.map(account => account.discount.fee) == opened.map(account => account.discount.fee)
@@ -137,10 +109,10 @@ pub fn bill(center: Center, family: Family) -> Statement fails Refusal {
 
 fn add_up(center: Center, family: Family, take accounts: List<Account>) -> Statement {
   claim result.accounts == old accounts and result.period == family.period
-  claim charges.is_balanced(result)
-  claim claims.lines_match_accounts(result.claims, result.accounts)
-  claim next_bill.carries_last_week(result.carryover, family, result.accounts)
-  claim next_bill.carries_allowances(result.allowance_carryover, family, result.accounts)
+  claim is_balanced(result)
+  claim lines_match_accounts(result.claims, result.accounts)
+  claim carries_last_week(result.carryover, family, result.accounts)
+  claim carries_allowances(result.allowance_carryover, family, result.accounts)
 
   prove every account in accounts {
     account.due.care + account.due.meals + account.paid_by_funders() == account.billed()
@@ -163,13 +135,13 @@ fn add_up(center: Center, family: Family, take accounts: List<Account>) -> State
 
 // Prices the sessions, places the funded hours and applies the sibling discounts.
 fn open_accounts(center: Center, family: Family) -> List<Account> {
-  claim succeeds == charges.has_billable_bookings(center, family)
-  claim if succeeds { discounts.highest_fee_is_undiscounted(result) }
-  claim if succeeds { discounts.have_their_percents(result, center, family) }
-  claim if succeeds { charges.charges_match_bookings(result, center, family) }
+  claim succeeds == has_billable_bookings(center, family)
+  claim if succeeds { highest_fee_is_undiscounted(result) }
+  claim if succeeds { have_their_percents(result, center, family) }
+  claim if succeeds { charges_match_bookings(result, center, family) }
   claim if succeeds { hours_keep_the_rules(result, family) }
   claim if succeeds { hours_are_as_placed(result, family) }
-  claim if succeeds { next_bill.shows_time_funded_elsewhere(result, family) }
+  claim if succeeds { shows_time_funded_elsewhere(result, family) }
   claim if succeeds {
     every account in result { account.payments.is_empty() }
   }
@@ -239,7 +211,7 @@ fn contribute(edit accounts: List<Account>, source: Source, terms: Contribution)
 
 // Every amount on a statement is a part of the full price, so if that fits in a Money, they all do.
 fn check_size(visits_by_child: [List<Visit>]) {
-  claim succeeds == charges.fits(visits_by_child.sum(visits => price_of(visits)))
+  claim succeeds == fits(visits_by_child.sum(visits => price_of(visits)))
 
   var full_price: Money = 0
   for visits in visits_by_child {

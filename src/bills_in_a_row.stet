@@ -1,12 +1,13 @@
 // Proves that a scheme's weekly limit holds across bills, and not just on each. Nothing here runs.
 import ./account { Account }
-import ./billing { bill, hours_keep_the_rules }
+import ./billing { bill }
 import ./calendar { Period, week_of }
 import ./center { Center }
 import ./family { Family }
 import ./funded_hours { FundedTime, all_eligible, minutes_in_week, within_limits }
 import ./grants { Grant, spec_used_before }
 import ./lemmas/by_name { names_pick_out }
+import ./lemmas/funding { hours_keep_the_rules }
 import ./promises/charges { charges_match_bookings }
 import ./promises/next_bill { carries_last_week }
 import ./statement { Statement }

@@ -37,6 +37,7 @@ pub fn discounts(siblings: [Sibling], scale: [Percent]) -> List<Award> {
     awards[i] = award_at(rank, siblings[i].agreed, scale)
   }
 
+  prove siblings.is_empty() or awards[ranked[0]].percent == 0
   awards
 }
 
