@@ -5,14 +5,12 @@ import ../account { Account }
 import ../center { Center }
 import ../elsewhere { FundedElsewhere, are_apart }
 import ../family { Child, Family }
-import ../funded_hours {
-  FundedTime, all_eligible, nothing_funded_again, nothing_funded_twice, within_allowances,
-}
+import ../funded_hours { FundedTime, nothing_funded_again, nothing_funded_twice, within_allowances }
 import ../promises/charges { charges_match_bookings }
 import ../promises/hours { keeps_allowances, keeps_rates, stays_in_allowances, times_funded }
 import ../rates { follows_rates }
 import ../visits { in_order }
-import ./by_name { names_pick_out }
+import ./by_name { lines_pick_out }
 
 // All that `place` claims, for every child.
 pub spec fn hours_keep_the_rules(accounts: [Account], family: Family) -> Bool {
@@ -82,30 +80,20 @@ pub proof fn rules_keep_the_terms(accounts: [Account], family: Family) {
       keeps_rates(accounts[i].funded, grant) and keeps_allowances(accounts[i].funded, grant, child)
     }
   } by {
-    names_pick_out(family, i, index)
-    one_grant(accounts[i], child, index)
+    lines_pick_out(accounts, family, i, index)
+    grant_keeps_its_terms(accounts[i].funded, child, index)
   }
 }
 
-proof fn one_grant(account: Account, child: Child, index: Int) {
+proof fn grant_keeps_its_terms(funded: [FundedTime], child: Child, index: Int) {
   spec grants = child.funded_hours
 
-  require 0 <= index < grants.size
-  require every other, grant in grants {
-    (grant.scheme == grants[index].scheme) == (other == index)
+  require 0 <= index < grants.size, within_allowances(funded, grants, child.funded_elsewhere)
+  require every part in funded {
+    follows_rates(part, grants) and (part.scheme == grants[index].scheme) == (part.grant == index)
   }
 
-  require all_eligible(account.funded, grants, account.visits)
-  require within_allowances(account.funded, grants, child.funded_elsewhere)
-  require every part in account.funded { follows_rates(part, grants) }
-
-  claim keeps_rates(account.funded, grants[index])
-  claim keeps_allowances(account.funded, grants[index], child)
-
-  // Going by names gives the same minutes as going by positions, which the rules do.
-  prove every part in account.funded {
-    (part.scheme == grants[index].scheme) == (part.grant == index)
-  }
+  claim keeps_rates(funded, grants[index]) and keeps_allowances(funded, grants[index], child)
 }
 
 pub proof fn funded_dates_have_allowances(accounts: [Account], center: Center, family: Family) {
@@ -116,6 +104,6 @@ pub proof fn funded_dates_have_allowances(accounts: [Account], center: Center, f
   prove every i, child in family.children {
     every index, grant in child.funded_hours { stays_in_allowances(accounts[i].funded, grant) }
   } by {
-    names_pick_out(family, i, index)
+    lines_pick_out(accounts, family, i, index)
   }
 }

@@ -1,14 +1,14 @@
 // Proves what an agreed discount can't change, by comparing two bills. Nothing here runs.
-import ./account { Account }
-import ./billing { bill }
-import ./calendar { Period }
-import ./center { Center }
-import ./family { Child, Family }
-import ./lemmas/funding { hours_are_as_placed }
-import ./promises/charges { charges_match_bookings }
-import ./promises/discounts { have_their_percents }
-import ./statement { Statement }
-import ./visits { Visit, match_bookings }
+import ../account { Account }
+import ../billing { bill }
+import ../calendar { Period }
+import ../center { Center }
+import ../family { Child, Family }
+import ../lemmas/funding { hours_are_as_placed }
+import ../promises/charges { charges_match_bookings }
+import ../promises/discounts { have_their_percents }
+import ../statement { Statement }
+import ../visits { Visit, match_bookings }
 
 // However agreed discounts are added, changed or dropped, every child has the same funded lines,
 // and a child whose own agreement is the same has the same discount.

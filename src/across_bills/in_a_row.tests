@@ -2,14 +2,15 @@
 import json
 import random
 import time { Date }
-import ./allowances { Allowance }
-import ./demo { amounts, demo_center }
-import ./elsewhere { FundedElsewhere }
-import ./family { Child }
-import ./random_families { any_center, any_family }
-import ./samples { ada, allowance, booked, family_of, grant, january, oak_street }
+import ../allowances { Allowance }
+import ../billing { bill }
+import ../demo { amounts, demo_center }
+import ../elsewhere { FundedElsewhere }
+import ../family { Child }
+import ../random_families { any_center, any_family }
+import ../samples { ada, allowance, booked, family_of, grant, january, oak_street }
 
-const readme: [u8] = embed "../README.md"
+const readme: [u8] = embed "../../README.md"
 
 // The family as README.md has it given for one part of its period. `previous` is the statement that
 // comes last before that part, and the dates between the two may not have been billed yet.
