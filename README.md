@@ -1,7 +1,62 @@
 # Family Daycare Fees
 
-A library that builds a family's daycare bill, and a small command that drives it. It returns one
-statement, which shows how each figure was reached, and a matching claim for each funder.
+This Stet library builds a family's daycare bill. You give it a center's prices, and the family's
+children, bookings and funding. It returns one statement, which shows what the parents owe and how each
+figure was reached, and a matching claim for each funder. A small command does the same from two files.
+
+## Billing a family
+
+Make a project, add the library to it, and copy in the demo's center and family. `$FEES` is the path of
+this folder.
+
+```sh
+stet new caller tool empty
+cd caller
+stet add "$FEES" local/daycare_fees
+cp "$FEES/demo/center.json" "$FEES/demo/family.json" .
+```
+
+Save this as src/main.stet:
+
+```stet
+import io
+import json
+import local/daycare_fees { Center, Family }
+
+fn main() {
+  center = json.decode_strict<Center>(io.read("center.json"))
+  family = json.decode_strict<Family>(io.read("family.json"))
+  statement = daycare_fees.bill(center, family)
+  Console.print("The parents owe {statement.parents_owe}")
+  for funder, owed in statement.claims { Console.print("{funder} owes {owed.amount}") }
+}
+```
+
+Then allow it to read those two files, and run it:
+
+```sh
+stet needs src/main.stet --fix
+stet run
+```
+
+It prints what each payer owes:
+
+```text
+The parents owe 117.25
+City Council owes 97.50
+State Childcare Fund owes 85.50
+Acme owes 50.00
+```
+
+`bill` returns a `Statement`, or fails with a `Refusal` that says what's wrong. It reads no file or clock,
+and remembers nothing between bills. You can also build a `Center` and a `Family` in code, from the types
+that [daycare_fees.stet](daycare_fees.stet) lists.
+
+**Read JSON with `json.decode_strict`, as the example does.** Only the command refuses an unknown field
+for you. `json.decode` skips one, so a misspelled field, such as `fundedHours`, would drop a family's
+funding with no warning.
+
+## How a bill is worked out
 
 1. Each booked session is priced by the child's age on the day.
 2. Funded hours go on the earliest time that a scheme covers, up to its daily and weekly limits and its
@@ -12,17 +67,26 @@ statement, which shows how each figure was reached, and a matching claim for eac
    the one that was agreed for that child, or else the center's.
 5. Subsidies pay toward what's left, and then employers do. The parents owe the rest.
 
-NOTES.md has an open question, and the rules for ties and rounding.
+[NOTES.md](NOTES.md) has the finer rules, such as those for ties and rounding.
 
 ## The command
+
+To build the command and run it on the demo, type these in this folder:
 
     stet build
     tmp/main demo/center.json demo/family.json
     tmp/main demo/center.json demo/family.json --json
 
-The first run prints [demo/statement.txt](demo/statement.txt). The JSON also has each claim's lines.
-It exits with 1 for input that can't be billed, 2 for a wrong option or a file that can't be read,
-and 3 if output was lost.
+The first run prints a page for the parents, [demo/statement.txt](demo/statement.txt), which ends:
+
+    Total bill                                                          350.25
+      Claimed from City Council                                         -97.50
+      Claimed from State Childcare Fund                                 -85.50
+      Claimed from Acme                                                 -50.00
+    You owe                                                             117.25
+
+The second prints the statement as JSON, which also has each claim's lines. The command exits with 1 for
+input that can't be billed, 2 for a wrong option or a file that can't be read, and 3 if output was lost.
 
 ## The input
 
@@ -40,6 +104,10 @@ library's records have the same fields. Those in italics can be left out.
 | Entry (`FundedElsewhere`) | scheme, date, time |
 | Contribution | funder, percent or up_to or both, *covers* (`care`, the default, `meals` or `care_and_meals`), *child* |
 
+A *grant* is a child's right to a scheme's funded hours. An *allowance* limits those hours over a run of
+dates, such as a year. An *entry* is time that another bill has funded, and a *contribution* is a subsidy
+or an employer's payment.
+
 A grant with no `weekdays` covers every day, and one with no `terms` all year. An empty list in either
 field is refused.
 
@@ -54,11 +122,18 @@ A subsidy or an employer's contribution pays `percent` of what's still owed, but
 one bill. For a fixed amount, give just `up_to`. A subsidy that's listed twice is refused, even if it's
 once for the family and once for a child.
 
-So are two children with one name, and a scheme that's listed twice for a child. In looking for those
-three repeats, case, extra or unusual spaces, invisible characters and how an accent was typed don't
-count. i, I, İ and ı are one letter, and ', ‘ and ’ are one apostrophe. **Accents and other punctuation
-still make another name.** Greek capitals drop their accents, so a subsidy that's listed for both
-`Δήμος Αθηναίων` and `ΔΗΜΟΣ ΑΘΗΝΑΙΩΝ` pays twice. Everywhere else, names have to match exactly.
+Two children with one name are refused too, and so is a scheme that's listed twice for a child. In
+looking for those three repeats, case, extra or unusual spaces, invisible characters and how an accent
+was typed don't count. i, I, İ and ı are one letter, and ', ‘ and ’ are one apostrophe. **Accents and
+other punctuation still make another name.** Greek capitals drop their accents, so a subsidy that's
+listed for both `Δήμος Αθηναίων` and `ΔΗΜΟΣ ΑΘΗΝΑΙΩΝ` pays twice. Everywhere else, names have to match
+exactly.
+
+## Bills that depend on each other
+
+A scheme's limits cover weeks and years, so a bill has to be told what other bills have used.
+
+### A bill that starts midweek
 
 If a bill starts on any day but Monday, each grant needs `minutes_used`: what earlier bills used of
 that week. Copy it from the `carryover` of the latest statement that ended in that week and listed the
@@ -129,8 +204,8 @@ in both `minutes_used` and an entry uses up the weekly limit twice.
 Entries count against allowances too, and aren't carried over there either. So if the scheme has an
 allowance, keep listing an entry on every bill until the allowances that hold its date have ended.
 
-Each item of `allowance_carryover` has `minutes_elsewhere`, the total of the child's entries for that
-scheme on the allowance's dates. If that's above 0, the item's line ends as in
+Each allowance in `allowance_carryover` has `minutes_elsewhere`, the total of the child's entries for that
+scheme on the allowance's dates. If that's above 0, its line on the page ends as in
 `33840 minutes, plus 360 on other bills`. Pass only `minutes_used`, here 33840, to the next bill.
 
 ### A late bill
@@ -200,84 +275,78 @@ Monday. Leave out any `under_months` or `from_months` that would cut those terms
 ]
 ```
 
-## The library
-
-Add this folder to your project with `stet add FOLDER chain/daycare_fees`, where `chain` is a scope of
-your choice, and call `bill(center, family)`. It returns a `Statement`, or fails with a `Refusal` that
-says what's wrong, and it reads no file or clock. [daycare_fees.stet](daycare_fees.stet) lists the types.
-
-```stet
-import chain/daycare_fees { Center, Family }
-
-pub fn print_shares(center: Center, family: Family) {
-  statement = daycare_fees.bill(center, family)
-  Console.print("The parents owe {statement.parents_owe}")
-  for funder, owed in statement.claims { Console.print("{funder} owes {owed.amount}") }
-}
-```
-
 ## What's proved
 
 `bill` refuses a family for the reasons above and in NOTES.md, and for no others. The rules below hold
-for every statement that it returns. An *entry* is time that another bill funded, listed in
-`funded_elsewhere`.
+for every statement that it returns, as the compiler has proved.
 
-**The bill**
+Each rule ends with the names of its claims. `bill`, in [src/billing.stet](src/billing.stet), makes them
+in this order, and they're defined in the file beside the heading, unless the rule names another.
+
+**The bill** ([src/promises/charges.stet](src/promises/charges.stet))
 - The parents' part and the funders' claims add up to the bill exactly. The parents' part is what's left
-  on the children's accounts.
+  on the children's accounts. (`is_balanced`)
 - A funder's claim has just the lines that the accounts show it paying, and its amount is their total.
-- A child is charged once for each session that they booked, at the center's price for their age, and
-  for nothing else.
+  (`lines_match_accounts`, in src/claims.stet)
+- A child is charged once for each session that they booked, at the center's price for their age, and for
+  nothing else. (`charges_match_bookings`)
 - Meals are only paid for by the parents, or by one of the family's contributions that covers meals.
+  (`meals_are_only_paid_where_allowed`)
 
-**Funded hours**
+**Funded hours** ([src/promises/hours.stet](src/promises/hours.stet))
 - No minute of a child's day is funded twice, whether on this bill or in an entry.
+  (`no_minute_is_paid_twice`)
 - Funded hours lie inside a booked session whose care isn't free, and inside the scheme's time of day,
-  weekdays, terms and ages.
+  weekdays, terms and ages. (`only_covered_time_is_funded`)
 - A scheme funds no more than is left of its daily limit, its weekly limit and each of its allowances,
-  after counting its entries and any `minutes_used`.
+  after counting its entries and any `minutes_used`. (`limits_are_kept`, `no_allowance_is_overspent`)
 - If a grant has allowances, every minute that it funds is on the dates of at least one, and counts
-  against it.
+  against it. (`no_minute_escapes_allowances`)
 - A scheme never funds a child from two grants on one bill, in any spellings that count as one name.
+  (`no_scheme_pays_twice`)
 - The price of a funded line is that time's share of the session's care, to within a cent. The funder's
-  part, the top-up and what's waived add up to that price.
+  part, the top-up and what's waived add up to that price. (`lines_cost_their_share`)
 - A funder pays its rate for the line, or the price if that's less or it has no rate. The top-up is the
   top-up rate for the line, or the rest of the price if that's less. Each is to the nearest cent.
-- A child's fee is the price of their unfunded care plus the top-ups, and the parents never owe more
-  than that for care. What's waived comes off the bill.
+  (`lines_follow_rates`, `no_rate_is_exceeded`)
+- A child's fee is the price of their unfunded care plus the top-ups, and the parents never owe more than
+  that for care. What's waived comes off the bill. (`funded_time_only_costs_top_ups`)
 
-**Sibling discounts**
+**Sibling discounts** ([src/promises/discounts.stet](src/promises/discounts.stet))
 - The child with the highest fee gets no discount, even if one was agreed. Of equal fees, the older
-  child's counts as the highest.
+  child's counts as the highest. (`highest_fee_is_undiscounted`, `have_their_percents`)
 - Every other child gets their agreed percentage, or else the center's for the second highest fee, the
-  third, and so on.
+  third, and so on. (`have_their_percents`)
 - An agreed discount above 0 is either the child's percentage or their `not_applied`, and never both.
   Only the child with the highest fee has a `not_applied`. Its line on the page is only tested.
+  (`no_agreed_discount_vanishes`, `have_their_percents`)
 - A discount is that percentage of the child's fee, to the nearest cent, and never comes off meals.
+  (`discounts_only_come_off_care`)
 - Adding, changing or dropping an agreed discount changes no other child's discount, and nothing that's
-  claimed for funded hours.
+  claimed for funded hours. (`agreements_change_nothing_else`, in src/across_bills/agreed_discounts.stet)
 
-**Subsidies and employers' contributions**
-- Each has one turn to pay, in the order listed, with subsidies first.
+**Subsidies and employers' contributions** ([src/promises/payments.stet](src/promises/payments.stet))
+- Each has one turn to pay, in the order listed, with subsidies first. (`subsidies_then_employers_paid`,
+  `subsidies_come_first`)
 - Each pays its percent of what's then owed toward the costs that it covers, to the nearest cent, or its
   `up_to` if that's less. One that names a child only pays for that child.
+  (`subsidies_then_employers_paid`, `nobody_overpays`, and the claims on `Account` in src/account.stet)
 - The same subsidy never pays for a child twice on one bill. "The same" means the same funder, `covers`,
   `percent` and `up_to`. **If any of those differ, or it's also listed as an employer's contribution,
-  both listings pay.**
+  both listings pay.** (`no_subsidy_pays_twice`)
 
-**From one bill to the next**
+**From one bill to the next** ([src/promises/next_bill.stet](src/promises/next_bill.stet))
 - Unless the bill ends on a Sunday, `carryover` has the minutes that each scheme has used in the bill's
   last week. Those are this bill's, plus the grant's `minutes_used` if the bill started in that week.
+  (`carries_last_week`)
 - `allowance_carryover` has just the allowances that have started by the bill's last day and end after
-  it. Each has its `minutes_used`, plus what this bill funded on its dates.
-- Entries are left out of both figures, and totaled separately. A child's account has each scheme's
-  total for the weeks that the bill touches, and `minutes_elsewhere` has it for an allowance's dates.
-- Any number of bills in a row keep a scheme's weekly limit between them, and each of its allowances.
-  If a limit changes along the way, they keep the highest one.
-
-The claims are at the top of `bill` in src/billing.stet, and on `Account` in src/account.stet. Those
-about several bills are in src/bills_in_a_row.stet, src/allowance_across_bills.stet and
-src/agreed_discounts.stet.
+  it. Each has its `minutes_used`, plus what this bill funded on its dates. (`carries_allowances`)
+- Entries are left out of both figures, and totaled separately. A child's account has each scheme's total
+  for the weeks that the bill touches, and `minutes_elsewhere` has it for an allowance's dates.
+  (`shows_time_funded_elsewhere`, `carries_allowances`)
+- Any number of bills in a row keep a scheme's weekly limit between them, and each of its allowances. If
+  a limit changes along the way, they keep the highest one. (`weekly_limit_holds` and `allowance_holds`,
+  in src/across_bills/)
 
 ## Where the proofs stop
 
@@ -313,6 +382,7 @@ src/agreed_discounts.stet.
   codes are tested by examples.
 - A script bills four children for every day of fifty years, then adds two entries a day, then rates
   and 201 allowances, and then agreed discounts.
-- A script adds the library to a new project, and calls it from there.
+- A script adds the library to a new project, and calls it from there. Another runs this page's first
+  example as it's shown, and again with a misspelled field.
 - An amount can't be negative or overflow. Where the compiler doesn't prove that, it's checked at run
   time.
