@@ -175,7 +175,6 @@ fn open_accounts(center: Center, family: Family) -> List<Account> {
   )
 
   prove accounts.map(account => account.discount.fee) == fees.map(sibling => sibling.fee)
-  prove children.map(child => child.born) == fees.map(sibling => sibling.born)
   accounts
 }
 

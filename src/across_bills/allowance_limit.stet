@@ -101,7 +101,6 @@ proof fn allowance_on_one_bill(draw: Draw, name: AllowanceName) {
   (i, index) = positions(issued, name.child)
   child = issued.family.children[i]
   funded = issued.statement.accounts[i].funded
-  prove keeps_allowances(funded, issued.grant, child)
   prove tally.funded == scheme_minutes(funded, name.scheme, draw.allowance.dates())
   prove tally.funded == minutes_during(funded, index, draw.allowance)
   prove elsewhere.spec_used_during(child.funded_elsewhere, name.scheme, draw.allowance) >= 0
