@@ -280,14 +280,15 @@ Monday. Leave out any `under_months` or `from_months` that would cut those terms
 `bill` refuses a family for the reasons above and in NOTES.md, and for no others. The rules below hold
 for every statement that it returns, as the compiler has proved.
 
-Each rule ends with the names of its claims. `bill`, in [src/billing.stet](src/billing.stet), makes them
-in this order, and they're defined in the file beside the heading, unless the rule names another.
+Each rule ends with the names of its claims. `bill`, in [src/billing.stet](src/billing.stet), lists its
+claims under the same headings. They're defined in the file beside the heading, unless the rule names
+another.
 
 **The bill** ([src/promises/charges.stet](src/promises/charges.stet))
 - The parents' part and the funders' claims add up to the bill exactly. The parents' part is what's left
   on the children's accounts. (`is_balanced`)
 - A funder's claim has just the lines that the accounts show it paying, and its amount is their total.
-  (`lines_match_accounts`, in src/claims.stet)
+  (`is_balanced`, and `lines_match_accounts` in src/claims.stet)
 - A child is charged once for each session that they booked, at the center's price for their age, and for
   nothing else. (`charges_match_bookings`)
 - Meals are only paid for by the parents, or by one of the family's contributions that covers meals.
@@ -305,12 +306,14 @@ in this order, and they're defined in the file beside the heading, unless the ru
 - A scheme never funds a child from two grants on one bill, in any spellings that count as one name.
   (`no_scheme_pays_twice`)
 - The price of a funded line is that time's share of the session's care, to within a cent. The funder's
-  part, the top-up and what's waived add up to that price. (`lines_cost_their_share`)
+  part, the top-up and what's waived add up to that price. (`lines_cost_their_share`, and
+  `price_is_within_a_cent` in src/funded_hours.stet)
 - A funder pays its rate for the line, or the price if that's less or it has no rate. The top-up is the
   top-up rate for the line, or the rest of the price if that's less. Each is to the nearest cent.
   (`lines_follow_rates`, `no_rate_is_exceeded`)
 - A child's fee is the price of their unfunded care plus the top-ups, and the parents never owe more than
-  that for care. What's waived comes off the bill. (`funded_time_only_costs_top_ups`)
+  that for care. What's waived comes off the bill. (`funded_time_only_costs_top_ups`, and `is_balanced`
+  above)
 
 **Sibling discounts** ([src/promises/discounts.stet](src/promises/discounts.stet))
 - The child with the highest fee gets no discount, even if one was agreed. Of equal fees, the older
